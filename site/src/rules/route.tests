@@ -1,0 +1,37 @@
+fn whole_day(seed: u32) -> List<Stretch> {
+  List.filled_by(stretch_count, number => stretch_at(seed, number))
+}
+
+fn landmark_of(stretch: Stretch) -> Word? {
+  (stretch.left.landmark else try stretch.right.landmark).word
+}
+
+test "a day starts in town, visits every land and ends at night at Nan's" (seed: u32) {
+  stretches = whole_day(seed)
+  expect stretches[0].land == :town
+  expect Set.of(stretches.map(stretch => stretch.land)).size == 6
+  expect stretches[47].sky == :night
+  expect landmark_of(stretches[47]) == :nanny
+}
+
+test "each stretch has a landmark at one window, and only petrol stations come twice" (seed: u32) {
+  var passed = Set<Word>()
+  for number, stretch in whole_day(seed) {
+    expect (stretch.left.landmark is none) != (stretch.right.landmark is none)
+    word = landmark_of(stretch) else panic("there's no landmark")
+    expect (word.meant == :petrol_station) == [7, 15, 23, 31, 39].has(number)
+    expect word.meant == :petrol_station or not passed.has(word)
+    passed.add(word)
+  }
+}
+
+test "every window has something for each child" (seed: u32, number: StretchNumber) {
+  stretch = stretch_at(seed, number)
+  for side in [stretch.left, stretch.right] {
+    expect side.building.word.meant.kind == :building
+    expect side.machine.word.meant.kind == :machine
+    expect side.animal.word.meant.kind == :animal
+  }
+}
+
+expect whole_day(1) != whole_day(2)
