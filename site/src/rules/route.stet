@@ -75,6 +75,10 @@ fn land_of_leg(seed: u32, leg: Int) -> Land {
 }
 
 // The weather changes halfway between the changes of land, so that each gets a remark of its own.
+pub fn sky_changes_at(number: StretchNumber) -> Bool {
+  number == 0 or (number + 2) % stretches_per_sky == 0
+}
+
 fn sky_at(seed: u32, number: StretchNumber) -> Sky {
   if number >= sunset_stretch + 2 * stretches_per_sky { return :night }
   if number >= sunset_stretch + stretches_per_sky { return :dusk }

@@ -1,0 +1,118 @@
+// What the children at the windows notice, and what they say about it.
+import ./children { Child }
+import ./day { StretchNumber, stretches_per_leg }
+import ./route { Sight, Stretch, View }
+import ./seating { Seating }
+import ./words { Land, Sky, Word }
+
+pub type Phrase = sight(Sight) | land(Land) | sky(Sky)
+pub type Speaker = child(Child) | front_seat
+pub data Call { speaker: Speaker, phrase: Phrase }
+
+pub fn Phrase.text(self) -> Text {
+  match self {
+    :land(land) => land.remark
+    :sky(sky) => sky.remark
+    :sight(sight) => exclaim(name_of(sight))
+  }
+}
+
+fn name_of(sight: Sight) -> Text {
+  livery = sight.livery else return sight.word.spelling
+  "{livery.name} {sight.word.spelling}"
+}
+
+fn exclaim(name: Str) -> Text { "{name[..1].upper_ascii()}{name[1..]}!" }
+
+// Nobody misses a landmark. Otherwise, a child goes by what they care about.
+pub fn first_noticed(child: Child, outside: View) -> Sight {
+  outside.landmark else favourite(child, outside)
+}
+
+pub fn also_noticed(child: Child, outside: View, number: StretchNumber) -> Sight {
+  if first_noticed(child, outside).word.meant.kind != child.interest {
+    return favourite(child, outside)
+  }
+
+  is_even = number % 2 == 0
+  match child {
+    :nora => if is_even { outside.animal } else { outside.machine }
+    :theo => if is_even { outside.building } else { outside.animal }
+    :pip => if is_even { outside.machine } else { outside.building }
+  }
+}
+
+fn favourite(child: Child, outside: View) -> Sight {
+  match child.interest {
+    :building => outside.building
+    :machine => outside.machine
+    else => outside.animal
+  }
+}
+
+// Everything that's said during one stretch. `prompt` is a word from the front seat.
+pub fn calls(
+  stretch: Stretch,
+  seating: Seating,
+  number: StretchNumber,
+  prompt: Word?,
+) -> List<Call> {
+  claim every call in result { is_honest(call, stretch, seating, number, prompt) }
+
+  var said = List<Call>()
+  if remarker(seating, number) is some(child) {
+    if number % stretches_per_leg == 0 {
+      said.push(Call { speaker: :child(child), phrase: :land(stretch.land) })
+    }
+
+    if route.sky_changes_at(number) {
+      said.push(Call { speaker: :child(child), phrase: :sky(stretch.sky) })
+    }
+  }
+
+  // The middle band has room for two things, so small talk gives way to a grown-up.
+  is_chatty = prompt is none and number % 3 != route.crane_stretch
+  if call_from(seating.left, stretch.left, number, is_chatty) is some(call) { said.push(call) }
+  if call_from(seating.right, stretch.right, number, is_chatty) is some(call) { said.push(call) }
+  if prompt is some(word) {
+    said.push(Call { speaker: :front_seat, phrase: :sight(Sight { word }) })
+  }
+
+  said
+}
+
+fn call_from(child: Child, outside: View, number: StretchNumber, is_chatty: Bool) -> Call? {
+  if not child.is_awake(number) { return none }
+  if outside.landmark is none and not is_chatty { return none }
+  Call { speaker: :child(child), phrase: :sight(first_noticed(child, outside)) }
+}
+
+// The two windows take turns to remark on the land and the weather, for as long as both are awake.
+fn remarker(seating: Seating, number: StretchNumber) -> Child? {
+  (first, second) = if number / 2 % 4 < 2 {
+    (seating.left, seating.right)
+  } else {
+    (seating.right, seating.left)
+  }
+
+  if first.is_awake(number) { first } else if second.is_awake(number) { second } else { none }
+}
+
+// A child speaks only when awake and at a window, and only of what that window shows.
+spec fn is_honest(
+  call: Call,
+  stretch: Stretch,
+  seating: Seating,
+  number: StretchNumber,
+  prompt: Word?,
+) -> Bool {
+  :child(child) = call.speaker else return call.phrase is :sight(sight) and prompt == sight.word
+  outside = if child == seating.left { stretch.left } else { stretch.right }
+  is_true = match call.phrase {
+    :sight(sight) => outside.shows(sight)
+    :land(land) => land == stretch.land
+    :sky(sky) => sky == stretch.sky
+  }
+
+  is_true and child != seating.middle and number <= child.last_stretch
+}
