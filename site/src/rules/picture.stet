@@ -1,0 +1,95 @@
+// What goes into one child's picture of one stretch. The strokes are made from this alone.
+import ./children { Child }
+import ./day { StretchNumber }
+import ./route { Sight, Stretch, View }
+import ./talk { Call }
+import ./things { Thing }
+import ./words { Land, Livery, Sky, Word }
+
+// `caption` is the word that the child writes beside the thing.
+pub data Subject { thing: Thing, livery: Livery? = none, caption: Word? = none }
+
+pub type Source = window(terrain: Int) | hearsay
+
+// The subjects are in order of importance.
+pub data Picture {
+  painter: Child,
+  number: StretchNumber,
+  source: Source,
+  land: Land?,
+  sky: Sky?,
+  subjects: List<Subject>,
+}
+
+pub fn from_window(
+  painter: Child,
+  number: StretchNumber,
+  stretch: Stretch,
+  outside: View,
+) -> Picture {
+  (first, second) =
+    (talk.first_noticed(painter, outside), talk.also_noticed(painter, outside, number))
+  subjects: List<Subject> = [
+    Subject { thing: first.word.meant, livery: first.livery, caption: first.word },
+    Subject { thing: second.word.meant, livery: second.livery },
+  ]
+
+  Picture {
+    painter,
+    number,
+    source: :window(outside.terrain),
+    land: stretch.land,
+    sky: stretch.sky,
+    subjects,
+  }
+}
+
+// The middle child's picture, which is given no seed and no view. `now` is what was said on this
+// stretch, and `so_far` is all that's been said today.
+pub fn from_hearsay(painter: Child, number: StretchNumber, now: [Call], so_far: [Call]) -> Picture {
+  claim is_hearsay(result, now, so_far) and result.painter == painter
+
+  var picture = Picture { painter, number, source: :hearsay, land: none, sky: none, subjects: [] }
+  for call in so_far {
+    if call.phrase is :land(land) { picture.land = land }
+    if call.phrase is :sky(sky) { picture.sky = sky }
+  }
+
+  for call in now {
+    :sight(sight) = call.phrase else continue
+    thing = imagine(painter, sight.word, number)
+    picture.subjects.push(Subject { thing, livery: sight.livery, caption: sight.word })
+  }
+
+  picture
+}
+
+// Where a word can be taken in two ways, a child takes it in the way that interests them.
+fn imagine(child: Child, word: Word, number: StretchNumber) -> Thing {
+  other = word.also_mistaken else return word.mistaken
+  (likes_first, likes_other) = (word.mistaken.kind == child.interest, other.kind == child.interest)
+  takes_first = if likes_first == likes_other { number / 3 % 2 == 0 } else { likes_first }
+  if takes_first { word.mistaken } else { other }
+}
+
+// Nothing is in the picture that wasn't said, and every thing that was just called out is in it.
+pub spec fn is_hearsay(picture: Picture, now: [Call], so_far: [Call]) -> Bool {
+  picture.source == :hearsay
+    and (every subject in picture.subjects {
+      any call in now { is_taken_from(subject, call) }
+    })
+    and picture.subjects.size == now.count(call => call.phrase is :sight(_))
+    and (if picture.land is some(land) {
+      any call in so_far { call.phrase == :land(land) }
+    })
+    and (if picture.sky is some(sky) {
+      any call in so_far { call.phrase == :sky(sky) }
+    })
+}
+
+spec fn is_taken_from(subject: Subject, call: Call) -> Bool {
+  call.phrase is :sight(sight)
+    and subject.caption == sight.word
+    and subject.livery == sight.livery
+    and (subject.thing == sight.word.mistaken or sight.word.also_mistaken == subject.thing)
+}

@@ -1,0 +1,30 @@
+fn heard(child: Child, word: Word) -> List<Thing> {
+  said = [Call { speaker: :front_seat, phrase: :sight(Sight { word }) }]
+  from_hearsay(child, 5, said, said).subjects.map(subject => subject.thing)
+}
+
+test "a crane is a bird to whoever is in the middle" (child: Child) {
+  expect heard(child, :crane) == [:crane_bird]
+}
+
+test "a child hears what they want to hear" {
+  expect heard(:theo, :tractor) == [:saucer]
+  expect heard(:pip, :tractor) == [:dinosaur]
+}
+
+test "silence leaves the middle of the paper blank" {
+  picture = from_hearsay(:pip, 5, [], [])
+  expect picture.subjects.is_empty() and picture.land is none and picture.sky is none
+}
+
+test "the middle child goes by the latest word on the weather" {
+  said = [Sky.rain, :rainbow].map(sky => Call { speaker: :child(:nora), phrase: :sky(sky) })
+  expect from_hearsay(:pip, 5, [], said).sky == :rainbow
+}
+
+test "at the same window, each child paints their own kind of thing first" {
+  stretch = route.stretch_at(1, 2)
+  outside = View { ..stretch.left, landmark: none }
+  kinds = Child.all.map(child => from_window(child, 2, stretch, outside).subjects[0].thing.kind)
+  expect kinds == [:building, :machine, :animal]
+}
