@@ -1,0 +1,120 @@
+// The day so far: how far the car has come, and who sat where and said what along the way.
+import ./day { StretchNumber, stretch_count }
+import ./picture { Picture, from_hearsay, from_window, is_hearsay }
+import ./route { Stretch }
+import ./seating { Seat, Seating, at_breakfast }
+import ./talk { Call }
+import ./words { Word }
+
+// A stretch takes this many milliseconds to drive.
+pub const stretch_ms = 8000
+
+pub type Milliseconds = Int where 0 <= it <= stretch_ms
+
+pub data Entry { stretch: Stretch, seating: Seating, calls: List<Call> }
+
+// The log's last entry is for the stretch that the car is on, and `elapsed` is the time spent on
+// it. `prompt` is a word that the front seat will call out as the next one begins.
+pub type Journey {
+  pub readonly seed: u32,
+  pub readonly log: List<Entry>,
+  pub readonly seating: Seating,
+  pub readonly elapsed: Milliseconds = 0,
+  pub readonly prompt: Word? = none,
+}
+  claim 1 <= @log.size <= stretch_count
+  // The countryside depends on the seed, and on nothing that anyone does in the car.
+  claim every number in 0..@log.size { @log[number].stretch == route.stretch_at(@seed, number) }
+
+pub fn Journey.new(seed: u32) -> Journey {
+  Journey { seed, log: [entry_for(seed, 0, at_breakfast, none)], seating: at_breakfast }
+}
+
+fn entry_for(seed: u32, number: StretchNumber, seating: Seating, prompt: Word?) -> Entry {
+  stretch = route.stretch_at(seed, number)
+  Entry { stretch, seating, calls: talk.calls(stretch, seating, number, prompt) }
+}
+
+pub fn Journey.number(self) -> StretchNumber { @log.size - 1 }
+
+// How far the car has come, in stretches.
+pub fn Journey.distance(self) -> F32 { F32(@number()) + F32(@elapsed) / stretch_ms }
+
+pub fn Journey.has_arrived(self) -> Bool { @log.size == stretch_count and @elapsed == stretch_ms }
+
+pub fn Journey.is_at_pumps(self) -> Bool {
+  day.ends_leg(@number()) and @elapsed == stretch_ms and not @has_arrived()
+}
+
+// The car waits at the end of each leg.
+pub fn Journey.drive(edit self, time: Milliseconds) {
+  claim @seating == old @seating and keeps_the_past(old @log, @log)
+  claim if old @is_at_pumps() { @is_at_pumps() and @log.size == old @log.size }
+
+  total = @elapsed + time
+  if total < stretch_ms or day.ends_leg(@number()) {
+    @elapsed = min(total, stretch_ms)
+  } else {
+    @begin_stretch(total - stretch_ms)
+  }
+}
+
+pub fn Journey.change_seats(edit self, seating: Seating) {
+  claim @seating == (if old @is_at_pumps() { seating } else { old @seating })
+  claim @log == old @log
+
+  if @is_at_pumps() { @seating = seating }
+}
+
+pub fn Journey.leave_pumps(edit self) {
+  claim @seating == old @seating and keeps_the_past(old @log, @log)
+  claim if old @is_at_pumps() {
+    @log.size == old @log.size + 1 and @log[@number()].seating == @seating
+  }
+
+  if @is_at_pumps() { @begin_stretch(0) }
+}
+
+pub fn Journey.call_out(edit self, word: Word) {
+  claim @seating == old @seating and @log == old @log
+
+  @prompt = word
+}
+
+fn Journey.begin_stretch(edit self, elapsed: Milliseconds) {
+  require @log.size < stretch_count
+
+  @log.push(entry_for(@seed, @log.size, @seating, @prompt))
+  (@elapsed, @prompt) = (elapsed, none)
+}
+
+// The picture in one band of a stretch that the car has reached, or none if its child is asleep.
+pub fn Journey.picture(self, number: StretchNumber, seat: Seat) -> Picture? {
+  require number < @log.size
+
+  spec sitter = @log[number].seating.child_in(seat)
+  claim (result is none) == (number > sitter.last_stretch)
+  claim if result is some(painted) { painted.painter == sitter }
+  claim if seat == :middle and result is some(painted) {
+    is_hearsay(painted, @log[number].calls, @said_up_to(number))
+  }
+
+  entry = @log[number]
+  painter = entry.seating.child_in(seat)
+  if not painter.is_awake(number) { return none }
+  match seat {
+    :left => from_window(painter, number, entry.stretch, entry.stretch.left)
+    :middle => from_hearsay(painter, number, entry.calls, @said_up_to(number))
+    :right => from_window(painter, number, entry.stretch, entry.stretch.right)
+  }
+}
+
+fn Journey.said_up_to(self, number: StretchNumber) -> List<Call> {
+  require number < @log.size
+
+  @log[..number + 1].flat_map(entry => entry.calls)
+}
+
+spec fn keeps_the_past(before: [Entry], after: [Entry]) -> Bool {
+  before.size <= after.size and (every number in 0..before.size { after[number] == before[number] })
+}

@@ -1,0 +1,60 @@
+// Drives to Nan's, taking the same seats at every stop.
+pub fn whole_day(seed: u32, seating: Seating) -> Journey {
+  var journey = Journey(seed)
+  for _ in 0..stretch_count {
+    journey.drive(stretch_ms)
+    journey.change_seats(seating)
+    journey.leave_pumps()
+  }
+
+  journey
+}
+
+test "the car stops for petrol five times, and then arrives" {
+  var journey = Journey(1), stops = List<Int>()
+  for _ in 0..1000 {
+    journey.drive(700)
+    if journey.is_at_pumps() { stops.push(journey.number()) }
+    journey.leave_pumps()
+  }
+
+  expect stops == [7, 15, 23, 31, 39]
+  expect journey.has_arrived() and journey.distance() == 48
+}
+
+test "the countryside is the same however they sit" (seed: u32, one: Seating, other: Seating) {
+  (first, second) = (whole_day(seed, one), whole_day(seed, other))
+  expect first.log.map(entry => entry.stretch) == second.log.map(entry => entry.stretch)
+}
+
+test "each window's picture is of its own side of the road" (
+  seed: u32,
+  seating: Seating,
+  number: StretchNumber,
+) {
+  (journey, stretch) = (whole_day(seed, seating), route.stretch_at(seed, number))
+  for (seat, outside) in [(Seat.left, stretch.left), (Seat.right, stretch.right)] {
+    painted = journey.picture(number, seat) else continue
+    expect painted.source == :window(outside.terrain)
+    if outside.landmark is some(landmark) {
+      expect painted.subjects[0].thing == landmark.word.meant
+    }
+  }
+}
+
+test "the middle child knows nothing that's said later" (seed: u32, seating: Seating) {
+  expect whole_day(seed, seating).picture(0, :middle) == Journey(seed).picture(0, :middle)
+}
+
+test "a word from the front seat is painted once, on the next stretch" {
+  var journey = Journey(1)
+  journey.call_out(:ferry)
+  journey.drive(stretch_ms)
+  journey.drive(stretch_ms)
+  has_fairy = List.filled_by(3, number => {
+    painted = journey.picture(number, :middle) else panic("Pip is asleep")
+    painted.subjects.any(subject => subject.thing == :fairy)
+  })
+
+  expect has_fairy == [false, true, false]
+}
