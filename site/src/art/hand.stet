@@ -6,6 +6,7 @@ import ../rules/children { Child }
 import ./colours { Colour }
 import ./crayon
 import ./felt_pen
+import ./figure { Figure }
 import ./geometry
 import ./stroke { Stroke }
 import ./watercolour
@@ -45,8 +46,27 @@ pub fn Hand.wobbled(edit self, path: [Vec2], reach: F32) -> List<Vec2> {
   geometry.subdivided(path, 9).map(point => point + drift(point * 0.11 + offset) * reach)
 }
 
+// The whole figure is bent together, by a share of its size, so it's lopsided but still joined up.
+pub fn Hand.freehand(edit self, figure: Figure, error: F32) -> Figure {
+  (offset, size) = (@near(Vec2.zero(), 100), figure.bounds().size().length())
+  figure.warped(point => point + drift(point * (3.5 / size) + offset) * (size * error))
+}
+
 // A direction that varies smoothly from place to place, with each part from -1 to 1.
-pub fn drift(at: Vec2) -> Vec2 { vec2(noise(at), noise(at + 37.3)) * 2 - 1 }
+fn drift(at: Vec2) -> Vec2 { vec2(noise(at), noise(at + 37.3)) * 2 - 1 }
+
+// Keeps what's behind out of an outline, as if it had been painted round.
+pub fn Hand.reserve(edit self, outline: [Vec2]) {
+  @add(:outline, Stroke { medium: :reserve, points: outline })
+}
+
+pub fn Hand.draw(edit self, figure: Figure) {
+  match @child {
+    :nora => watercolour.draw(edit self, figure)
+    :theo => felt_pen.draw(edit self, figure)
+    :pip => crayon.draw(edit self, figure)
+  }
+}
 
 pub fn Hand.paint_sky(edit self, high: Colour, low: Colour, horizon: [Vec2]) {
   match @child {

@@ -1,0 +1,70 @@
+// Where a picture's subjects go, and how large each child makes them.
+import shading { Vec2, vec2 }
+import ../rules/children { Child }
+import ../rules/picture { Picture, Subject }
+import ./colours
+import ./figure { Figure }
+import ./geometry { Rect, rect }
+import ./paper
+import ./sketchbook
+
+const side_margin: F32 = 7
+const room: F32 = paper.panel_width - 2 * side_margin
+const enormous_height: F32 = 84
+
+// The figure has been fitted to the frame.
+pub data Placed { subject: Subject, figure: Figure, frame: Rect, is_mirrored: Bool }
+
+pub fn arrange(picture: Picture) -> List<Placed> {
+  sketches =
+    picture.subjects.filter_map(subject => (subject, try sketchbook.figure_of(subject.thing)))
+  var sizes = List<Vec2>()
+  for rank, (subject, figure) in sketches {
+    sizes.push(size_of(picture.painter, subject, figure.bounds().size(), rank))
+  }
+
+  // Pip doesn't mind if things bump into each other.
+  available = if picture.painter == :pip { room + 14 } else { room - 4 }
+  squeeze = min(available / max(sizes.sum(size => size.x), 1), 1)
+  spare = room - sizes.sum(size => size.x) * squeeze
+  var placed = List<Placed>()
+  for rank, (subject, sketch) in sketches {
+    size =
+      sizes[rank] * vec2(squeeze, if is_enormous(picture.painter, subject) { 1 } else { squeeze })
+    is_on_right = (rank + picture.number / 2) % 2 == 1
+    frame = frame_for(subject, size, max(spare, 0) / F32(sketches.size + 1), is_on_right)
+    var figure = sketch.fitted(frame, is_mirrored: is_on_right)
+    if subject.livery is some(livery) { figure.recolour(colours.of_livery(livery)) }
+    placed.push(Placed { subject, figure, frame, is_mirrored: is_on_right })
+  }
+
+  placed
+}
+
+fn is_enormous(child: Child, subject: Subject) -> Bool {
+  child == :pip and subject.thing.kind == :animal
+}
+
+// An enormous animal reaches from the grass to the sky, however much that fattens it.
+fn size_of(child: Child, subject: Subject, natural: Vec2, rank: Int) -> Vec2 {
+  if is_enormous(child, subject) {
+    return vec2(min(natural.x / natural.y * enormous_height * 1.15, room - 8), enormous_height)
+  }
+
+  limit = size_limit(rank, subject.thing.kind == child.interest)
+  natural * min(limit.x / natural.x, limit.y / natural.y)
+}
+
+table size_limit(rank: Int, is_of_interest: Bool) -> Vec2 {
+  0 | true  => vec2(98, 79)
+  0 | false => vec2(78, 64)
+  _ | true  => vec2(62, 58)
+  _ | false => vec2(44, 38)
+}
+
+fn frame_for(subject: Subject, size: Vec2, gap: F32, is_on_right: Bool) -> Rect {
+  inset = side_margin + gap
+  x = if is_on_right { paper.panel_width - inset - size.x } else { inset }
+  headroom = paper.ground_line - size.y
+  rect(x, if subject.thing.is_aloft { 3 + headroom * 0.35 } else { headroom }, size.x, size.y)
+}

@@ -1,0 +1,19 @@
+import ../rules/things { Thing }
+
+fn frames(painter: Child, number: Int, things: [Thing]) -> List<Rect> {
+  subjects = things.map(thing => Subject { thing })
+  picture = Picture { painter, number, source: :hearsay, land: none, sky: none, subjects }
+  arrange(picture).map(placed => placed.frame)
+}
+
+test "Pip's duck towers over a church, and nobody else's does" (child: Child) {
+  heights = frames(child, 0, [:church, :duck]).map(frame => frame.size().y)
+  expect (heights[1] > heights[0]) == (child == :pip)
+}
+
+test "everything stays inside its own panel" (child: Child, first: Thing, second: Thing) {
+  panel = rect(0, 0, paper.panel_width, paper.picture_bottom)
+  for frame in frames(child, 2, [first, second]) + frames(child, 0, [first]) {
+    expect panel.has(frame.low) and panel.has(frame.high)
+  }
+}

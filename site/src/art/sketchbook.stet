@@ -1,0 +1,9 @@
+// The figure for each thing. The sketchbooks are read as the page is built.
+import ../rules/things { Thing }
+import ./figure { Figure }
+
+const everyday: Str = embed "figures/everyday.txt"
+
+const figures = figure.parse([everyday].join("\n")) catch bad { panic("can't read {bad.text}") }
+
+pub fn figure_of(thing: Thing) -> Figure? { figures.get(thing.name) }
