@@ -3,7 +3,12 @@ import ../rules/things { Thing }
 import ./figure { Figure }
 
 const everyday: Str = embed "figures/everyday.txt"
+const misheard: Str = embed "figures/misheard.txt"
+const town: Str = embed "figures/town.txt"
+const stops: Str = embed "figures/stops.txt"
 
-const figures = figure.parse([everyday].join("\n")) catch bad { panic("can't read {bad.text}") }
+const figures = figure.parse([everyday, misheard, town, stops].join("\n")) catch bad {
+  panic("can't read {bad.text}")
+}
 
 pub fn figure_of(thing: Thing) -> Figure? { figures.get(thing.name) }
