@@ -6,8 +6,10 @@ const everyday: Str = embed "figures/everyday.txt"
 const misheard: Str = embed "figures/misheard.txt"
 const town: Str = embed "figures/town.txt"
 const stops: Str = embed "figures/stops.txt"
+const farms: Str = embed "figures/farms.txt"
+const river: Str = embed "figures/river.txt"
 
-const figures = figure.parse([everyday, misheard, town, stops].join("\n")) catch bad {
+const figures = figure.parse([everyday, misheard, town, stops, farms, river].join("\n")) catch bad {
   panic("can't read {bad.text}")
 }
 
