@@ -8,8 +8,12 @@ const town: Str = embed "figures/town.txt"
 const stops: Str = embed "figures/stops.txt"
 const farms: Str = embed "figures/farms.txt"
 const river: Str = embed "figures/river.txt"
+const coast: Str = embed "figures/coast.txt"
+const forest: Str = embed "figures/forest.txt"
 
-const figures = figure.parse([everyday, misheard, town, stops, farms, river].join("\n")) catch bad {
+const figures = figure.parse(
+  [everyday, misheard, town, stops, farms, river, coast, forest].join("\n")
+) catch bad {
   panic("can't read {bad.text}")
 }
 
