@@ -22,6 +22,7 @@ pub fn draw(edit hand: Hand, figure: Figure) {
         draw_shape(edit hand, part.colour, part.points)
         ink(edit hand, :detail, :blue, [bounds.at(0.3, 0.65), bounds.at(0.65, 0.3)], 0.6, 1)
       }
+      :leaves | :fur => draw_shape(edit hand, part.colour, part.points)
       else => draw_shape(edit hand, part.colour, angular(part.points))
     }
   }

@@ -7,7 +7,7 @@ import ./geometry { Rect, circle, closed, frilled, oval, rect, smoothed, tube }
 
 // A part's role lets each child treat it in their own way. A `line` is a path, and the rest are
 // outlines. A `marking` has no edge drawn round it.
-pub type Role = body | wall | roof | leaves | marking | window | wheel | eye | line
+pub type Role = body | wall | roof | leaves | fur | marking | window | wheel | eye | line
 
 pub data Part { role: Role, colour: Colour, points: List<Vec2> }
 
@@ -80,7 +80,7 @@ fn trace_shape(shape: Str, numbers: [F32]) -> (Role, List<List<Vec2>>)? {
     ("oval", [x, y, across, up]) => (:body, [oval(vec2(x, y), vec2(across, up))])
     ("ring", [x, y, across, up]) => (:line, [closed(oval(vec2(x, y), vec2(across, up)))])
     ("puff", [x, y, across, up]) => (:leaves, [frilled(vec2(x, y), vec2(across, up), 9, bumps)])
-    ("burst", [x, y, across, up]) => (:body, [frilled(vec2(x, y), vec2(across, up), 15, spikes)])
+    ("burst", [x, y, across, up]) => (:fur, [frilled(vec2(x, y), vec2(across, up), 15, spikes)])
     ("poly", _) => (:body, [try points_of(numbers)])
     ("roof", _) => (:roof, [try points_of(numbers)])
     ("blob", _) => (:body, [smoothed(try points_of(numbers), is_loop: true)])

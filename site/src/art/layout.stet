@@ -17,7 +17,7 @@ pub data Placed { subject: Subject, figure: Figure, frame: Rect, is_mirrored: Bo
 
 pub fn arrange(picture: Picture) -> List<Placed> {
   sketches =
-    picture.subjects.filter_map(subject => (subject, try sketchbook.figure_of(subject.thing)))
+    picture.subjects.map(subject => (subject, sketchbook.figure_of(subject.thing, picture.painter)))
   var sizes = List<Vec2>()
   for rank, (subject, figure) in sketches {
     sizes.push(size_of(picture.painter, subject, figure.bounds().size(), rank))
