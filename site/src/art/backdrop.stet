@@ -16,7 +16,7 @@ fn strip(colour: Colour, level: F32, relief: F32) -> Strip { Strip { colour, lev
 
 // The strips run from far to near. What's imagined comes from the remark that was made.
 table strips(land: Land, is_imagined: Bool) -> List<Strip> {
-  :town      | false => [strip(:lilac, 66, 14), strip(:lime, 73, 5), strip(:grey, 81, 0)]
+  :town      | false => [strip(:lilac, 66, 14), strip(:lime, 73, 5), strip(:sand, 81, 0)]
   :farms     | false => [strip(:green, 62, 20), strip(:yellow, 73, 12), strip(:lime, 82, 4)]
   :river     | false => [strip(:green, 62, 16), strip(:blue, 67, 3), strip(:lime, 84, 4)]
   :coast     | false => [strip(:blue, 55, 0), strip(:teal, 69, 5), strip(:sand, 84, 5)]

@@ -11,7 +11,7 @@ const longest_zigzag = 8
 
 pub fn draw(edit hand: Hand, figure: Figure) {
   width = (figure.bounds().size().length() * 0.013 + 0.65).clamp(1, 2.1)
-  for part in hand.freehand(figure, 0.032).parts {
+  for part in hand.freehand(figure, 0.042).parts {
     match part.role {
       :line => rub(edit hand, :detail, part.colour, part.points, width, 1)
       :marking => fill(edit hand, part.colour, part.points)
@@ -99,7 +99,7 @@ fn can_continue(zigzag: [Vec2], from: Vec2, to: Vec2) -> Bool {
   zigzag.size < longest_zigzag and (zigzag[zigzag.size - 1] - near_end).length() < 11
 }
 
-fn rub(edit hand: Hand, stage: Stage, colour: Colour, path: [Vec2], width: F32, pressure: F32) {
+pub fn rub(edit hand: Hand, stage: Stage, colour: Colour, path: [Vec2], width: F32, pressure: F32) {
   points = hand.wobbled(path, min(width * 0.4, 0.8))
   hand.add(stage, Stroke { medium: :wax, points, colour: colour.crayon, width, pressure })
 }

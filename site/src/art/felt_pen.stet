@@ -125,7 +125,7 @@ fn colour_in(
   }
 }
 
-fn ink(edit hand: Hand, stage: Stage, colour: Colour, path: [Vec2], width: F32, pressure: F32) {
+pub fn ink(edit hand: Hand, stage: Stage, colour: Colour, path: [Vec2], width: F32, pressure: F32) {
   points = hand.wobbled(path, 0.35)
   hand.add(stage, Stroke { medium: :felt, points, colour: colour.pen, width, pressure })
 }

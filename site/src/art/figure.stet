@@ -88,6 +88,8 @@ fn trace_shape(shape: Str, numbers: [F32]) -> (Role, List<List<Vec2>>)? {
     ("curve", _) => (:line, [smoothed(try points_of(numbers))])
     ("sticks", _) => (:line, try pairs_of(numbers))
     ("limb", [from, to, ..]) => (:body, [tube(smoothed(try points_of(numbers[2..])), from, to)])
+    ("ribbon", [width, ..]) =>
+      (:marking, [tube(smoothed(try points_of(numbers[1..])), width, width)])
     ("bars", [width, ..]) => (:body, try bars(numbers[1..], width))
     ("stripes", [width, ..]) => (:marking, try bars(numbers[1..], width))
     ("dots", [radius, ..]) => (:marking, try circles(numbers[1..], radius))

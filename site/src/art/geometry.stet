@@ -28,6 +28,13 @@ pub fn Rect.union(self, other: Rect) -> Rect {
   Rect { low: @low.min(other.low), high: @high.max(other.high) }
 }
 
+pub fn Rect.overlaps(self, other: Rect) -> Bool {
+  @low.x < other.high.x
+    and other.low.x < @high.x
+    and @low.y < other.high.y
+    and other.low.y < @high.y
+}
+
 pub fn Rect.has(self, point: Vec2) -> Bool {
   @low.x <= point.x < @high.x and @low.y <= point.y < @high.y
 }

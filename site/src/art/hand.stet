@@ -49,7 +49,8 @@ pub fn Hand.wobbled(edit self, path: [Vec2], reach: F32) -> List<Vec2> {
 // The whole figure is bent together, by a share of its size, so it's lopsided but still joined up.
 pub fn Hand.freehand(edit self, figure: Figure, error: F32) -> Figure {
   (offset, size) = (@near(Vec2.zero(), 100), figure.bounds().size().length())
-  figure.warped(point => point + drift(point * (3.5 / size) + offset) * (size * error))
+  bent = figure.warped(point => point + drift(point * (3.5 / size) + offset) * (size * error))
+  bent.fitted(figure.bounds())
 }
 
 // A direction that varies smoothly from place to place, with each part from -1 to 1.
@@ -65,6 +66,15 @@ pub fn Hand.draw(edit self, figure: Figure) {
     :nora => watercolour.draw(edit self, figure)
     :theo => felt_pen.draw(edit self, figure)
     :pip => crayon.draw(edit self, figure)
+  }
+}
+
+// Makes one line of a letter that's `height` high.
+pub fn Hand.write(edit self, colour: Colour, path: [Vec2], height: F32) {
+  match @child {
+    :nora => watercolour.dab(edit self, colour, path, height * 0.15, 1.2)
+    :theo => felt_pen.ink(edit self, :detail, colour, path, height * 0.09 + 0.45, 1)
+    :pip => crayon.rub(edit self, :detail, colour, path, height * 0.14 + 0.3, 1.05)
   }
 }
 

@@ -20,7 +20,7 @@ pub fn arrange(picture: Picture) -> List<Placed> {
     picture.subjects.map(subject => (subject, sketchbook.figure_of(subject.thing, picture.painter)))
   var sizes = List<Vec2>()
   for rank, (subject, figure) in sketches {
-    sizes.push(size_of(picture.painter, subject, figure.bounds().size(), rank))
+    sizes.push(size_of(picture, subject, figure.bounds().size(), rank))
   }
 
   // Pip doesn't mind if things bump into each other.
@@ -46,18 +46,20 @@ fn is_enormous(child: Child, subject: Subject) -> Bool {
 }
 
 // An enormous animal reaches from the grass to the sky, however much that fattens it.
-fn size_of(child: Child, subject: Subject, natural: Vec2, rank: Int) -> Vec2 {
-  if is_enormous(child, subject) {
-    return vec2(min(natural.x / natural.y * enormous_height * 1.15, room - 8), enormous_height)
+fn size_of(picture: Picture, subject: Subject, natural: Vec2, rank: Int) -> Vec2 {
+  if is_enormous(picture.painter, subject) {
+    widest = room * (if picture.subjects.size == 1 { 0.94 } else { 0.7 })
+    return vec2(min(natural.x / natural.y * enormous_height * 1.15, widest), enormous_height)
   }
 
-  limit = size_limit(rank, subject.thing.kind == child.interest)
+  is_of_interest = subject.thing.kind == picture.painter.interest or picture.subjects.size == 1
+  limit = size_limit(rank, is_of_interest)
   natural * min(limit.x / natural.x, limit.y / natural.y)
 }
 
 table size_limit(rank: Int, is_of_interest: Bool) -> Vec2 {
   0 | true  => vec2(98, 79)
-  0 | false => vec2(78, 64)
+  0 | false => vec2(84, 70)
   _ | true  => vec2(62, 58)
   _ | false => vec2(44, 38)
 }

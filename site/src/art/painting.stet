@@ -1,15 +1,24 @@
 // Turns a picture into the strokes that make it.
+import ../rules/children { Child }
 import ../rules/picture { Picture }
 import ./backdrop
+import ./colours { Colour }
 import ./felt_pen
+import ./geometry { rect }
 import ./hand { Hand }
 import ./layout { Placed }
+import ./lettering
+import ./paper
+import ./scenery
 import ./stroke { Stroke }
 
 pub fn strokes_of(picture: Picture) -> List<Stroke> {
   var hand = Hand(picture.painter, picture.number)
+  subjects = layout.arrange(picture)
   backdrop.paint(edit hand, picture)
-  draw_subjects(edit hand, layout.arrange(picture))
+  scenery.scatter(edit hand, picture, subjects.map(placed => placed.frame))
+  draw_subjects(edit hand, subjects)
+  write_captions(edit hand, subjects)
   var strokes = hand.strokes
 
   // The child in the middle has to wait to be told.
@@ -28,5 +37,32 @@ fn draw_subjects(edit hand: Hand, subjects: [Placed]) {
     if hand.child == :theo and placed.subject.thing.kind == :machine {
       felt_pen.add_speed_lines(edit hand, placed.frame, placed.is_mirrored)
     }
+  }
+}
+
+// The height and the colour of a child's captions.
+table caption_style(child: Child) -> (F32, Colour) {
+  :nora => (5, :slate)
+  :theo => (6, :black)
+  :pip  => (7.5, :purple)
+}
+
+// A caption goes under its subject. If there are two, each keeps to its own half of the margin.
+fn write_captions(edit hand: Hand, subjects: [Placed]) {
+  (height, colour) = caption_style(hand.child)
+  share =
+    paper.panel_width / F32(max(subjects.count(placed => placed.subject.caption is not none), 1))
+  for rank, placed in subjects {
+    word = placed.subject.caption else continue
+    width = min(lettering.width_of(word.spelling, height), share - 9)
+    from = if placed.is_mirrored { paper.panel_width - share } else { 0 }
+    x = (placed.frame.centre().x - width / 2).clamp(from + 4, from + share - 4 - width)
+    hand.begin(rank)
+    lettering.write(
+      edit hand,
+      word.spelling,
+      rect(x, paper.caption_line - height / 2, width, height),
+      colour,
+    )
   }
 }

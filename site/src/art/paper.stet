@@ -15,6 +15,7 @@ pub const overlap: F32 = 8
 pub const ground_line: F32 = 88
 pub const picture_top: F32 = 3
 pub const picture_bottom: F32 = 92
+pub const caption_line: F32 = 99
 
 // All that a panel's strokes can reach, measured from its own corner.
 pub const panel_reach: Rect = rect(-overlap, 0, panel_width + 2 * overlap, band_height)

@@ -14,6 +14,7 @@ const mountains: Str = embed "figures/mountains.txt"
 const stops: Str = embed "figures/stops.txt"
 const scenery: Str = embed "figures/scenery.txt"
 const portraits: Str = embed "figures/portraits.txt"
+const alphabet: Str = embed "figures/alphabet.txt"
 
 const figures = read_all([
   everyday,
@@ -29,6 +30,8 @@ const figures = read_all([
   portraits,
 ])
 
+const letters = read_all([alphabet])
+
 pub type Mood = content | shouting | cross | sleepy | asleep
 
 fn read_all(books: [Str]) -> Map<Text, Figure> {
@@ -42,3 +45,5 @@ pub fn figure_of(thing: Thing, painter: Child) -> Figure {
 pub fn portrait(child: Child, mood: Mood) -> Figure {
   Figure { parts: figures[child.name].parts + figures[mood.name].parts }
 }
+
+pub fn letter(name: Str) -> Figure { letters[name] }

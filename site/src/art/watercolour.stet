@@ -22,7 +22,7 @@ pub fn draw(edit hand: Hand, figure: Figure) {
 
 fn paint_shape(edit hand: Hand, part: Part) {
   wash(edit hand, part.colour, part.points)
-  pencil(edit hand, closed(part.points), 0.75)
+  pencil(edit hand, closed(part.points), if part.role == :leaves { 0.3 } else { 0.62 })
   bounds = Rect.around(part.points)
   match part.role {
     :wall => paint_courses(edit hand, part, 0.4)
@@ -132,7 +132,7 @@ fn glaze(edit hand: Hand, colour: Colour, outline: [Vec2], pressure: F32) {
   hand.add(:colouring, Stroke { medium: :glaze, points: outline, colour: colour.paint, pressure })
 }
 
-fn dab(edit hand: Hand, colour: Colour, path: [Vec2], width: F32, pressure: F32) {
+pub fn dab(edit hand: Hand, colour: Colour, path: [Vec2], width: F32, pressure: F32) {
   points = hand.wobbled(path, 0.3)
   hand.add(:detail, Stroke { medium: :brush, points, colour: colour.paint, width, pressure })
 }

@@ -72,8 +72,11 @@ pub fn calls(
 
   // The middle band has room for two things, so small talk gives way to a grown-up.
   is_chatty = prompt is none and number % 3 != route.crane_stretch
-  if call_from(seating.left, stretch.left, number, is_chatty) is some(call) { said.push(call) }
-  if call_from(seating.right, stretch.right, number, is_chatty) is some(call) { said.push(call) }
+  left = call_from(seating.left, stretch.left, number, is_chatty)
+  right = call_from(seating.right, stretch.right, number, is_chatty)
+  (loudest, other) = if stretch.left.landmark is none { (right, left) } else { (left, right) }
+  if loudest is some(call) { said.push(call) }
+  if other is some(call) { said.push(call) }
   if prompt is some(word) {
     said.push(Call { speaker: :front_seat, phrase: :sight(Sight { word }) })
   }

@@ -12,6 +12,7 @@ doesn't matter, since each is scaled to fit its place.
 | `line`, `curve` | points | A thin line, straight or smoothed. |
 | `sticks` | pairs of points | Several thin lines. |
 | `limb` | two widths, then points | A curved, tapering tube. |
+| `ribbon` | a width, then points | A curved tube with no edge. |
 | `bars`, `stripes` | a width, then pairs of points | Straight tubes, with and without an edge. |
 | `balls`, `dots` | a radius, then centres | Discs, with and without an edge. |
 | `eyes`, `wheels` | a radius, then centres | Each child has their own way with these. |

@@ -60,10 +60,10 @@ rain_cloud
   puff slate 40 34 40 16
 
 rainbow
-  limb red 6 6  0 0  14 32  50 48  86 32  100 0
-  limb yellow 6 6  6 0  19 28  50 42  81 28  94 0
-  limb green 6 6  12 0  24 24  50 36  76 24  88 0
-  limb purple 6 6  18 0  29 20  50 30  71 20  82 0
+  ribbon red 6.5  0 0  14 32  50 48  86 32  100 0
+  ribbon yellow 6.5  6 0  19 28  50 42  81 28  94 0
+  ribbon green 6.5  12 0  24 24  50 36  76 24  88 0
+  ribbon purple 6.5  18 0  29 20  50 30  71 20  82 0
 
 sun
   rays orange 30 30 22 32

@@ -1,0 +1,89 @@
+// The small things that are scattered over a picture's sky and land. At a window they're clouds and
+// trees. In the middle they're whatever the last remark sounded like.
+import shading { Vec2, vec2 }
+import ../rules/picture { Picture }
+import ../rules/things { Thing }
+import ../rules/words { Land, Sky }
+import ./geometry { Rect }
+import ./hand { Hand }
+import ./paper
+import ./sketchbook
+
+// Scenery is added after the subjects, and before the background.
+const place_in_order = 5
+const tries = 12
+
+pub table on_land(land: Land, is_imagined: Bool) -> List<Thing> {
+  :town      | false => [:street_lamp, :tree, :tree]
+  :farms     | false => [:tree, :haystack, :tree]
+  :river     | false => [:reeds, :sail, :reeds]
+  :coast     | false => [:sail, :sail]
+  :forest    | false => [:tree, :tree, :fir, :tree, :tree]
+  :mountains | false => [:fir, :fir, :fir]
+  :town      | true  => [:toy_blocks, :toy_blocks, :toy_blocks]
+  :farms     | true  => [:patch, :patch, :patch]
+  :river     | true  => [:bed, :bed]
+  :coast     | true  => [:waving_hand, :waving_hand, :waving_hand]
+  :forest    | true  => [:sandcastle, :sandcastle]
+  :mountains | true  => [:foot, :foot, :foot]
+}
+
+pub table in_sky(sky: Sky, is_imagined: Bool) -> List<Thing> {
+  :woolly   | false => [:cloud, :cloud]
+  :mackerel | false => [:rooks, :cloud]
+  :rain     | false => [:rain_cloud, :rain_cloud, :rain_cloud]
+  :rainbow  | false => [:rainbow, :cloud]
+  :sunset   | false => [:sun, :rooks]
+  :dusk     | false => [:rooks, :star]
+  :night    | false => [:moon, :star, :star, :star, :star]
+  :woolly   | true  => [:sheep, :sheep]
+  :mackerel | true  => [:fish, :fish, :fish]
+  :rain     | true  => [:cat, :dog, :cat]
+  :rainbow  | true  => [:bow, :bow, :bow, :bow]
+  :sunset   | true  => [:flame, :flame, :flame, :flame]
+  :dusk     | true  => [:duck, :duck, :duck]
+  :night    | true  => [:milk_bottle, :milk_bottle, :milk_bottle, :milk_bottle]
+}
+
+table longest_side(thing: Thing) -> F32 {
+  :star    => 9
+  :moon or :bow or :patch or :milk_bottle or :rooks => 16
+  :tree or :fir or :cloud or :rain_cloud or :street_lamp or :bed or :foot => 30
+  :rainbow => 46
+  else     => 22
+}
+
+// Each thing goes in a gap, and is left out if the child can't find one.
+pub fn scatter(edit hand: Hand, picture: Picture, take taken: List<Rect>) {
+  is_imagined = picture.source == :hearsay
+  above = picture.sky.map(sky => in_sky(sky, is_imagined)) else []
+  below = picture.land.map(land => on_land(land, is_imagined)) else []
+  hand.begin(place_in_order)
+  for i, thing in above + below {
+    figure = sketchbook.figure_of(thing, hand.child)
+    size = size_of(edit hand, thing, figure.bounds().size())
+    frame = find_gap(edit hand, size, i < above.size, taken) else continue
+    is_mirrored = hand.between(0, 1) < 0.5
+    hand.draw(figure.fitted(frame, is_mirrored))
+    taken.push(frame)
+  }
+}
+
+fn size_of(edit hand: Hand, thing: Thing, natural: Vec2) -> Vec2 {
+  fondness: F32 = if hand.child == :pip and thing.kind == :animal { 1.7 } else { 1 }
+  natural * (longest_side(thing) * fondness * hand.between(0.8, 1.1) / max(natural.x, natural.y))
+}
+
+fn find_gap(edit hand: Hand, size: Vec2, is_in_sky: Bool, taken: [Rect]) -> Rect? {
+  for _ in 0..tries {
+    x = hand.between(4, paper.panel_width - 4 - size.x)
+    y = if is_in_sky { hand.between(5, 22) } else { hand.between(74, 84) - size.y }
+    frame = geometry.rect(x, y, size.x, size.y)
+
+    // Its edges may go behind something else, so long as its middle shows.
+    middle = Rect { low: frame.at(0.2, 0.2), high: frame.at(0.8, 0.6) }
+    if not taken.any(other => other.overlaps(middle)) { return frame }
+  }
+
+  none
+}
