@@ -54,7 +54,7 @@ pub fn Hand.freehand(edit self, figure: Figure, error: F32) -> Figure {
 }
 
 // A direction that varies smoothly from place to place, with each part from -1 to 1.
-fn drift(at: Vec2) -> Vec2 { vec2(noise(at), noise(at + 37.3)) * 2 - 1 }
+pub fn drift(at: Vec2) -> Vec2 { vec2(noise(at), noise(at + 37.3)) * 2 - 1 }
 
 // Keeps what's behind out of an outline, as if it had been painted round.
 pub fn Hand.reserve(edit self, outline: [Vec2]) {

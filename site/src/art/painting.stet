@@ -10,6 +10,7 @@ import ./layout { Placed }
 import ./lettering
 import ./paper
 import ./scenery
+import ./sleep
 import ./stroke { Stroke }
 
 pub fn strokes_of(picture: Picture) -> List<Stroke> {
@@ -23,6 +24,7 @@ pub fn strokes_of(picture: Picture) -> List<Stroke> {
 
   // The child in the middle has to wait to be told.
   stroke.schedule(edit strokes, if picture.source == :hearsay { 0.1 } else { 0.01 }, 0.98)
+  sleep.tire(edit strokes, picture.painter, picture.painter.drowsiness(picture.number))
   strokes
 }
 
