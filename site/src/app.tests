@@ -1,16 +1,60 @@
-import test_tabs { css, open_blank_tab, wait }
+import test_tabs { BrowserTab, open_tab, wait }
+import ./looking { Hue, hue_near, open_world, redraw }
 
 with test_tabs
 
-test "each band has a sky, with clear paper below its picture" {
-  set_time_limit(2m)
-  tab = open_blank_tab()
-  tab.add_gpu()
-  tab.resize(400, 315)
-  tab.visit("/")
-  wait(50ms)
-  for top in [0.0, 105.0, 210.0] {
-    expect [8.0, 9.0, 10.0, 11.0].any(y => tab.color_at(css("canvas"), 70.0, top + y).r < 200)
-    expect tab.color_at(css("canvas"), 150.0, top + 100.0).r > 235
-  }
+// The page opens on the second stretch, and the paper moves 150 units in 8 seconds. So after about
+// 8 seconds the first panel begins 450 units left of the roll, and the second 300.
+fn first_two_panels() -> BrowserTab {
+  tab = open_world()
+  wait(7s)
+  redraw(tab)
+  tab
+}
+
+test "a shout of crane puts a building site in one band and a gigantic bird in the next" {
+  set_time_limit(3m)
+  tab = first_two_panels()
+  jib = looking.colours_near(tab, -230.0, 233.0).map(looking.hue_of)
+  expect jib.has(:yellow) and jib.has(:dark)      // Theo's jib and its struts
+  expect hue_near(tab, -228.0, 280.0) == :red     // His bricks
+  expect hue_near(tab, -245.0, 140.0) == :blue    // Pip's wing
+  expect hue_near(tab, -252.0, 14.0) == :red      // The roof of Nora's shop
+  expect hue_near(tab, -440.0, 12.0) == :blue     // Her sky
+  expect hue_near(tab, -300.0, 76.0) == :green    // Her grass, across the join of two panels
+  expect hue_near(tab, -228.0, 204.0) == :purple  // Pip's caption
+  for y in [50.0, 155.0, 260.0] { expect hue_near(tab, -30.0, y) == :blank }
+}
+
+// Nora wears a green-blue cardigan, Pip a yellow shirt and Theo a red one.
+fn shirts(tab: BrowserTab) -> List<Hue> { [84.0, 189.0, 294.0].map(y => hue_near(tab, 39.0, y)) }
+
+test "the children sit on the back seat, and the middle one has no window" {
+  set_time_limit(3m)
+  tab = open_world()
+  redraw(tab)
+  expect shirts(tab) == [:green, :yellow, :red]
+  expect [14.0, 119.0, 224.0].map(y => hue_near(tab, 26.0, y)) == [:blue, :red, :blue]
+}
+
+test "strokes appear as time passes" {
+  set_time_limit(3m)
+  tab = open_world()
+  redraw(tab, frames: 1)
+  expect hue_near(tab, -108.0, 140.0) == :blank
+  tab.set_frame_rate(2)
+  wait(4s)
+  expect hue_near(tab, -183.0, 140.0) == :blue
+}
+
+test "the painting comes back after the GPU is lost" {
+  set_time_limit(3m)
+  tab = first_two_panels()
+  tab.lose_gpu(missing_for: 1s)
+  wait(2750ms)
+  expect hue_near(tab, -260.0, 14.0) == :red
+}
+
+test "a browser with no GPU is told so" {
+  expect open_tab("/").is_visible("This page needs a browser that has WebGPU.")
 }

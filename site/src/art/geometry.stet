@@ -1,7 +1,7 @@
 // Rectangles and paths on the paper, where y runs down. A path is a list of points, and an outline
 // is a path whose last point joins its first.
 import math { pi, tau }
-import shading { Vec2, direction, mix, vec2 }
+import shading { Quad, Vec2, direction, mix, vec2 }
 
 pub data Rect { low: Vec2, high: Vec2 }
 
@@ -23,6 +23,17 @@ pub fn Rect.moved(self, offset: Vec2) -> Rect { Rect { low: @low + offset, high:
 // The point that's these fractions of the way across and down.
 pub fn Rect.at(self, across: F32, down: F32) -> Vec2 { @low + @size() * vec2(across, down) }
 pub fn Rect.corners(self) -> List<Vec2> { [@low, @at(1, 0), @high, @at(0, 1)] }
+
+pub fn Rect.quad(self) -> Quad {
+  Quad { center: @centre(), across: vec2(@size().x / 2, 0), down: vec2(0, @size().y / 2) }
+}
+
+// This is 0 for a point that's inside.
+pub fn Rect.distance_to(self, point: Vec2) -> F32 { (point - point.max(@low).min(@high)).length() }
+
+pub fn Rect.intersection(self, other: Rect) -> Rect {
+  Rect { low: @low.max(other.low), high: @high.min(other.high) }
+}
 
 pub fn Rect.union(self, other: Rect) -> Rect {
   Rect { low: @low.min(other.low), high: @high.max(other.high) }

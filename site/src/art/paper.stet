@@ -8,6 +8,9 @@ pub const panel_width: F32 = 150
 pub const band_height: F32 = 105
 pub const sheet_height: F32 = 3 * band_height
 
+// The title takes up this much, to the left of the first panel.
+pub const cover_width: F32 = 200
+
 // Skies and fields run this far into the panels on each side, so that no join shows.
 pub const overlap: F32 = 8
 

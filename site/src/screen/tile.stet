@@ -2,16 +2,17 @@
 // has to redraw the part where a stroke has moved.
 import gpu
 import graphics as g
-import shading { Camera2d, Quad, Rgb, Vec2, Vec3, exp, ln, srgb, transparent, vec2 }
+import shading { Camera2d, Quad, Rgb, Vec2, Vec3, direction, exp, ln, srgb, transparent, vec2 }
 import ../art/geometry { Rect }
 import ../art/stroke { Stroke }
+import ./framing { Run }
 import ./pigment { Mark, Spot }
 
 // `area` is what the texture covers, in the strokes' own units, and `corner` is where their origin
 // lies on the sheet. `time` is how far the painting in the texture has got.
 pub type Tile {
-  pub readonly strokes: List<Stroke>,
-  pub readonly area: Rect,
+  strokes: List<Stroke>,
+  area: Rect,
   corner: Vec2,
   marks: gpu.Buffer<Mark>,
   points: gpu.Buffer<Vec3>,
@@ -126,14 +127,35 @@ fn Tile.area_painted_by(self, time: F32) -> Rect? {
   changed
 }
 
-// Tints whatever has been drawn in the quad, which should be paper.
-pub fn Tile.show(self, edit pass: g.RenderPass, quad: Quad) {
+// Tints a run of blank paper with as much of the picture as lies on it.
+pub fn Tile.show(self, edit pass: g.RenderPass, run: Run) {
+  whole = @area.moved(@corner)
+  if not run.part.overlaps(whole) { return }
+  shown = gpu.Buffer.of([whole.intersection(run.part).moved(run.offset)])
+  (origin, size) = (whole.low + run.offset, whole.size())
+  pass.draw_quads(
+    shown,
+    :multiply,
+    area => area.quad(),
+    (pixel, _) => @tint((pixel.position_2d() - origin) / size).opaque(),
+  )
+}
+
+// Shows the picture on its own paper, cut out with a narrow border.
+pub fn Tile.show_cut_out(self, edit pass: g.RenderPass, quad: Quad, paper: Rgb) {
   pass.draw_quads(
     gpu.Buffer.of([quad]),
-    :multiply,
+    :alpha,
     place => place,
     (pixel, _) => {
-      @texture.sample(pixel.uv).rgb().map(density => exp(-density)).opaque()
+      var cover = @texture.sample(pixel.uv).a
+      for turn in 0..10 {
+        cover += @texture.sample(pixel.uv + direction(F32(turn) * 0.628) * 0.022).a
+      }
+
+      (paper * @tint(pixel.uv)).with_alpha(min(cover, 1))
     },
   )
 }
+
+fn Tile.tint(self, uv: Vec2) -> Rgb { @texture.sample(uv).rgb().map(density => exp(-density)) }

@@ -1,0 +1,61 @@
+// Helpers for tests that look at the picture. They work out where things should be from the
+// paper's measurements, written out here, and not from the code that draws it.
+import test_tabs { BrowserTab, TestColor, css, open_blank_tab, wait }
+
+pub fn open_world(address: Str = "/") -> BrowserTab {
+  tab = open_blank_tab()
+  tab.add_gpu()
+  tab.resize(900, 520)
+  tab.set_frame_rate(4)
+  tab.set_gpu_drawing(false)
+  tab.visit(address)
+  wait(500ms)
+  tab
+}
+
+// Drawing in software is slow, so it's off between looks. Whatever was painted meanwhile is missing
+// from the page's textures, and a change of size has it paint them afresh.
+pub fn redraw(tab: BrowserTab, frames: Int = 2) {
+  tab.set_gpu_drawing(false)
+  tab.resize(900, 400)
+  wait(250ms)
+  tab.set_gpu_drawing(true)
+  tab.resize(900, 520)
+  wait(250ms * frames)
+}
+
+// The canvas's pixel for a place that's `x` units right of the roll, and `y` down the sheet.
+pub fn pixel_at(tab: BrowserTab, x: F64, y: F64) -> (F64, F64) {
+  canvas = tab.bounding_box(css("canvas"))
+  scale = canvas.height / 327.0
+  (canvas.width + (x - 97.0) * scale, (y + 6.0) * scale)
+}
+
+// The colours at nine spots round a place, since a crayon leaves gaps.
+pub fn colours_near(tab: BrowserTab, x: F64, y: F64) -> List<TestColor> {
+  (across, down) = pixel_at(tab, x, y)
+  List.filled_by(
+    9,
+    i => tab.color_at(css("canvas"), across + F64(i % 3 - 1) * 3.0, down + F64(i / 3 - 1) * 3.0),
+  )
+}
+
+pub type Hue = blank | dark | red | yellow | green | blue | purple
+
+pub fn hue_of(colour: TestColor) -> Hue {
+  (r, g, b) = (colour.r, colour.g, colour.b)
+  if min(r, min(g, b)) > 225 { return :blank }
+  if max(r, max(g, b)) < 110 { return :dark }
+  if b >= r and b >= g {
+    return if r > g + 15 { :purple } else { :blue }
+  }
+
+  if g >= r { return :green }
+  if r - g > g - b { :red } else { :yellow }
+}
+
+// The commonest hue near a place. It's blank only if every spot is.
+pub fn hue_near(tab: BrowserTab, x: F64, y: F64) -> Hue {
+  hues = colours_near(tab, x, y).map(hue_of).filter(hue => hue != :blank)
+  hues.max_by(hue => hues.count(other => other == hue)) else :blank
+}

@@ -1,0 +1,63 @@
+// The canvas, and the loop that moves the journey on and draws it.
+import browser
+import gpu
+import graphics
+import ../screen/framing { Framing, unrolled }
+import ../screen/scene { Scene }
+import ./trip
+
+// A hidden tab gets no frames, so the time that one frame can pass is limited.
+const longest_frame_ms = 500
+
+var screen: HTMLCanvasElement? = none
+var has_gpu: Bool? = none
+
+// A browser may take its GPU away, as after a long sleep, and then have none for a while.
+task find_gpu {
+  loop {
+    @has_gpu = await gpu.start()
+    if @has_gpu == true {
+      await gpu.lost()
+      @has_gpu = none
+    }
+
+    await sleep(2s)
+  }
+}
+
+task play {
+  run while @has_gpu == true and @screen is some(canvas)
+
+  var scene = Scene(1)
+  var last_frame = (await Window.next_frame()).round()
+  loop {
+    now = (await Window.next_frame()).round()
+    milliseconds = (now - last_frame).to_int_clamped(0, longest_frame_ms)
+    last_frame = now
+    trip.pass_time(milliseconds)
+    show(edit scene, canvas, F32(milliseconds) / 1000)
+  }
+}
+
+fn show(edit scene: Scene, canvas: HTMLCanvasElement, seconds: F32) {
+  graphics.resize_to_display(canvas)
+  height = F32(max(canvas.height, 1))
+  framing = Framing.in_car(F32(max(canvas.width, 1)) / height, unrolled(trip.today.distance()))
+  pixels_per_unit = height / framing.size.y
+  if pixels_per_unit != scene.pixels_per_unit { scene = Scene(pixels_per_unit) }
+  scene.update(trip.today, framing, child => trip.mood_of(child), seconds)
+  scene.draw(canvas, framing, trip.today.distance())
+}
+
+pub view Stage() {
+  <div class="stage">
+    <canvas
+      role="img"
+      aria-label="A long painting in three bands, one for each place on the back seat of a car."
+      on.mount={@screen = element}
+    ></canvas>
+    if @has_gpu == false {
+      <p class="card notice">"This page needs a browser that has WebGPU."</p>
+    }
+  </div>
+}

@@ -1,0 +1,48 @@
+// Which parts of the sheet are on the screen, and where. Everything is in the paper's units.
+import shading { Vec2, vec2 }
+import ../art/geometry { Rect, rect }
+import ../art/paper { band_height, panel_width, sheet_height }
+import ../rules/seating { Seat }
+
+const car_width: F32 = 84
+pub const roll_width: F32 = 13
+const margin: F32 = 6
+
+// The panel that's being painted has to stay in view as it moves along by its own width.
+const least_width: F32 = 2 * panel_width + roll_width + car_width
+
+// A part of the sheet, and what to add to a place on it to get a place on the screen.
+pub data Run { part: Rect, offset: Vec2 }
+
+pub data Framing { size: Vec2, runs: List<Run>, car: Rect? }
+
+// How much paper has come off the roll when the car has driven this many stretches.
+pub fn unrolled(distance: F32) -> F32 { (distance + 1) * panel_width }
+
+// The back seat is on the right, and `edge` is the place on the sheet that's just leaving the roll.
+pub fn Framing.in_car(aspect: F32, edge: F32) -> Framing {
+  size = size_to_hold(vec2(least_width, sheet_height + 2 * margin), aspect)
+  car = rect(size.x - car_width, (size.y - sheet_height) / 2, car_width, sheet_height)
+  shown = car.low.x - roll_width
+  part = Rect {
+    low: vec2(max(edge - shown, -paper.cover_width), 0),
+    high: vec2(edge + roll_width / 2, sheet_height),
+  }
+
+  Framing { size, runs: [Run { part, offset: vec2(shown - edge, car.low.y) }], car }
+}
+
+fn size_to_hold(content: Vec2, aspect: F32) -> Vec2 {
+  vec2(aspect, 1) * max(content.y, content.x / aspect)
+}
+
+pub fn Framing.shows(self, area: Rect) -> Bool { @runs.any(run => run.part.overlaps(area)) }
+
+// The place on the sheet that's under a place on the screen.
+pub fn Framing.on_sheet(self, at: Vec2) -> Vec2? {
+  at - (try @runs.first_where(run => run.part.has(at - run.offset))).offset
+}
+
+pub fn seat_area(car: Rect, seat: Seat) -> Rect {
+  rect(car.low.x, car.low.y + F32(Int(seat)) * band_height, car_width, band_height)
+}

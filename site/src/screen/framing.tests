@@ -1,0 +1,14 @@
+test "the panel that's being painted is wholly in view, on a phone or a wide screen" {
+  aspect = F32(each(0.45, 1.0, 2.4))
+  framing = Framing.in_car(aspect, unrolled(F32(each(5.0, 5.99))))
+  run = framing.runs[0]
+  for corner in rect(751, 1, 148, 313).corners() {
+    expect Rect { low: Vec2.zero(), high: framing.size }.has(corner + run.offset)
+    expect framing.on_sheet(corner + run.offset) is some(found) and (found - corner).length() < 0.01
+  }
+}
+
+test "there's no paper under the children" {
+  framing = Framing.in_car(2, 900)
+  expect framing.on_sheet(framing.size * vec2(0.95, 0.5)) is none
+}

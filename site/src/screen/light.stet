@@ -1,0 +1,37 @@
+// The light of the day. Each part of the sheet keeps the light that it was painted by, so scrolling
+// back from the evening finds the morning again.
+import shading { Rgb, Vec2, rgb, sin, smoothstep, srgb, white }
+
+const golden = rgb(1, 0.86, 0.66)
+const twilight = rgb(0.74, 0.58, 0.66)
+const moonlit = rgb(0.33, 0.36, 0.58)
+const sodium = rgb(0.55, 0.36, 0.02)
+
+const day_sky = srgb(0x9fd4f2)
+const evening_sky = srgb(0xffa877)
+const night_sky = srgb(0x2a3070)
+
+// `distance` is in stretches from home.
+pub fn daylight(distance: F32) -> Rgb {
+  white
+    .mix(golden, smoothstep(31, 36, distance))
+    .mix(twilight, smoothstep(36, 40.5, distance))
+    .mix(moonlit, darkness(distance))
+}
+
+pub fn sky(distance: F32) -> Rgb {
+  day_sky
+    .mix(evening_sky, smoothstep(32, 35, distance))
+    .mix(night_sky, smoothstep(37, 42, distance))
+}
+
+// After dark, the light of each street lamp sweeps back through the car.
+pub fn lamplight(at: Vec2, distance: F32, car_distance: F32) -> Rgb {
+  sodium
+    * (smoothstep(0, 1, sin(at.x * 0.011 + at.y * 0.004 + car_distance * 9)) * darkness(distance))
+}
+
+fn darkness(distance: F32) -> F32 { smoothstep(40, 44.5, distance) }
+
+expect daylight(10) == white
+expect daylight(36).r > daylight(36).b and daylight(46).r < daylight(46).b

@@ -1,0 +1,38 @@
+// Everything that's drawn on the canvas.
+import browser
+import graphics as g
+import shading { Camera2d, Vec2, srgb }
+import ../art/sketchbook { Mood }
+import ../rules/children { Child }
+import ../rules/journey { Journey }
+import ./back_seat { BackSeat }
+import ./framing { Framing }
+import ./sheet { Sheet }
+
+const footwell = srgb(0x2b2225)
+
+pub type Scene { pub readonly pixels_per_unit: F32, sheet: Sheet, back_seat: BackSeat }
+
+// A scene's textures are made for one scale, so another scale needs another scene.
+pub fn Scene.new(pixels_per_unit: F32) -> Scene {
+  Scene { pixels_per_unit, sheet: Sheet(pixels_per_unit), back_seat: BackSeat(pixels_per_unit) }
+}
+
+pub fn Scene.update(
+  edit self,
+  journey: Journey,
+  framing: Framing,
+  mood_of: fn(Child) -> Mood,
+  seconds: F32,
+) {
+  @sheet.update(journey, framing)
+  @back_seat.update(journey.seating, mood_of, seconds)
+}
+
+pub fn Scene.draw(self, canvas: HTMLCanvasElement, framing: Framing, distance: F32) {
+  g.Frame.new(canvas).render_to_screen(footwell, (edit pass) => {
+    pass.camera = Camera2d { top_left: Vec2.zero(), size: framing.size }
+    @sheet.draw(edit pass, framing, distance)
+    if framing.car is some(car) { @back_seat.draw(edit pass, car, distance) }
+  })
+}
