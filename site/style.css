@@ -13,3 +13,7 @@ main { display: flex; flex-direction: column; height: 100dvh; color: var(--ink);
 .stage { position: relative; flex: 1; min-height: 0; overflow: hidden; background: #2b2225; container-type: size; }
 .stage canvas { position: absolute; inset: 0; width: 100%; height: 100%; touch-action: none; }
 .notice { position: absolute; top: 40%; left: 50%; translate: -50%; }
+
+.nora { --voice: #2c6b6a; }
+.theo { --voice: #b8261f; }
+.pip { --voice: #7230a3; }

@@ -1,4 +1,4 @@
-import test_tabs { BrowserTab, open_tab, wait }
+import test_tabs { BrowserTab, css, open_tab, wait }
 import ./looking { Hue, hue_near, open_world, redraw }
 
 with test_tabs
@@ -45,6 +45,23 @@ test "strokes appear as time passes" {
   tab.set_frame_rate(2)
   wait(4s)
   expect hue_near(tab, -183.0, 140.0) == :blue
+}
+
+test "a call shows in the bubble of the child who made it" {
+  tab = open_world()
+  expect tab.texts(css(".name")) == ["Nora, 11", "Pip, 4", "Theo, 8"]
+  expect tab.texts(css(".theo .bubble")) == ["Crane!"] and tab.count(css(".bubble")) == 1
+  wait(6s)
+  expect tab.texts(css(".pip .bubble")) == ["Where? Where?"] and tab.count(css(".bubble")) == 1
+}
+
+test "Theo's mouth is open as he shouts, and his pen is over the duck that he's drawing" {
+  set_time_limit(3m)
+  tab = open_world()
+  wait(2s)
+  redraw(tab)
+  expect looking.colours_near(tab, 55.0, 268.0).count(colour => colour.g < 150) >= 6
+  expect hue_near(tab, -79.0, 245.0) == :dark
 }
 
 test "the painting comes back after the GPU is lost" {

@@ -32,7 +32,7 @@ const figures = read_all([
 
 const letters = read_all([alphabet])
 
-pub type Mood = content | shouting | cross | sleepy | asleep
+pub type Mood = content | shouting | cross | furious | sleepy | asleep
 
 fn read_all(books: [Str]) -> Map<Text, Figure> {
   figure.parse(books.join("\n")) catch bad { panic("can't read {bad.text}") }

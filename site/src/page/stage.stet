@@ -2,9 +2,10 @@
 import browser
 import gpu
 import graphics
-import ../screen/framing { Framing, unrolled }
 import ../screen/scene { Scene }
 import ./trip
+import ./viewpoint
+import ./voices { Voices }
 
 // A hidden tab gets no frames, so the time that one frame can pass is limited.
 const longest_frame_ms = 500
@@ -42,7 +43,8 @@ task play {
 fn show(edit scene: Scene, canvas: HTMLCanvasElement, seconds: F32) {
   graphics.resize_to_display(canvas)
   height = F32(max(canvas.height, 1))
-  framing = Framing.in_car(F32(max(canvas.width, 1)) / height, unrolled(trip.today.distance()))
+  viewpoint.resize(F32(max(canvas.width, 1)) / height)
+  framing = viewpoint.frame
   pixels_per_unit = height / framing.size.y
   if pixels_per_unit != scene.pixels_per_unit { scene = Scene(pixels_per_unit) }
   scene.update(trip.today, framing, child => trip.mood_of(child), seconds)
@@ -56,6 +58,7 @@ pub view Stage() {
       aria-label="A long painting in three bands, one for each place on the back seat of a car."
       on.mount={@screen = element}
     ></canvas>
+    if @has_gpu == true { <Voices/> }
     if @has_gpu == false {
       <p class="card notice">"This page needs a browser that has WebGPU."</p>
     }

@@ -1,5 +1,6 @@
 // The journey that's under way, and the viewer's say in it.
 import ../art/sketchbook { Mood }
+import ../rules/banter
 import ../rules/children { Child }
 import ../rules/journey { Journey, stretch_ms }
 
@@ -14,6 +15,13 @@ fn under_way(seed: u32) -> Journey {
 
 pub fn pass_time(milliseconds: Int) { @today.drive(milliseconds) }
 
+pub fn words_of(child: Child) -> Text? {
+  banter.shout(@today, child) else try banter.mutter(@today, child)
+}
+
 pub fn mood_of(child: Child) -> Mood {
-  if child.is_awake(@today.number()) { :content } else { :asleep }
+  if banter.has_dropped_off(@today, child) { return :asleep }
+  if child.drowsiness(@today.number()) >= 3 { return :sleepy }
+  if banter.shout(@today, child) is not none { return :shouting }
+  if banter.mutter(@today, child) is none { :content } else { :cross }
 }

@@ -73,7 +73,7 @@ pub fn BackSeat.draw(self, edit pass: g.RenderPass, car: Rect, distance: F32) {
 // The children sway with the road, thrash about in a squabble, and slump when they're asleep.
 fn BackSeat.quad_of(self, child: Child, sitter: Sitter, car: Rect, distance: F32) -> Quad {
   phase = F32(Int(child)) * 2.1
-  thrash = if sitter.mood == :cross { sin(@time * 13 + phase) } else { 0 }
+  thrash = if sitter.mood == :furious { sin(@time * 13 + phase) } else { 0 }
   slump: F32 = if sitter.mood == :asleep { -0.3 } else if sitter.mood == :sleepy { -0.1 } else { 0 }
   size = 62 + F32(child.age) * 1.4
   y = (sitter.row + 1) * band_height - 12 - size / 2 + sin(distance * 61 + phase) * 0.5 + thrash * 7

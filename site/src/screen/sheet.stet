@@ -13,6 +13,7 @@ import ./framing { Framing, Run }
 import ./light
 import ./pigment { tooth }
 import ./tile { Tile }
+import ./tools { Tool }
 
 pub const paper_white = srgb(0xfdf9ef)
 
@@ -63,6 +64,13 @@ fn Sheet.add_tile(edit self, journey: Journey, panel: Panel) {
   }
 
   @tiles[panel] = Tile(strokes, panel.reach(), panel.corner(), @pixels_per_unit)
+}
+
+pub fn Sheet.tools_in_use(self, journey: Journey) -> List<Tool> {
+  Seat.all.filter_map(seat => {
+    (tip, colour) = try (try @tiles.get(Panel { number: journey.number(), seat })).wet_spot()
+    Tool { child: journey.seating.child_in(seat), tip, colour }
+  })
 }
 
 pub fn Sheet.draw(self, edit pass: g.RenderPass, framing: Framing, distance: F32) {

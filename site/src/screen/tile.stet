@@ -127,6 +127,13 @@ fn Tile.area_painted_by(self, time: F32) -> Rect? {
   changed
 }
 
+// The place on the sheet that's being painted, and its colour.
+pub fn Tile.wet_spot(self) -> (Vec2, Rgb)? {
+  stroke = try @strokes.first_where(stroke => stroke.start <= @time < stroke.end)
+  done = (@time - stroke.start) / (stroke.end - stroke.start)
+  (@corner + geometry.point_along(stroke.points, done), srgb(stroke.colour))
+}
+
 // Tints a run of blank paper with as much of the picture as lies on it.
 pub fn Tile.show(self, edit pass: g.RenderPass, run: Run) {
   whole = @area.moved(@corner)

@@ -42,6 +42,11 @@ cross
   sticks black 25 60 36 56  55 60 44 56
   curve red 33 33  40 37  47 33
 
+furious
+  eyes black 3  31 50  49 50
+  sticks black 24 62 37 55  56 62 43 55
+  oval red 40 34 9 6
+
 sleepy
   sticks black 26 52 36 52  44 52 54 52
   dots black 1.8  31 50  49 50

@@ -1,0 +1,51 @@
+// What the children say that isn't about the view. None of it is painted.
+import ./children { Child }
+import ./journey { Journey }
+
+// A call hangs in the air for this many milliseconds, and any grumbling follows it.
+pub const call_ms = 5200
+
+table grumbles(child: Child) -> List<Str> {
+  :nora => ["Could you be more specific?", "That seems unlikely.", "Your head is in the way."]
+  :theo => ["Did it have an engine?", "Move over, I can't see!", "You're making it up."]
+  :pip  => ["Where? Where?", "Was it a big one?", "I can only see elbows."]
+}
+
+table demand(child: Child) -> Str {
+  :nora => "I believe it's my turn by the window."
+  :theo => "Bagsy the window!"
+  :pip  => "MY turn by the window!"
+}
+
+pub table war_cry(child: Child) -> Str {
+  :nora => "I'm the eldest!"
+  :theo => "Get off! I was here first!"
+  :pip  => "NOT FAIR!"
+}
+
+// What a child is calling out just now, if anything.
+pub fn shout(journey: Journey, child: Child) -> Text? {
+  own = journey.log[journey.number()].calls.filter(call => call.speaker == :child(child))
+  if own.is_empty() or journey.elapsed >= call_ms { return none }
+  own.map(call => call.phrase.text()).join(" ")
+}
+
+pub fn mutter(journey: Journey, child: Child) -> Str? {
+  number = journey.number()
+  if has_dropped_off(journey, child) { return "z z z" }
+  if journey.elapsed < call_ms { return none }
+
+  // This goes by the log, since the seats may just have been changed.
+  was_in_middle = journey.log[number].seating.middle == child
+  if journey.is_at_pumps() {
+    return if was_in_middle { demand(child) } else { none }
+  }
+
+  if child.drowsiness(number) == 2 { return "Are we nearly there yet?" }
+  if child.drowsiness(number) == 4 { return "I'm not even tired…" }
+  if was_in_middle and number % 3 == 1 { grumbles(child)[number / 3 % 3] } else { none }
+}
+
+pub fn has_dropped_off(journey: Journey, child: Child) -> Bool {
+  (journey.number(), journey.elapsed) >= (child.last_stretch, call_ms)
+}
