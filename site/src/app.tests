@@ -1,5 +1,5 @@
 import test_tabs { BrowserTab, css, open_tab, wait }
-import ./looking { Hue, hue_near, open_world, redraw }
+import ./looking { Hue, hue_near, open_world, redraw, roughness }
 
 with test_tabs
 
@@ -62,6 +62,38 @@ test "Theo's mouth is open as he shouts, and his pen is over the duck that he's 
   redraw(tab)
   expect looking.colours_near(tab, 55.0, 268.0).count(colour => colour.g < 150) >= 6
   expect hue_near(tab, -79.0, 245.0) == :dark
+}
+
+fn first_stop() -> BrowserTab {
+  tab = open_world()
+  wait(56s)
+  tab
+}
+
+test "at a petrol stop the viewer moves Pip to a window, and the styles change places" {
+  set_time_limit(3m)
+  tab = first_stop()
+  tab.drag(css(".sitter.pip"), css(".sitter.nora"))
+  wait(30s)
+  expect tab.texts(css(".sitter strong")) == ["Pip", "Nora", "Theo"]
+  tab.click("Drive on")
+  wait(7500ms)
+  redraw(tab)
+  expect tab.texts(css(".name")) == ["Pip, 4", "Nora, 11", "Theo, 8"]
+  expect shirts(tab) == [:yellow, :green, :red]
+
+  // Wax leaves specks of bare paper in the sky, and a wash is smooth.
+  expect roughness(tab, -290.0, 10.0) > 3 * roughness(tab, -290.0, 115.0)
+  expect hue_near(tab, -290.0, 115.0) != :blank
+}
+
+test "at a petrol stop a squabble frees the middle child, whether it's allowed or just breaks out" {
+  set_time_limit(3m)
+  tab = first_stop()
+  if each(true, false) { tab.click("Let them squabble") } else { wait(21s) }
+  expect tab.is_visible("NOT FAIR!") and not tab.is_visible("Drive on")
+  wait(4s)
+  expect tab.texts(css(".name"))[1] != "Pip, 4" and not tab.is_visible("NOT FAIR!")
 }
 
 test "the painting comes back after the GPU is lost" {

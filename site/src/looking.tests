@@ -59,3 +59,9 @@ pub fn hue_near(tab: BrowserTab, x: F64, y: F64) -> Hue {
   hues = colours_near(tab, x, y).map(hue_of).filter(hue => hue != :blank)
   hues.max_by(hue => hues.count(other => other == hue)) else :blank
 }
+
+// How much the red varies among the spots near a place.
+pub fn roughness(tab: BrowserTab, x: F64, y: F64) -> Int {
+  reds = colours_near(tab, x, y).map(colour => colour.r).sorted()
+  reds[8] - reds[0]
+}

@@ -3,6 +3,7 @@ import browser
 import gpu
 import graphics
 import ../screen/scene { Scene }
+import ./pumps { Pumps }
 import ./trip
 import ./viewpoint
 import ./voices { Voices }
@@ -59,6 +60,7 @@ pub view Stage() {
       on.mount={@screen = element}
     ></canvas>
     if @has_gpu == true { <Voices/> }
+    if trip.today.is_at_pumps() and not trip.is_squabbling { <Pumps/> }
     if @has_gpu == false {
       <p class="card notice">"This page needs a browser that has WebGPU."</p>
     }

@@ -3,8 +3,10 @@ import ../art/sketchbook { Mood }
 import ../rules/banter
 import ../rules/children { Child }
 import ../rules/journey { Journey, stretch_ms }
+import ../rules/seating { Seating }
 
 pub var today = under_way(1)
+pub var is_squabbling = false
 
 // The first stretch is painted already, so that the page opens on a picture.
 fn under_way(seed: u32) -> Journey {
@@ -15,11 +17,32 @@ fn under_way(seed: u32) -> Journey {
 
 pub fn pass_time(milliseconds: Int) { @today.drive(milliseconds) }
 
+pub fn change_seats(seating: Seating) { @today.change_seats(seating) }
+
+pub fn drive_on() { @today.leave_pumps() }
+
+// They scramble through a few seatings, and keep the last.
+pub action squabble() {
+  skip if running
+
+  before = @today.seating
+  @is_squabbling = true
+  for _ in 0..4 {
+    @today.change_seats(before.after_squabble(Random.below(2) == 0, Random.below(2) == 0))
+    await sleep(900ms)
+  }
+
+  @is_squabbling = false
+  @today.leave_pumps()
+}
+
 pub fn words_of(child: Child) -> Text? {
+  if @is_squabbling { return banter.war_cry(child) }
   banter.shout(@today, child) else try banter.mutter(@today, child)
 }
 
 pub fn mood_of(child: Child) -> Mood {
+  if @is_squabbling { return :furious }
   if banter.has_dropped_off(@today, child) { return :asleep }
   if child.drowsiness(@today.number()) >= 3 { return :sleepy }
   if banter.shout(@today, child) is not none { return :shouting }

@@ -1,5 +1,6 @@
 // What the children say that isn't about the view. None of it is painted.
 import ./children { Child }
+import ./day
 import ./journey { Journey }
 
 // A call hangs in the air for this many milliseconds, and any grumbling follows it.
@@ -33,17 +34,13 @@ pub fn shout(journey: Journey, child: Child) -> Text? {
 pub fn mutter(journey: Journey, child: Child) -> Str? {
   number = journey.number()
   if has_dropped_off(journey, child) { return "z z z" }
-  if journey.elapsed < call_ms { return none }
-
-  // This goes by the log, since the seats may just have been changed.
-  was_in_middle = journey.log[number].seating.middle == child
-  if journey.is_at_pumps() {
-    return if was_in_middle { demand(child) } else { none }
-  }
+  if journey.elapsed < call_ms or journey.is_at_pumps() { return none }
+  is_in_middle = journey.seating.middle == child
+  if is_in_middle and day.ends_leg(number) { return demand(child) }
 
   if child.drowsiness(number) == 2 { return "Are we nearly there yet?" }
   if child.drowsiness(number) == 4 { return "I'm not even tired…" }
-  if was_in_middle and number % 3 == 1 { grumbles(child)[number / 3 % 3] } else { none }
+  if is_in_middle and number % 3 == 1 { grumbles(child)[number / 3 % 3] } else { none }
 }
 
 pub fn has_dropped_off(journey: Journey, child: Child) -> Bool {

@@ -1,0 +1,65 @@
+// A petrol stop, where the viewer settles who sits where, or lets the children fight it out.
+import icons { Icon }
+import extra/sortable { Move, Sortable }
+import ../rules/children { Child }
+import ../rules/seating { Seating }
+import ./trip
+
+const patience_seconds = 20
+
+pub view Pumps() {
+  // Once the viewer takes a hand, the children wait for as long as it takes.
+  var seconds_left: Int? = patience_seconds
+
+  task lose_patience {
+    run while @seconds_left is not none
+
+    while @seconds_left is some(seconds) and seconds > 0 {
+      await sleep(1s)
+      @seconds_left = seconds - 1
+    }
+
+    trip.squabble()
+  }
+
+  <section
+    class="card stack pumps"
+    aria-label="Petrol stop"
+    on.pointermove={@seconds_left = none}
+    on.focusin={@seconds_left = none}
+  >
+    <h2><Icon name={icons.fuel}/>"Who sits where?"</h2>
+    <Sortable
+      items={trip.today.seating.order()}
+      id={child => child}
+      name={child => child.title}
+      label="The back seat"
+      on.move={
+        @seconds_left = none
+        reseat(value)
+      }
+    >
+      view row(child) {
+        <span class="sitter {child.name}">
+          <span><strong>{child.title}</strong><small>{child.paints_in}</small></span>
+          <small>{trip.today.seating.seat_of(child).label}</small>
+        </span>
+      }
+    </Sortable>
+    <div class="row">
+      <button class="primary small" on.click={trip.drive_on()}>"Drive on"</button>
+      <button class="small" on.click={trip.squabble()}>"Let them squabble"</button>
+    </div>
+    <small class="muted">
+      "Drag them into order"
+      if @seconds_left is some(seconds) { ", or they'll squabble in {seconds} s" }
+      "."
+    </small>
+  </section>
+}
+
+fn reseat(move: Move<Child>) {
+  var order = trip.today.seating.order()
+  move.apply(edit order, child => child)
+  trip.change_seats(Seating.from_order(order) else panic("a move lost a child"))
+}
