@@ -11,9 +11,11 @@ html, body { margin: 0; height: 100%; overflow: hidden; }
 main { display: flex; flex-direction: column; height: 100dvh; color: var(--ink); background: #f3ead9; }
 
 .stage { position: relative; flex: 1; min-height: 0; overflow: hidden; background: #2b2225; container-type: size; }
-.stage canvas { position: absolute; inset: 0; width: 100%; height: 100%; touch-action: none; }
+.stage canvas { position: absolute; inset: 0; width: 100%; height: 100%; touch-action: none; cursor: grab; }
 .notice { position: absolute; top: 40%; left: 50%; translate: -50%; }
 
 .nora { --voice: #2c6b6a; }
 .theo { --voice: #b8261f; }
 .pip { --voice: #7230a3; }
+
+main > footer { display: flex; flex-wrap: wrap; align-items: center; gap: 0.25rem 1.5rem; padding: 0.4rem 0.75rem; }

@@ -1,8 +1,23 @@
 // The page.
+import widgets/shortcuts
+import widgets/tooltips { Tooltips }
+import ./page/controls { Dashboard, Timeline }
 import ./page/stage { Stage }
 
 view Page() {
-  <main class="light">
+  var keys = shortcuts.Listener()
+
+  <main
+    class="light"
+    on.keydown={
+      if @keys.press(event, controls.commands) is some(chosen) { controls.perform(chosen) }
+    }
+  >
+    <Dashboard/>
     <Stage/>
+    <footer>
+      <Timeline/>
+    </footer>
+    <Tooltips/>
   </main>
 }

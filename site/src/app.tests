@@ -96,6 +96,51 @@ test "at a petrol stop a squabble frees the middle child, whether it's allowed o
   expect tab.texts(css(".name"))[1] != "Pip, 4" and not tab.is_visible("NOT FAIR!")
 }
 
+test "the slider, a drag and the wheel all scroll back to the morning's pictures" {
+  set_time_limit(3m)
+  tab = first_stop()
+  tab.type("Scroll through the day", "0")
+  redraw(tab)
+  expect not tab.is_visible("Drive on")
+
+  // The canvas is 566 units wide, so the sheet starts 463 left of the roll, and its title
+  // takes 200.
+  expect hue_near(tab, -467.0, 150.0) == :dark
+  expect hue_near(tab, -397.5, 262.0) == :red  // The I in Theo's WINDOW
+  expect hue_near(tab, -58.0, 140.0) == :blue  // The crane's wing
+
+  tab.scroll_by(css("canvas"), 0.0, 159.0)
+  wait(250ms)
+  expect hue_near(tab, -158.0, 140.0) == :blue
+
+  tab.point_at(css("canvas"), 400.0, 200.0)
+  tab.pointer_down()
+  tab.point_at(css("canvas"), 241.0, 200.0)
+  wait(250ms)
+  tab.pointer_up()
+  expect hue_near(tab, -258.0, 140.0) == :blue
+
+  tab.click("Back to the car")
+  expect tab.is_visible("Drive on")
+}
+
+test "the keys pause the car, hurry it, and scroll" {
+  set_time_limit(3m)
+  tab = open_world()
+  tab.press("p")
+  wait(9s)
+  expect tab.texts(css(".whereabouts")) == ["9:15 am, in town"]
+  tab.press("p")
+  tab.press("f")
+  wait(9s)
+  expect tab.texts(css(".whereabouts")) == ["10:00 am, in town"]
+  tab.press("left")
+  wait(500ms)
+  expect not tab.is_disabled("Back to the car")
+  tab.press("end")
+  expect tab.is_disabled("Back to the car")
+}
+
 test "the painting comes back after the GPU is lost" {
   set_time_limit(3m)
   tab = first_two_panels()

@@ -5,12 +5,19 @@ import test_tabs { BrowserTab, TestColor, css, open_blank_tab, wait }
 pub fn open_world(address: Str = "/") -> BrowserTab {
   tab = open_blank_tab()
   tab.add_gpu()
-  tab.resize(900, 520)
+  tab.resize(900, 400)
   tab.set_frame_rate(4)
   tab.set_gpu_drawing(false)
   tab.visit(address)
+  size_canvas(tab)
   wait(500ms)
   tab
+}
+
+// Enlarges a window that's 400 high, until its canvas is 900 by 520.
+fn size_canvas(tab: BrowserTab) {
+  bars = 400.0 - tab.bounding_box(css("canvas")).height
+  tab.resize(900, 520 + bars.round().to_int_clamped())
 }
 
 // Drawing in software is slow, so it's off between looks. Whatever was painted meanwhile is missing
@@ -20,7 +27,7 @@ pub fn redraw(tab: BrowserTab, frames: Int = 2) {
   tab.resize(900, 400)
   wait(250ms)
   tab.set_gpu_drawing(true)
-  tab.resize(900, 520)
+  size_canvas(tab)
   wait(250ms * frames)
 }
 
@@ -60,8 +67,9 @@ pub fn hue_near(tab: BrowserTab, x: F64, y: F64) -> Hue {
   hues.max_by(hue => hues.count(other => other == hue)) else :blank
 }
 
-// How much the red varies among the spots near a place.
+// The typical change in red from one pixel to the next, along a row that starts at a place.
 pub fn roughness(tab: BrowserTab, x: F64, y: F64) -> Int {
-  reds = colours_near(tab, x, y).map(colour => colour.r).sorted()
-  reds[8] - reds[0]
+  (across, down) = pixel_at(tab, x, y)
+  reds = List.filled_by(41, i => tab.color_at(css("canvas"), across + F64(i), down).r)
+  List.filled_by(40, i => (reds[i + 1] - reds[i]).abs()).sorted()[20]
 }

@@ -12,7 +12,7 @@ pub view Pumps() {
   var seconds_left: Int? = patience_seconds
 
   task lose_patience {
-    run while @seconds_left is not none
+    run while @seconds_left is not none and not trip.is_paused
 
     while @seconds_left is some(seconds) and seconds > 0 {
       await sleep(1s)

@@ -2,6 +2,7 @@
 import browser
 import gpu
 import graphics
+import extra/gestures { Flick, Pointers }
 import ../screen/scene { Scene }
 import ./pumps { Pumps }
 import ./trip
@@ -45,6 +46,7 @@ fn show(edit scene: Scene, canvas: HTMLCanvasElement, seconds: F32) {
   graphics.resize_to_display(canvas)
   height = F32(max(canvas.height, 1))
   viewpoint.resize(F32(max(canvas.width, 1)) / height)
+  viewpoint.glide(seconds)
   framing = viewpoint.frame
   pixels_per_unit = height / framing.size.y
   if pixels_per_unit != scene.pixels_per_unit { scene = Scene(pixels_per_unit) }
@@ -54,15 +56,53 @@ fn show(edit scene: Scene, canvas: HTMLCanvasElement, seconds: F32) {
 
 pub view Stage() {
   <div class="stage">
-    <canvas
-      role="img"
-      aria-label="A long painting in three bands, one for each place on the back seat of a car."
-      on.mount={@screen = element}
-    ></canvas>
-    if @has_gpu == true { <Voices/> }
-    if trip.today.is_at_pumps() and not trip.is_squabbling { <Pumps/> }
+    <Canvas/>
     if @has_gpu == false {
       <p class="card notice">"This page needs a browser that has WebGPU."</p>
     }
+    if @has_gpu == true and viewpoint.is_following {
+      <Voices/>
+      if trip.today.is_at_pumps() and not trip.is_squabbling { <Pumps/> }
+    }
   </div>
+}
+
+view Canvas() {
+  var pointers = Pointers()
+  var flick = Flick()
+
+  fn grab(event: PointerEvent) {
+    @pointers.press(event)
+    @flick = Flick()
+    viewpoint.fling(0)
+  }
+
+  fn drag(event: PointerEvent) {
+    motion = @pointers.move(event) else return
+    @flick.add(motion, event.time_stamp)
+    viewpoint.scroll(-motion.dx / event.width)
+  }
+
+  fn let_go(event: PointerEvent) {
+    @pointers.lift(event)
+    (across, _) = @flick.speed(event.time_stamp) else return
+    viewpoint.fling(-across * 1000 / event.width)
+  }
+
+  fn turn_wheel(event: PointerEvent) {
+    event.prevent_default()
+    motion = gestures.wheel(event)
+    viewpoint.scroll(-(motion.dx + motion.dy) / event.width)
+  }
+
+  <canvas
+    role="img"
+    aria-label="A long painting in three bands, one for each place on the back seat of a car."
+    on.mount={@screen = element}
+    on.pointerdown={grab(event)}
+    on.pointermove={drag(event)}
+    on.pointerup={let_go(event)}
+    on.pointercancel={@pointers.cancel(event)}
+    on.wheel={turn_wheel(event)}
+  ></canvas>
 }

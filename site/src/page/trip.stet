@@ -5,8 +5,12 @@ import ../rules/children { Child }
 import ../rules/journey { Journey, stretch_ms }
 import ../rules/seating { Seating }
 
+const hurry = 3
+
 pub var today = under_way(1)
 pub var is_squabbling = false
+pub var is_paused = false
+pub var is_hurrying = false
 
 // The first stretch is painted already, so that the page opens on a picture.
 fn under_way(seed: u32) -> Journey {
@@ -15,7 +19,14 @@ fn under_way(seed: u32) -> Journey {
   begun
 }
 
-pub fn pass_time(milliseconds: Int) { @today.drive(milliseconds) }
+pub fn pass_time(milliseconds: Int) {
+  if not @is_paused {
+    @today.drive(if @is_hurrying { milliseconds * hurry } else { milliseconds })
+  }
+}
+
+pub fn toggle_pause() { @is_paused = not @is_paused }
+pub fn toggle_hurry() { @is_hurrying = not @is_hurrying }
 
 pub fn change_seats(seating: Seating) { @today.change_seats(seating) }
 

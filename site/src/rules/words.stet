@@ -103,13 +103,13 @@ claim every word: Word {
 }
 
 // The kinds of country that the road passes through, and what someone says on entering each.
-pub table Land | title: Str      | remark: Str {
-  town         | "the town"      | "Blocks and blocks!"
-  farms        | "the farms"     | "It's all patchwork!"
-  river        | "the river"     | "I can see the river bed!"
-  coast        | "the coast"     | "Big waves!"
-  forest       | "the forest"    | "Beeches everywhere!"
-  mountains    | "the mountains" | "Foothills!"
+pub table Land | whereabouts: Str   | remark: Str {
+  town         | "in town"          | "Blocks and blocks!"
+  farms        | "among the farms"  | "It's all patchwork!"
+  river        | "by the river"     | "I can see the river bed!"
+  coast        | "along the coast"  | "Big waves!"
+  forest       | "in the forest"    | "Beeches everywhere!"
+  mountains    | "in the mountains" | "Foothills!"
 }
 
 pub table Sky | remark: Str {

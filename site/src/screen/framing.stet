@@ -32,6 +32,11 @@ pub fn Framing.in_car(aspect: F32, edge: F32) -> Framing {
   Framing { size, runs: [Run { part, offset: vec2(shown - edge, car.low.y) }], car }
 }
 
+// The edge at which the very start of the sheet has come into view.
+pub fn first_edge(aspect: F32) -> F32 {
+  Framing.in_car(aspect, 0).runs[0].offset.x - paper.cover_width - margin
+}
+
 fn size_to_hold(content: Vec2, aspect: F32) -> Vec2 {
   vec2(aspect, 1) * max(content.y, content.x / aspect)
 }
