@@ -141,6 +141,25 @@ test "the keys pause the car, hurry it, and scroll" {
   expect tab.is_disabled("Back to the car")
 }
 
+test "the whole day is laid out leg by leg, and a tap goes to that part of it" {
+  set_time_limit(3m)
+  tab = first_stop()
+  tab.click("The whole day")
+  redraw(tab)
+
+  // The bird is in the first of six legs, the second is still blank, and the table shows between.
+  expect hue_near(tab, -415.0, 76.0) == :blue
+  expect hue_near(tab, -100.0, 84.0) == :blank
+  expect hue_near(tab, -186.0, 84.0) == :dark
+
+  tab.set_gpu_drawing(false)
+  tab.point_at(css("canvas"), 15.0, 140.0)
+  tab.pointer_down()
+  tab.pointer_up()
+  expect tab.value("Scroll through the day") == "0"
+  expect tab.attribute("The whole day", "aria-pressed") == "false"
+}
+
 test "the painting comes back after the GPU is lost" {
   set_time_limit(3m)
   tab = first_two_panels()

@@ -5,11 +5,12 @@ import ../rules/day
 import ./trip
 import ./viewpoint
 
-pub type Action = pause | hurry | earlier | later | breakfast | now
+pub type Action = pause | hurry | whole_day | earlier | later | breakfast | now
 
 pub const commands: List<Command<Action>> = [
   Command { id: Action.pause, label: "Pause", keys: "p" },
   Command { id: Action.hurry, label: "Drive faster", keys: "f" },
+  Command { id: Action.whole_day, label: "The whole day", keys: "d" },
   Command { id: Action.earlier, label: "Scroll back", keys: "left" },
   Command { id: Action.later, label: "Scroll on", keys: "right" },
   Command { id: Action.breakfast, label: "Go to the start", keys: "home" },
@@ -20,6 +21,7 @@ pub fn perform(chosen: Action) {
   match chosen {
     :pause => trip.toggle_pause()
     :hurry => trip.toggle_hurry()
+    :whole_day => viewpoint.toggle_whole_day()
     :earlier => viewpoint.fling(-1.2)
     :later => viewpoint.fling(1.2)
     :breakfast => viewpoint.slide_to(0)
@@ -78,6 +80,9 @@ pub view Timeline() {
       on.click={perform(:now)}
     >
       "Back to the car"
+    </button>
+    <button class="small" aria-pressed={viewpoint.shows_whole_day} on.click={perform(:whole_day)}>
+      "The whole day"
     </button>
   </div>
 }

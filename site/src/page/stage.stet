@@ -2,6 +2,7 @@
 import browser
 import gpu
 import graphics
+import shading { Vec2, vec2 }
 import extra/gestures { Flick, Pointers }
 import ../screen/scene { Scene }
 import ./pumps { Pumps }
@@ -84,7 +85,7 @@ view Canvas() {
   }
 
   fn let_go(event: PointerEvent) {
-    @pointers.lift(event)
+    if @pointers.lift(event) { viewpoint.tap(place_of(event)) }
     (across, _) = @flick.speed(event.time_stamp) else return
     viewpoint.fling(-across * 1000 / event.width)
   }
@@ -105,4 +106,8 @@ view Canvas() {
     on.pointercancel={@pointers.cancel(event)}
     on.wheel={turn_wheel(event)}
   ></canvas>
+}
+
+fn place_of(event: PointerEvent) -> Vec2 {
+  vec2(F32(event.x / event.width), F32(event.y / event.height))
 }

@@ -1,11 +1,12 @@
 // What part of the sheet the viewer is looking at.
-import shading { exp, mix }
+import shading { Vec2, exp, mix }
 import ../screen/framing { Framing, first_edge, unrolled }
 import ./trip
 
 // The slider has this many steps between breakfast and now.
 pub const slider_steps = 500
 
+pub var shows_whole_day = false
 var aspect: F32 = 2
 
 // The place on the sheet that's held beside the roll, or none to keep up with the car.
@@ -18,8 +19,13 @@ live latest = unrolled(trip.today.distance())
 live earliest = min(first_edge(@aspect), @latest)
 live edge = (@held_edge else @latest).clamp(@earliest, @latest)
 
-pub live frame = Framing.in_car(@aspect, @edge)
-pub live is_following = @held_edge is none
+pub live frame = if @shows_whole_day {
+  Framing.whole_day(@aspect)
+} else {
+  Framing.in_car(@aspect, @edge)
+}
+
+pub live is_following = @held_edge is none and not @shows_whole_day
 
 pub live slider = if @edge == @latest {
   slider_steps
@@ -29,7 +35,17 @@ pub live slider = if @edge == @latest {
 
 pub fn resize(aspect_now: F32) { @aspect = aspect_now }
 
-pub fn follow_car() { (@held_edge, @speed) = (none, 0) }
+pub fn follow_car() { (@held_edge, @speed, @shows_whole_day) = (none, 0, false) }
+
+pub fn toggle_whole_day() { @shows_whole_day = not @shows_whole_day }
+
+// A tap on the whole day goes to that part of it. `at` runs from (0, 0) to (1, 1) over the screen.
+pub fn tap(at: Vec2) {
+  if not @shows_whole_day { return }
+  place = @frame.on_sheet(at * @frame.size) else return
+  follow_car()
+  hold(place.x + @frame.size.x * 0.4)
+}
 
 pub fn slide_to(step: Int) {
   follow_car()
@@ -47,6 +63,7 @@ pub fn glide(seconds: F32) {
 }
 
 fn hold(place: F32) {
+  if @shows_whole_day { return }
   reachable = max(place, @earliest)
   @held_edge = if reachable < @latest { reachable } else { none }
 }

@@ -2,6 +2,7 @@
 import shading { Vec2, vec2 }
 import ../art/geometry { Rect, rect }
 import ../art/paper { band_height, panel_width, sheet_height }
+import ../rules/day { leg_count, stretches_per_leg }
 import ../rules/seating { Seat }
 
 const car_width: F32 = 84
@@ -10,6 +11,9 @@ const margin: F32 = 6
 
 // The panel that's being painted has to stay in view as it moves along by its own width.
 const least_width: F32 = 2 * panel_width + roll_width + car_width
+
+const leg_size = vec2(panel_width * stretches_per_leg, sheet_height)
+const leg_gap: F32 = 28
 
 // A part of the sheet, and what to add to a place on it to get a place on the screen.
 pub data Run { part: Rect, offset: Vec2 }
@@ -35,6 +39,21 @@ pub fn Framing.in_car(aspect: F32, edge: F32) -> Framing {
 // The edge at which the very start of the sheet has come into view.
 pub fn first_edge(aspect: F32) -> F32 {
   Framing.in_car(aspect, 0).runs[0].offset.x - paper.cover_width - margin
+}
+
+// The sheet cut at each petrol stop, and laid out like lines of writing.
+pub fn Framing.whole_day(aspect: F32) -> Framing {
+  columns = if aspect > 1.2 { 2 } else { 1 }
+  cell = leg_size + leg_gap
+  content = cell * vec2(F32(columns), F32(leg_count / columns)) + leg_gap
+  size = size_to_hold(content, aspect)
+  runs = List.filled_by(leg_count, leg => {
+    part = rect(F32(leg) * leg_size.x, 0, leg_size.x, leg_size.y)
+    corner = (size - content) / 2 + leg_gap + cell * vec2(F32(leg % columns), F32(leg / columns))
+    Run { part, offset: corner - part.low }
+  })
+
+  Framing { size, runs, car: none }
 }
 
 fn size_to_hold(content: Vec2, aspect: F32) -> Vec2 {

@@ -12,3 +12,15 @@ test "there's no paper under the children" {
   framing = Framing.in_car(2, 900)
   expect framing.on_sheet(framing.size * vec2(0.95, 0.5)) is none
 }
+
+test "the whole day fits on any screen, and no leg hides another" {
+  framing = Framing.whole_day(F32(each(0.45, 1.0, 1.3, 2.4)))
+  expect framing.runs.sum(run => run.part.size().x) == 7200
+  for run in framing.runs {
+    for corner in run.part.grown(-1).corners() {
+      expect Rect { low: Vec2.zero(), high: framing.size }.has(corner + run.offset)
+      expect framing.on_sheet(corner + run.offset) is some(found)
+        and (found - corner).length() < 0.01
+    }
+  }
+}
