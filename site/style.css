@@ -19,3 +19,8 @@ main { display: flex; flex-direction: column; height: 100dvh; color: var(--ink);
 .pip { --voice: #7230a3; }
 
 main > footer { display: flex; flex-wrap: wrap; align-items: center; gap: 0.25rem 1.5rem; padding: 0.4rem 0.75rem; }
+
+/* Its height is fixed, so that a longer story doesn't resize the canvas. */
+.caption { flex: 0 0 100%; height: 1.4em; margin: 0; overflow: hidden; font: italic 0.875rem/1.4 Georgia, serif; text-align: center; }
+@media (max-width: 80rem) { .caption { height: 2.8em; align-content: center; } }
+@media (max-width: 40rem) { .caption { height: 5.6em; } }

@@ -1,6 +1,7 @@
 // The page.
 import widgets/shortcuts
 import widgets/tooltips { Tooltips }
+import ./page/caption { Caption }
 import ./page/controls { Dashboard, Timeline }
 import ./page/stage { Stage }
 
@@ -16,6 +17,7 @@ view Page() {
     <Dashboard/>
     <Stage/>
     <footer>
+      <Caption/>
       <Timeline/>
     </footer>
     <Tooltips/>

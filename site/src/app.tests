@@ -160,6 +160,22 @@ test "the whole day is laid out leg by leg, and a tap goes to that part of it" {
   expect tab.attribute("The whole day", "aria-pressed") == "false"
 }
 
+fn story_at(tab: BrowserTab, x: F64, y: F64) -> Text {
+  (across, down) = looking.pixel_at(tab, x, y)
+  tab.point_at(css("canvas"), across, down)
+  tab.texts(css(".caption"))[0]
+}
+
+test "pointing at a picture tells its story, and blank paper has none" {
+  tab = open_world()
+  expect story_at(tab, -250.0, 50.0)
+    == "9:00 am: Nora had the left window, and saw a clock tower and a cat."
+  expect story_at(tab, -100.0, 150.0)
+    .starts_with("9:15 am: Pip heard “Crane!” and drew a gigantic bird.")
+  expect story_at(tab, -400.0, 50.0).starts_with("Whoever sits in the middle")
+  expect story_at(tab, -1.0, 50.0).starts_with("Whoever sits in the middle")
+}
+
 test "the painting comes back after the GPU is lost" {
   set_time_limit(3m)
   tab = first_two_panels()

@@ -26,3 +26,11 @@ pub const panel_reach: Rect = rect(-overlap, 0, panel_width + 2 * overlap, band_
 pub fn panel_corner(number: Int, seat: Seat) -> Vec2 {
   vec2(F32(number) * panel_width, F32(Int(seat)) * band_height)
 }
+
+// The stretch and the seat that a place on the sheet belongs to.
+pub fn panel_at(place: Vec2) -> (Int, Seat) {
+  (
+    (place.x / panel_width).floor().to_int_clamped(),
+    Seat.all[(place.y / band_height).floor().to_int_clamped(0, 2)],
+  )
+}

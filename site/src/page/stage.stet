@@ -73,19 +73,21 @@ view Canvas() {
   var flick = Flick()
 
   fn grab(event: PointerEvent) {
+    viewpoint.point_at(place_of(event))
     @pointers.press(event)
     @flick = Flick()
     viewpoint.fling(0)
   }
 
   fn drag(event: PointerEvent) {
+    viewpoint.point_at(place_of(event))
     motion = @pointers.move(event) else return
     @flick.add(motion, event.time_stamp)
     viewpoint.scroll(-motion.dx / event.width)
   }
 
   fn let_go(event: PointerEvent) {
-    if @pointers.lift(event) { viewpoint.tap(place_of(event)) }
+    if @pointers.lift(event) { viewpoint.tap() }
     (across, _) = @flick.speed(event.time_stamp) else return
     viewpoint.fling(-across * 1000 / event.width)
   }
@@ -104,6 +106,7 @@ view Canvas() {
     on.pointermove={drag(event)}
     on.pointerup={let_go(event)}
     on.pointercancel={@pointers.cancel(event)}
+    on.pointerleave={if not event.touch { viewpoint.point_at(none) }}
     on.wheel={turn_wheel(event)}
   ></canvas>
 }

@@ -15,6 +15,9 @@ var held_edge: F32? = none
 // How fast the sheet is sliding after a flick, in units a second.
 var speed: F32 = 0
 
+// This runs from (0, 0) to (1, 1) over the screen.
+var pointer: Vec2? = none
+
 live latest = unrolled(trip.today.distance())
 live earliest = min(first_edge(@aspect), @latest)
 live edge = (@held_edge else @latest).clamp(@earliest, @latest)
@@ -26,6 +29,8 @@ pub live frame = if @shows_whole_day {
 }
 
 pub live is_following = @held_edge is none and not @shows_whole_day
+
+pub live pointed_place = if @pointer is some(at) { @frame.on_sheet(at * @frame.size) } else { none }
 
 pub live slider = if @edge == @latest {
   slider_steps
@@ -39,10 +44,12 @@ pub fn follow_car() { (@held_edge, @speed, @shows_whole_day) = (none, 0, false) 
 
 pub fn toggle_whole_day() { @shows_whole_day = not @shows_whole_day }
 
-// A tap on the whole day goes to that part of it. `at` runs from (0, 0) to (1, 1) over the screen.
-pub fn tap(at: Vec2) {
+pub fn point_at(at: Vec2?) { @pointer = at }
+
+// A tap on the whole day goes to that part of it.
+pub fn tap() {
   if not @shows_whole_day { return }
-  place = @frame.on_sheet(at * @frame.size) else return
+  place = @pointed_place else return
   follow_car()
   hold(place.x + @frame.size.x * 0.4)
 }

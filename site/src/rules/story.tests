@@ -1,0 +1,15 @@
+import ./journey { whole_day }
+import ./seating { Seating, at_breakfast }
+
+test "the crane is explained from both sides" {
+  trip = whole_day(1, at_breakfast)
+  expect tell(trip, 1, :right) == "Theo had the right window, and saw a building site and a duck."
+  expect tell(trip, 1, :middle)
+    == "Pip heard “Crane!” and drew a gigantic bird. The rest came of “Blocks and blocks!” and “Rainbows!”"
+}
+
+test "when both windows are asleep, the middle has nothing new to paint" {
+  trip = whole_day(1, Seating { left: :pip, middle: :nora, right: :theo })
+  expect tell(trip, 47, :left) == "Pip was asleep."
+  expect tell(trip, 47, :middle).starts_with("Nobody called anything out, so Nora had only")
+}
