@@ -24,3 +24,6 @@ main > footer { display: flex; flex-wrap: wrap; align-items: center; gap: 0.25re
 .caption { flex: 0 0 100%; height: 1.4em; margin: 0; overflow: hidden; font: italic 0.875rem/1.4 Georgia, serif; text-align: center; }
 @media (max-width: 80rem) { .caption { height: 2.8em; align-content: center; } }
 @media (max-width: 40rem) { .caption { height: 5.6em; } }
+
+.front-seat { display: flex; flex: 0 1 28rem; align-items: center; gap: 0.35rem; height: 2rem; overflow-x: auto; white-space: nowrap; }
+.front-seat > button { flex: none; border-radius: 1em; font-family: var(--handwriting); }

@@ -3,6 +3,7 @@ import widgets/shortcuts
 import widgets/tooltips { Tooltips }
 import ./page/caption { Caption }
 import ./page/controls { Dashboard, Timeline }
+import ./page/front_seat { FrontSeat }
 import ./page/stage { Stage }
 
 view Page() {
@@ -18,6 +19,7 @@ view Page() {
     <Stage/>
     <footer>
       <Caption/>
+      <FrontSeat/>
       <Timeline/>
     </footer>
     <Tooltips/>

@@ -176,6 +176,19 @@ test "pointing at a picture tells its story, and blank paper has none" {
   expect story_at(tab, -1.0, 50.0).starts_with("Whoever sits in the middle")
 }
 
+test "words from the front seat end up in the middle band" {
+  set_time_limit(3m)
+  tab = open_world()
+  tab.click("Ferry!")
+  expect tab.is_visible("Pip will hear “Ferry!” after this picture.")
+  wait(8s)
+  expect story_at(tab, -100.0, 150.0).contains("drew a jar of jam and a fairy.")
+  tab.click("More…")
+  tab.click(css("[role=option]", text: "Ewe!"))
+  wait(8s)
+  expect story_at(tab, -100.0, 150.0).contains("and a self-portrait.")
+}
+
 test "the painting comes back after the GPU is lost" {
   set_time_limit(3m)
   tab = first_two_panels()

@@ -4,6 +4,7 @@ import ../rules/banter
 import ../rules/children { Child }
 import ../rules/journey { Journey, stretch_ms }
 import ../rules/seating { Seating }
+import ../rules/words { Word }
 
 const hurry = 3
 
@@ -27,6 +28,8 @@ pub fn pass_time(milliseconds: Int) {
 
 pub fn toggle_pause() { @is_paused = not @is_paused }
 pub fn toggle_hurry() { @is_hurrying = not @is_hurrying }
+
+pub fn call_out(word: Word) { @today.call_out(word) }
 
 pub fn change_seats(seating: Seating) { @today.change_seats(seating) }
 
