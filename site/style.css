@@ -8,7 +8,8 @@
 }
 
 html, body { margin: 0; height: 100%; overflow: hidden; }
-main { display: flex; flex-direction: column; height: 100dvh; color: var(--ink); background: #f3ead9; }
+main { display: flex; flex-direction: column; height: 100dvh; background: #f3ead9; }
+main.dark { background: #1f1c2e; }
 
 .stage { position: relative; flex: 1; min-height: 0; overflow: hidden; background: #2b2225; container-type: size; }
 .stage canvas { position: absolute; inset: 0; width: 100%; height: 100%; touch-action: none; cursor: grab; }
@@ -18,12 +19,22 @@ main { display: flex; flex-direction: column; height: 100dvh; color: var(--ink);
 .theo { --voice: #b8261f; }
 .pip { --voice: #7230a3; }
 
-main > footer { display: flex; flex-wrap: wrap; align-items: center; gap: 0.25rem 1.5rem; padding: 0.4rem 0.75rem; }
+main > footer { display: flex; flex-wrap: wrap; align-items: center; gap: 0.25rem 1.5rem; padding: 0.375rem 0.75rem; }
 
 /* Its height is fixed, so that a longer story doesn't resize the canvas. */
-.caption { flex: 0 0 100%; height: 1.4em; margin: 0; overflow: hidden; font: italic 0.875rem/1.4 Georgia, serif; text-align: center; }
-@media (max-width: 80rem) { .caption { height: 2.8em; align-content: center; } }
-@media (max-width: 40rem) { .caption { height: 5.6em; } }
+.caption { flex: 0 0 100%; height: 1.25rem; margin: 0; overflow: hidden; font: italic 0.875rem/1.25rem Georgia, serif; text-align: center; }
+@media (max-width: 80rem) { .caption { height: 2.5rem; align-content: center; } }
+@media (max-width: 40rem) { .caption { height: 5rem; } }
 
 .front-seat { display: flex; flex: 0 1 28rem; align-items: center; gap: 0.35rem; height: 2rem; overflow-x: auto; white-space: nowrap; }
 .front-seat > button { flex: none; border-radius: 1em; font-family: var(--handwriting); }
+
+/* When the car stops, a card lies on the blank paper beside the roll. */
+.roadside {
+  --gap: 0.6rem;
+  position: absolute; inset: max(0px, 50% - 10rem) min(31cqh, 25cqw) auto auto;
+  width: 17rem; max-height: 100%; padding: 0.9rem; overflow: auto;
+  box-shadow: 0 6px 24px #0004;
+}
+
+.roadside h2 { display: flex; gap: 0.4em; align-items: center; margin: 0; font: 700 1.15rem var(--handwriting); }

@@ -5,18 +5,30 @@ import ./page/caption { Caption }
 import ./page/controls { Dashboard, Timeline }
 import ./page/front_seat { FrontSeat }
 import ./page/stage { Stage }
+import ./page/trip
+import ./page/viewpoint
 
-view Page() {
+// The seed is kept in the address, so a road can be shared or driven again.
+view Page(edit seed: u32 = 1) at "/" {
   var keys = shortcuts.Listener()
 
+  task set_off {
+    restart on @seed
+
+    trip.set_off(@seed)
+    viewpoint.follow_car()
+  }
+
+  fn take_another_road() { @seed = u32((Int(@seed) + 1 + Random.below(9_999)) % 10_000) }
+
   <main
-    class="light"
+    class={if trip.today.log[trip.today.number()].stretch.sky == :night { "dark" } else { "light" }}
     on.keydown={
       if @keys.press(event, controls.commands) is some(chosen) { controls.perform(chosen) }
     }
   >
-    <Dashboard/>
-    <Stage/>
+    <Dashboard on.another_road={take_another_road()}/>
+    <Stage on.another_road={take_another_road()}/>
     <footer>
       <Caption/>
       <FrontSeat/>

@@ -189,6 +189,45 @@ test "words from the front seat end up in the middle band" {
   expect story_at(tab, -100.0, 150.0).contains("and a self-portrait.")
 }
 
+test "the seed in the address chooses the road" {
+  set_time_limit(3m)
+  tab = open_world()
+  usual = story_at(tab, -250.0, 150.0)
+  redraw(tab)
+  expect hue_near(tab, -235.0, 150.0) == :purple  // The bat's wing
+
+  tab.click("Start again on another road")
+  wait(1s)
+  other = story_at(tab, -250.0, 150.0)
+  expect other != usual and hue_near(tab, -235.0, 150.0) != :purple
+  address = tab.address()
+  tab.close()
+  expect story_at(open_world(address), -250.0, 150.0) == other
+}
+
+test "by the end of the road it's dark, and the children sleep over paper that they never filled" {
+  set_time_limit(5m)
+  tab = open_world()
+  tab.set_frame_rate(2)
+  tab.click("Drive faster")
+  for _ in 0..5 {
+    wait(23s)
+    tab.click("Drive on")
+  }
+
+  wait(23s)
+  tab.set_frame_rate(4)
+  redraw(tab, frames: 4)
+  expect tab.texts(css(".whereabouts")) == ["8:45 pm, at Nan's, and all asleep"]
+  expect tab.texts(css(".bubble")) == ["z z z", "z z z", "z z z"]
+  unused = [-420.0, -320.0, -220.0, -120.0].flat_map(x => looking.colours_near(tab, x, 150.0))
+  expect unused.all(colour => 110 < colour.g < 215) and roughness(tab, -400.0, 115.0) < 3
+
+  tab.set_gpu_drawing(false)
+  tab.click("Drive the same road again")
+  expect tab.texts(css(".whereabouts")) == ["9:15 am, in town"]
+}
+
 test "the painting comes back after the GPU is lost" {
   set_time_limit(3m)
   tab = first_two_panels()

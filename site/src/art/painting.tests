@@ -33,5 +33,6 @@ test "a child's last picture is unfinished, and ends in a faint line that slides
   (sleepy, fresh) = (strokes_of(picture), strokes_of(Picture { ..picture, number: 3 }))
   expect sleepy.size < fresh.size * 3 / 4
   last = sleep.last_made(sleepy)
-  expect last.pressure < 0.5 and last.points[4].y > paper.picture_bottom
+  expect last.pressure * (1 - last.fade) < 0.5
+  expect last.points[last.points.size - 1].y > paper.picture_bottom
 }

@@ -1,11 +1,12 @@
 // What tiredness does to a picture: the lines wander and fade, and then they stop.
 import shading { Vec2, mix, sin, vec2 }
 import ../rules/children { Child, drowsy_stretches }
+import ./colours { Colour }
 import ./hand { drift }
 import ./paper
 import ./stroke { Medium, Stroke }
 
-const trail_pieces = 14
+const trail_points = 40
 
 // The share of a picture that gets done before the child nods.
 table stamina(drowsiness: Int) -> F32 {
@@ -15,11 +16,11 @@ table stamina(drowsiness: Int) -> F32 {
   else => 1
 }
 
-// The tool that's still in a child's hand as they nod, and its width.
-table tool_of(child: Child) -> (Medium, F32) {
-  :nora => (:brush, 3.4)
-  :theo => (:felt, 1.7)
-  :pip  => (:wax, 2.8)
+// The tool that's still in a child's hand as they nod, with its colour and width.
+table tool_of(child: Child) -> (Medium, u32, F32) {
+  :nora => (:brush, Colour.blue.paint, 4.5)
+  :theo => (:felt, Colour.red.pen, 2.2)
+  :pip  => (:wax, Colour.purple.crayon, 3.4)
 }
 
 // The strokes must have been scheduled.
@@ -42,7 +43,7 @@ fn nod_off(edit strokes: List<Stroke>, child: Child, time: F32) {
 
   // No room is left for things that were never begun.
   strokes.retain(stroke => stroke.turn <= last.turn)
-  strokes.append(trail_after(last, child, (1 - time) * 190))
+  strokes.push(trail_after(last, child, (1 - time) * 190))
 }
 
 pub fn last_made(strokes: [Stroke]) -> read Stroke {
@@ -55,23 +56,23 @@ pub fn last_made(strokes: [Stroke]) -> read Stroke {
 }
 
 // The hand slides away from its last stroke, ever more lightly, toward the roomier side.
-fn trail_after(last: Stroke, child: Child, reach: F32) -> List<Stroke> {
+fn trail_after(last: Stroke, child: Child, reach: F32) -> Stroke {
   from = last.points[last.points.size - 1]
-  goal = if from.x < paper.panel_width * 0.6 { from.x + reach } else { from.x - reach }
+  goal = if from.x < paper.panel_width * 0.68 { from.x + reach } else { from.x - reach }
   to = vec2(goal.clamp(0, paper.panel_width), min(from.y + reach, paper.caption_line))
-  (medium, width) = tool_of(child)
-  List.filled_by(trail_pieces, piece => {
-    (begun, done) = (F32(piece) / trail_pieces, F32(piece + 1) / trail_pieces)
-    Stroke {
-      ..last,
-      medium,
-      points: List.filled_by(5, i => droop(from, to, mix(begun, done, F32(i) / 4))),
-      width: width * (1 - begun * 0.6),
-      pressure: 1.05 - begun * 0.6,
-      start: mix(last.end, 1, begun),
-      end: mix(last.end, 1, done),
-    }
-  })
+  points = List.filled_by(trail_points, i => droop(from, to, F32(i) / (trail_points - 1)))
+  (medium, colour, width) = tool_of(child)
+  Stroke {
+    medium,
+    points,
+    colour,
+    width,
+    pressure: 1.1,
+    fade: 0.6,
+    turn: last.turn,
+    start: last.end,
+    end: 1,
+  }
 }
 
 fn droop(from: Vec2, to: Vec2, t: F32) -> Vec2 {

@@ -6,6 +6,8 @@ import ./geometry
 // clear of whatever lies behind it. A `glaze` is a wide wash that fades into its neighbours.
 pub type Medium = reserve | wash | glaze | brush | pencil | felt | wax
 
+pub fn Medium.fills(self) -> Bool { self is :reserve | :wash | :glaze }
+
 // Strokes are listed from back to front, but are made in the order of their `turn`. `start` and
 // `end` are fractions of the time that the whole picture takes.
 pub data Stroke {
@@ -14,6 +16,8 @@ pub data Stroke {
   colour: u32 = 0xffffff,
   width: F32 = 0,
   pressure: F32 = 1,
+  // This share of the width and the pressure is lost by the end of the stroke.
+  fade: F32 = 0,
   turn: Int = 0,
   start: F32 = 0,
   end: F32 = 0,

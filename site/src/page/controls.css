@@ -1,4 +1,4 @@
-header { display: flex; align-items: center; gap: 0.25rem; padding: 0.3rem 0.75rem; }
+header { display: flex; align-items: center; gap: 0.25rem; padding: 0.25rem 0.75rem; }
 h1 { margin: 0 0.75rem 0 0; font: 700 1.1rem var(--handwriting); white-space: nowrap; }
 .whereabouts { flex: 1; margin: 0; overflow: hidden; white-space: nowrap; text-overflow: ellipsis; }
 .timeline { display: flex; flex: 1 1 18rem; align-items: center; gap: 0.6rem; }

@@ -29,7 +29,7 @@ pub fn perform(chosen: Action) {
   }
 }
 
-pub view Dashboard() {
+pub view Dashboard(on.another_road) {
   <header>
     <h1>"My Turn by the Window"</h1>
     <p class="whereabouts">"{day.clock(trip.today.number())}, {whereabouts()}"</p>
@@ -52,6 +52,14 @@ pub view Dashboard() {
       on.click={perform(:hurry)}
     >
       <Icon name={icons.fast_forward}/>
+    </button>
+    <button
+      class="ghost icon"
+      aria-label="Start again on another road"
+      data-tip="Start again on another road"
+      on.click={on.another_road()}
+    >
+      <Icon name={icons.signpost}/>
     </button>
   </header>
 }

@@ -23,7 +23,7 @@ pub view Pumps() {
   }
 
   <section
-    class="card stack pumps"
+    class="card stack roadside"
     aria-label="Petrol stop"
     on.pointermove={@seconds_left = none}
     on.focusin={@seconds_left = none}

@@ -5,6 +5,7 @@ import graphics
 import shading { Vec2, vec2 }
 import extra/gestures { Flick, Pointers }
 import ../screen/scene { Scene }
+import ./arrival { Arrival }
 import ./pumps { Pumps }
 import ./trip
 import ./viewpoint
@@ -31,6 +32,7 @@ task find_gpu {
 
 task play {
   run while @has_gpu == true and @screen is some(canvas)
+  restart on trip.departures
 
   var scene = Scene(1)
   var last_frame = (await Window.next_frame()).round()
@@ -55,7 +57,7 @@ fn show(edit scene: Scene, canvas: HTMLCanvasElement, seconds: F32) {
   scene.draw(canvas, framing, trip.today.distance())
 }
 
-pub view Stage() {
+pub view Stage(on.another_road) {
   <div class="stage">
     <Canvas/>
     if @has_gpu == false {
@@ -64,6 +66,7 @@ pub view Stage() {
     if @has_gpu == true and viewpoint.is_following {
       <Voices/>
       if trip.today.is_at_pumps() and not trip.is_squabbling { <Pumps/> }
+      if trip.today.has_arrived() { <Arrival on.another_road={on.another_road()}/> }
     }
   </div>
 }

@@ -9,6 +9,7 @@ import ../rules/words { Word }
 const hurry = 3
 
 pub var today = under_way(1)
+pub var departures = 0
 pub var is_squabbling = false
 pub var is_paused = false
 pub var is_hurrying = false
@@ -18,6 +19,13 @@ fn under_way(seed: u32) -> Journey {
   var begun = Journey(seed)
   begun.drive(stretch_ms)
   begun
+}
+
+pub fn set_off(seed: u32) {
+  squabble.stop()
+  @today = under_way(seed)
+  @departures += 1
+  (@is_squabbling, @is_paused) = (false, false)
 }
 
 pub fn pass_time(milliseconds: Int) {

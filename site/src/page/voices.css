@@ -3,7 +3,7 @@
 .name {
   position: absolute; bottom: 3%; left: 50%; translate: -50%;
   padding: 0 0.6em; border-radius: 0.2em; rotate: -2deg;
-  font: 600 0.78em/1.5 var(--handwriting); white-space: nowrap; background: var(--paper);
+  font: 600 0.78em/1.5 var(--handwriting); white-space: nowrap; color: var(--ink); background: var(--paper);
 }
 
 .bubble {
@@ -18,6 +18,9 @@
   content: ""; position: absolute; top: 50%; left: calc(100% + 1px); width: 0.7em; height: 0.7em;
   border: inherit; border-width: 2px 2px 0 0; background: inherit; translate: -50% -50%; rotate: 45deg;
 }
+
+.snore { top: 12%; right: 0; border: 0; color: white; background: none; box-shadow: none; rotate: -12deg; }
+.snore::after { content: none; }
 
 @keyframes pop { from { scale: 0.6; } }
 @media (prefers-reduced-motion: reduce) { .bubble { animation: none; } }

@@ -31,6 +31,8 @@ view Voice(seat: Seat, percent: Rect) {
     style.height="{F64(percent.size().y)}%"
   >
     <span class="name">"{@child.title}, {@child.age}"</span>
-    if @words is some(words) { <q class="bubble" key={words}>{words}</q> }
+    if @words is some(words) {
+      <q class="bubble" class.snore={trip.mood_of(@child) == :asleep} key={words}>{words}</q>
+    }
   </div>
 }

@@ -63,7 +63,11 @@ pub fn stretch_at(seed: u32, number: StretchNumber) -> Stretch {
   var left = deal_view(edit dealer, land, step), right = deal_view(edit dealer, land, step)
   landmark = Sight { word: deal_landmark(edit dealer, land, number) }
   is_on_left = deal(edit dealer, List.filled_by(stretches_per_leg, at => at % 2 == 0), step)
-  if is_on_left { left.landmark = landmark } else { right.landmark = landmark }
+
+  // The car turns in at Nan's gate, so both windows see her house.
+  is_last = number == stretch_count - 1
+  if is_on_left or is_last { left.landmark = landmark }
+  if not is_on_left or is_last { right.landmark = landmark }
   Stretch { land, sky: sky_at(seed, number), left, right }
 }
 

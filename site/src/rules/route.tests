@@ -17,7 +17,8 @@ test "a day starts in town, visits every land and ends at night at Nan's" (seed:
 test "each stretch has a landmark at one window, and only petrol stations come twice" (seed: u32) {
   var passed = Set<Word>()
   for number, stretch in whole_day(seed) {
-    expect (stretch.left.landmark is none) != (stretch.right.landmark is none)
+    windows = [stretch.left, stretch.right].count(side => side.landmark is not none)
+    expect windows == (if number == 47 { 2 } else { 1 })
     word = landmark_of(stretch) else panic("there's no landmark")
     expect (word.meant == :petrol_station) == [7, 15, 23, 31, 39].has(number)
     expect word.meant == :petrol_station or not passed.has(word)

@@ -71,7 +71,7 @@ pub fn calls(
   }
 
   // The middle band has room for two things, so small talk gives way to a grown-up.
-  is_chatty = prompt is none and number % 3 != route.crane_stretch
+  is_chatty = prompt is none and not is_lull(seating, number)
   left = call_from(seating.left, stretch.left, number, is_chatty)
   right = call_from(seating.right, stretch.right, number, is_chatty)
   (loudest, other) = if stretch.left.landmark is none { (right, left) } else { (left, right) }
@@ -82,6 +82,14 @@ pub fn calls(
   }
 
   said
+}
+
+// Every third landmark, starting with the crane, gets the middle band to itself. That stops once a
+// window child is asleep, since there may be nobody to call the landmark out.
+fn is_lull(seating: Seating, number: StretchNumber) -> Bool {
+  number % 3 == route.crane_stretch
+    and seating.left.is_awake(number)
+    and seating.right.is_awake(number)
 }
 
 fn call_from(child: Child, outside: View, number: StretchNumber, is_chatty: Bool) -> Call? {

@@ -4,8 +4,10 @@ import shading { Rgb, Vec2, rgb, sin, smoothstep, srgb, white }
 
 const golden = rgb(1, 0.86, 0.66)
 const twilight = rgb(0.74, 0.58, 0.66)
-const moonlit = rgb(0.33, 0.36, 0.58)
-const sodium = rgb(0.55, 0.36, 0.02)
+const moonlit = rgb(0.27, 0.29, 0.52)
+
+// A lamp adds yellow, and drowns some of the moon's blue.
+const sodium = rgb(0.5, 0.27, -0.14)
 
 const day_sky = srgb(0x9fd4f2)
 const evening_sky = srgb(0xffa877)
@@ -27,8 +29,9 @@ pub fn sky(distance: F32) -> Rgb {
 
 // After dark, the light of each street lamp sweeps back through the car.
 pub fn lamplight(at: Vec2, distance: F32, car_distance: F32) -> Rgb {
-  sodium
-    * (smoothstep(0, 1, sin(at.x * 0.011 + at.y * 0.004 + car_distance * 9)) * darkness(distance))
+  sodium * (
+    smoothstep(-0.7, 1.1, sin(at.x * 0.011 + at.y * 0.004 + car_distance * 9)) * darkness(distance)
+  )
 }
 
 fn darkness(distance: F32) -> F32 { smoothstep(40, 44.5, distance) }

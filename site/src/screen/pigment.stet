@@ -19,6 +19,7 @@ pub data Mark {
   density: Rgb,
   radius: F32,
   pressure: F32,
+  fade: F32,
   length: F32,
   start: F32,
   end: F32,
@@ -37,9 +38,12 @@ pub fn tooth(at: Vec2) -> F32 {
 pub fn Mark.pigment_at(self, points: [Vec3], spot: Spot, time: F32) -> Rgba? {
   if time < @start { return none }
   done = saturate((time - @start) / max(@end - @start, 0.000001))
-  is_area = @medium is :reserve | :wash | :glaze
-  nearest = @nearest(points, spot.at, if is_area { @length + 1 } else { @length * done })
-  if is_area { @area_pigment(nearest, spot, done) } else { @line_pigment(nearest, spot) }
+  nearest = @nearest(points, spot.at, if @medium.fills() { @length + 1 } else { @length * done })
+  if @medium.fills() { return @area_pigment(nearest, spot, done) }
+  strength = 1 - @fade * nearest.along / max(@length, 0.001)
+  Mark { ..self, radius: @radius * strength, pressure: @pressure * strength }.line_pigment(
+    nearest, spot,
+  )
 }
 
 // `side` is the distance with a sign for left or right. `winding` isn't 0 inside an outline.

@@ -48,8 +48,7 @@ pub fn Tile.new(
 }
 
 fn pack(stroke: Stroke, edit points: List<Vec3>) -> Mark {
-  is_area = stroke.medium is :reserve | :wash | :glaze
-  path = if is_area { geometry.closed(stroke.points) } else { stroke.points }
+  path = if stroke.medium.fills() { geometry.closed(stroke.points) } else { stroke.points }
   first = points.size
   var length: F32 = 0
   for i, point in path {
@@ -65,6 +64,7 @@ fn pack(stroke: Stroke, edit points: List<Vec3>) -> Mark {
     density: srgb(stroke.colour).map(light => -ln(max(light, 0.01))),
     radius: stroke.width / 2,
     pressure: stroke.pressure,
+    fade: stroke.fade,
     length,
     start: stroke.start,
     end: stroke.end,
