@@ -23,7 +23,7 @@ test "a shout of crane puts a building site in one band and a gigantic bird in t
   expect hue_near(tab, -440.0, 12.0) == :blue     // Her sky
   expect hue_near(tab, -300.0, 76.0) == :green    // Her grass, across the join of two panels
   expect hue_near(tab, -228.0, 204.0) == :purple  // Pip's caption
-  for y in [50.0, 155.0, 260.0] { expect hue_near(tab, -30.0, y) == :blank }
+  for y in [50.0, 155.0, 260.0] { expect hue_near(tab, -135.0, y) == :blank }
 }
 
 // Nora wears a green-blue cardigan, Pip a yellow shirt and Theo a red one.
@@ -61,7 +61,7 @@ test "Theo's mouth is open as he shouts, and his pen is over the duck that he's 
   wait(2s)
   redraw(tab)
   expect looking.colours_near(tab, 55.0, 268.0).count(colour => colour.g < 150) >= 6
-  expect hue_near(tab, -79.0, 245.0) == :dark
+  expect hue_near(tab, -63.5, 271.0) == :dark
 }
 
 fn first_stop() -> BrowserTab {

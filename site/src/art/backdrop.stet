@@ -37,7 +37,7 @@ table sky_colours(sky: Sky, is_imagined: Bool) -> (Colour, Colour) {
   :mackerel           | true  => (:teal, :white)
   :rain               | _     => (:grey, :white)
   :sunset             | false => (:pink, :yellow)
-  :sunset             | true  => (:orange, :yellow)
+  :sunset             | true  => (:orange, :white)
   :dusk               | false => (:purple, :peach)
   :dusk               | true  => (:sky, :white)
   :night              | _     => (:navy, :lilac)

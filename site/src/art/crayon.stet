@@ -64,7 +64,7 @@ pub fn paint_land(edit hand: Hand, colour: Colour, top: [Vec2], bottom: [Vec2], 
   if is_nearest {
     scribble(edit hand, colour, outline, hand.between(-1.4, -1.1), 1.6, 0.72)
   } else {
-    scribble(edit hand, colour, outline, hand.between(-0.4, -0.2), 3.4, 0.36)
+    scribble(edit hand, colour, outline, hand.between(-0.4, -0.2), 2.8, 0.42)
     rub(edit hand, :outline, darker(colour), top, 2, 0.55)
   }
 }

@@ -31,7 +31,7 @@ pub fn arrange(picture: Picture) -> List<Placed> {
   for rank, (subject, sketch) in sketches {
     size =
       sizes[rank] * vec2(squeeze, if is_enormous(picture.painter, subject) { 1 } else { squeeze })
-    is_on_right = (rank + picture.number / 2) % 2 == 1
+    is_on_right = (rank + picture.number / 2 + picture.number / 4) % 2 == 1
     frame = frame_for(subject, size, max(spare, 0) / F32(sketches.size + 1), is_on_right)
     var figure = sketch.fitted(frame, is_mirrored: is_on_right)
     if subject.livery is some(livery) { figure.recolour(colours.of_livery(livery)) }
@@ -52,7 +52,7 @@ fn size_of(picture: Picture, subject: Subject, natural: Vec2, rank: Int) -> Vec2
     return vec2(min(natural.x / natural.y * enormous_height * 1.15, widest), enormous_height)
   }
 
-  is_of_interest = subject.thing.kind == picture.painter.interest or picture.subjects.size == 1
+  is_of_interest = subject.thing.kind == picture.painter.interest or picture.source == :hearsay
   limit = size_limit(rank, is_of_interest)
   natural * min(limit.x / natural.x, limit.y / natural.y)
 }

@@ -17,7 +17,7 @@ pub fn strokes_of(picture: Picture) -> List<Stroke> {
   var hand = Hand(picture.painter, picture.number)
   subjects = layout.arrange(picture)
   backdrop.paint(edit hand, picture)
-  scenery.scatter(edit hand, picture, subjects.map(placed => placed.frame))
+  scenery.scatter(edit hand, picture, subjects.map(placed => placed.frame.grown(-6)))
   draw_subjects(edit hand, subjects)
   write_captions(edit hand, subjects)
   var strokes = hand.strokes

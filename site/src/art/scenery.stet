@@ -46,11 +46,12 @@ pub table in_sky(sky: Sky, is_imagined: Bool) -> List<Thing> {
 }
 
 table longest_side(thing: Thing) -> F32 {
-  :star    => 9
+  :star         => 9
   :moon or :bow or :patch or :milk_bottle or :rooks => 16
-  :tree or :fir or :cloud or :rain_cloud or :street_lamp or :bed or :foot => 30
-  :rainbow => 46
-  else     => 22
+  :tree or :fir => 38
+  :cloud or :rain_cloud or :street_lamp or :bed or :foot => 30
+  :rainbow      => 46
+  else          => 22
 }
 
 // Each thing goes in a gap, and is left out if the child can't find one.
@@ -60,6 +61,7 @@ pub fn scatter(edit hand: Hand, picture: Picture, take taken: List<Rect>) {
   below = picture.land.map(land => on_land(land, is_imagined)) else []
   hand.begin(place_in_order)
   for i, thing in above + below {
+    if thing is :sun | :moon | :rainbow and picture.number % 2 == 1 { continue }
     figure = sketchbook.figure_of(thing, hand.child)
     size = size_of(edit hand, thing, figure.bounds().size())
     frame = find_gap(edit hand, size, i < above.size, taken) else continue
@@ -70,7 +72,7 @@ pub fn scatter(edit hand: Hand, picture: Picture, take taken: List<Rect>) {
 }
 
 fn size_of(edit hand: Hand, thing: Thing, natural: Vec2) -> Vec2 {
-  fondness: F32 = if hand.child == :pip and thing.kind == :animal { 1.7 } else { 1 }
+  fondness: F32 = if hand.child == :pip and thing.kind == :animal { 1.5 } else { 1 }
   natural * (longest_side(thing) * fondness * hand.between(0.8, 1.1) / max(natural.x, natural.y))
 }
 
@@ -81,7 +83,7 @@ fn find_gap(edit hand: Hand, size: Vec2, is_in_sky: Bool, taken: [Rect]) -> Rect
     frame = geometry.rect(x, y, size.x, size.y)
 
     // Its edges may go behind something else, so long as its middle shows.
-    middle = Rect { low: frame.at(0.2, 0.2), high: frame.at(0.8, 0.6) }
+    middle = Rect { low: frame.at(0.25, 0.2), high: frame.at(0.75, 0.6) }
     if not taken.any(other => other.overlaps(middle)) { return frame }
   }
 

@@ -93,9 +93,14 @@ fn sky_at(seed: u32, number: StretchNumber) -> Sky {
 
 fn deal_view(edit dealer: Rng, land: Land, step: Int) -> View {
   livery = deal(edit dealer, Livery.all, step)
+  building = deal(edit dealer, buildings(land), step)
+
+  // When a building comes round for the second time, it's been painted.
+  is_painted = step >= buildings(land).size and building is :house | :shop | :hut | :barn
+  paint = Livery.all[(Int(livery) + 2) % Livery.all.size]
   View {
     landmark: none,
-    building: Sight { word: deal(edit dealer, buildings(land), step) },
+    building: Sight { word: building, livery: if is_painted { paint } else { none } },
     machine: Sight { word: deal(edit dealer, machines(land), step), livery },
     animal: Sight { word: deal(edit dealer, animals(land), step) },
     terrain: dealer.below(1000),

@@ -36,3 +36,10 @@ test "every window has something for each child" (seed: u32, number: StretchNumb
 }
 
 expect whole_day(1) != whole_day(2)
+
+test "some buildings have been painted, but no church or windmill" {
+  painted =
+    whole_day(1).map(stretch => stretch.left.building).filter(sight => sight.livery is not none)
+  expect not painted.is_empty()
+  expect painted.all(sight => sight.word is :house | :shop | :hut | :barn)
+}

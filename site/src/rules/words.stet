@@ -122,5 +122,5 @@ pub table Sky | remark: Str {
   night       | "The Milky Way!"
 }
 
-// Everyday machines come in these colours, and a child says which.
+// Everyday machines and some buildings come in these colours, and a child says which.
 pub type Livery = red | blue | green | yellow | orange | purple
