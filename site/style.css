@@ -33,8 +33,12 @@ main > footer { display: flex; flex-wrap: wrap; align-items: center; gap: 0.25re
 .roadside {
   --gap: 0.6rem;
   position: absolute; inset: max(0px, 50% - 10rem) min(31cqh, 25cqw) auto auto;
-  width: 17rem; max-height: 100%; padding: 0.9rem; overflow: auto;
+  width: min(17rem, 73cqw); max-height: 100%; padding: 0.9rem; overflow: auto;
   box-shadow: 0 6px 24px #0004;
 }
 
 .roadside h2 { display: flex; gap: 0.4em; align-items: center; margin: 0; font: 700 1.15rem var(--handwriting); }
+
+/* The look's pale grey buttons would be lost on these bars. */
+.light > footer button:not(.primary, .ghost, [aria-pressed="true"]) { background: var(--paper); box-shadow: 0 0 0 1px #d9c9ab inset; }
+.light button[aria-pressed="true"] { color: var(--ink); background: #e9c39a; }

@@ -228,6 +228,16 @@ test "by the end of the road it's dark, and the children sleep over paper that t
   expect tab.texts(css(".whereabouts")) == ["9:15 am, in town"]
 }
 
+test "the controls and a petrol stop fit on a phone" {
+  set_time_limit(3m)
+  tab = first_stop()
+  tab.resize(360, 700)
+  for target in ["The whole day", "More…", "Start again on another road", "Move Pip", "Drive on"] {
+    box = tab.bounding_box(target)
+    expect 0.0 <= box.x and box.x + box.width <= 360.0 and box.y + box.height <= 700.0
+  }
+}
+
 test "the painting comes back after the GPU is lost" {
   set_time_limit(3m)
   tab = first_two_panels()

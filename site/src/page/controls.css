@@ -1,7 +1,7 @@
 header { display: flex; align-items: center; gap: 0.25rem; padding: 0.25rem 0.75rem; }
 h1 { margin: 0 0.75rem 0 0; font: 700 1.1rem var(--handwriting); white-space: nowrap; }
 .whereabouts { flex: 1; margin: 0; overflow: hidden; white-space: nowrap; text-overflow: ellipsis; }
-.timeline { display: flex; flex: 1 1 18rem; align-items: center; gap: 0.6rem; }
-.timeline input { flex: 1; min-width: 0; }
+.timeline { display: flex; flex: 1 1 18rem; align-items: center; gap: 0.6rem; min-width: 0; }
+.timeline input { flex: 1; width: 0; }
 
 @media (max-width: 40rem) { h1 { display: none; } }
