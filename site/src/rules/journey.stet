@@ -25,6 +25,7 @@ pub type Journey {
   claim 1 <= @log.size <= stretch_count
   // The countryside depends on the seed, and on nothing that anyone does in the car.
   claim every number in 0..@log.size { @log[number].stretch == route.stretch_at(@seed, number) }
+  claim every number in 0..@log.size { has_honest_calls(@log[number], number) }
 
 pub fn Journey.new(seed: u32) -> Journey {
   Journey { seed, log: [entry_for(seed, 0, at_breakfast, none)], seating: at_breakfast }
@@ -112,9 +113,17 @@ pub fn Journey.picture(self, number: StretchNumber, seat: Seat) -> Picture? {
 fn Journey.said_up_to(self, number: StretchNumber) -> List<Call> {
   require number < @log.size
 
+  claim every call in result {
+    any earlier in 0..=number { @log[earlier].calls.has(call) }
+  }
+
   @log[..number + 1].flat_map(entry => entry.calls)
 }
 
 spec fn keeps_the_past(before: [Entry], after: [Entry]) -> Bool {
   before.size <= after.size and (every number in 0..before.size { after[number] == before[number] })
+}
+
+spec fn has_honest_calls(entry: Entry, number: Int) -> Bool {
+  every call in entry.calls { talk.is_honest(call, entry.stretch, entry.seating, number) }
 }

@@ -57,7 +57,10 @@ pub fn calls(
   number: StretchNumber,
   prompt: Word?,
 ) -> List<Call> {
-  claim every call in result { is_honest(call, stretch, seating, number, prompt) }
+  claim every call in result { is_honest(call, stretch, seating, number) }
+  claim every call in result {
+    if call.speaker == :front_seat { call.phrase is :sight(sight) and prompt == sight.word }
+  }
 
   var said = List<Call>()
   if remarker(seating, number) is some(child) {
@@ -110,14 +113,8 @@ fn remarker(seating: Seating, number: StretchNumber) -> Child? {
 }
 
 // A child speaks only when awake and at a window, and only of what that window shows.
-spec fn is_honest(
-  call: Call,
-  stretch: Stretch,
-  seating: Seating,
-  number: StretchNumber,
-  prompt: Word?,
-) -> Bool {
-  :child(child) = call.speaker else return call.phrase is :sight(sight) and prompt == sight.word
+pub spec fn is_honest(call: Call, stretch: Stretch, seating: Seating, number: Int) -> Bool {
+  :child(child) = call.speaker else return true
   outside = if child == seating.left { stretch.left } else { stretch.right }
   is_true = match call.phrase {
     :sight(sight) => outside.shows(sight)
