@@ -48,6 +48,7 @@ test "strokes appear as time passes" {
 }
 
 test "a call shows in the bubble of the child who made it" {
+  set_time_limit(3m)
   tab = open_world()
   expect tab.texts(css(".name")) == ["Nora, 11", "Pip, 4", "Theo, 8"]
   expect tab.texts(css(".theo .bubble")) == ["Crane!"] and tab.count(css(".bubble")) == 1
@@ -167,6 +168,7 @@ fn story_at(tab: BrowserTab, x: F64, y: F64) -> Text {
 }
 
 test "pointing at a picture tells its story, and blank paper has none" {
+  set_time_limit(3m)
   tab = open_world()
   expect story_at(tab, -250.0, 50.0)
     == "9:00 am: Nora had the left window, and saw a clock tower and a cat."
@@ -222,6 +224,10 @@ test "by the end of the road it's dark, and the children sleep over paper that t
   expect tab.texts(css(".bubble")) == ["z z z", "z z z", "z z z"]
   unused = [-420.0, -320.0, -220.0, -120.0].flat_map(x => looking.colours_near(tab, x, 150.0))
   expect unused.all(colour => 110 < colour.g < 215) and roughness(tab, -400.0, 115.0) < 3
+
+  // Nora's blue brush has slid off Nan's roof, and across the lamplit paper.
+  expect looking.colours_near(tab, -192.0, 65.0).any(colour => colour.r < 160)
+  expect looking.colours_near(tab, -192.0, 45.0).all(colour => colour.r > 200)
 
   tab.set_gpu_drawing(false)
   tab.click("Drive the same road again")

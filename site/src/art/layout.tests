@@ -17,3 +17,11 @@ test "everything stays inside its own panel" (child: Child, first: Thing, second
     expect panel.has(frame.low) and panel.has(frame.high)
   }
 }
+
+test "every animal that Pip draws as a subject fills its band, whatever it's beside" (
+  other: Thing,
+) {
+  for animal in Thing.all.filter(thing => thing.kind == :animal) {
+    expect frames(:pip, 0, [other, animal])[1].size().y > 83
+  }
+}

@@ -119,7 +119,7 @@ pub table Thing   | label: Str                       | kind: Kind | is_aloft: Bo
   toadstool       | "a toadstool"                    | :other     | false
   seated_toad     | "a toad on a stool"              | :animal    | false
   hare            | "a hare"                         | :animal    | false
-  hairdo          | "a great deal of hair"           | :other     | false
+  hairdo          | "a great wig of hair"            | :other     | false
   fir             | "a fir tree"                     | :other     | false
   furry_tree      | "a tree with fur"                | :animal    | false
   butterfly       | "a butterfly"                    | :animal    | true
