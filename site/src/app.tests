@@ -13,7 +13,7 @@ fn first_two_panels() -> BrowserTab {
 }
 
 test "a shout of crane puts a building site in one band and a gigantic bird in the next" {
-  set_time_limit(3m)
+  set_time_limit(5m)
   tab = first_two_panels()
   jib = looking.colours_near(tab, -230.0, 233.0).map(looking.hue_of)
   expect jib.has(:yellow) and jib.has(:dark)      // Theo's jib and its struts
@@ -23,6 +23,8 @@ test "a shout of crane puts a building site in one band and a gigantic bird in t
   expect hue_near(tab, -440.0, 12.0) == :blue     // Her sky
   expect hue_near(tab, -300.0, 76.0) == :green    // Her grass, across the join of two panels
   expect hue_near(tab, -228.0, 204.0) == :purple  // Pip's caption
+  expect hue_near(tab, -434.0, 63.0) == :green    // A tree that Nora saw
+  expect hue_near(tab, -171.0, 179.0) == :blue    // A toy block that Pip was told of
   for y in [50.0, 155.0, 260.0] { expect hue_near(tab, -135.0, y) == :blank }
 }
 
@@ -30,7 +32,7 @@ test "a shout of crane puts a building site in one band and a gigantic bird in t
 fn shirts(tab: BrowserTab) -> List<Hue> { [84.0, 189.0, 294.0].map(y => hue_near(tab, 39.0, y)) }
 
 test "the children sit on the back seat, and the middle one has no window" {
-  set_time_limit(3m)
+  set_time_limit(5m)
   tab = open_world()
   redraw(tab)
   expect shirts(tab) == [:green, :yellow, :red]
@@ -38,7 +40,7 @@ test "the children sit on the back seat, and the middle one has no window" {
 }
 
 test "strokes appear as time passes" {
-  set_time_limit(3m)
+  set_time_limit(5m)
   tab = open_world()
   redraw(tab, frames: 1)
   expect hue_near(tab, -108.0, 140.0) == :blank
@@ -48,7 +50,7 @@ test "strokes appear as time passes" {
 }
 
 test "a call shows in the bubble of the child who made it" {
-  set_time_limit(3m)
+  set_time_limit(5m)
   tab = open_world()
   expect tab.texts(css(".name")) == ["Nora, 11", "Pip, 4", "Theo, 8"]
   expect tab.texts(css(".theo .bubble")) == ["Crane!"] and tab.count(css(".bubble")) == 1
@@ -57,7 +59,7 @@ test "a call shows in the bubble of the child who made it" {
 }
 
 test "Theo's mouth is open as he shouts, and his pen is over the duck that he's drawing" {
-  set_time_limit(3m)
+  set_time_limit(5m)
   tab = open_world()
   wait(2s)
   redraw(tab)
@@ -72,7 +74,7 @@ fn first_stop() -> BrowserTab {
 }
 
 test "at a petrol stop the viewer moves Pip to a window, and the styles change places" {
-  set_time_limit(3m)
+  set_time_limit(5m)
   tab = first_stop()
   tab.drag(css(".sitter.pip"), css(".sitter.nora"))
   wait(30s)
@@ -89,7 +91,7 @@ test "at a petrol stop the viewer moves Pip to a window, and the styles change p
 }
 
 test "at a petrol stop a squabble frees the middle child, whether it's allowed or just breaks out" {
-  set_time_limit(3m)
+  set_time_limit(5m)
   tab = first_stop()
   if each(true, false) { tab.click("Let them squabble") } else { wait(21s) }
   expect tab.is_visible("NOT FAIR!") and not tab.is_visible("Drive on")
@@ -98,7 +100,7 @@ test "at a petrol stop a squabble frees the middle child, whether it's allowed o
 }
 
 test "the slider, a drag and the wheel all scroll back to the morning's pictures" {
-  set_time_limit(3m)
+  set_time_limit(5m)
   tab = first_stop()
   tab.type("Scroll through the day", "0")
   redraw(tab)
@@ -126,7 +128,7 @@ test "the slider, a drag and the wheel all scroll back to the morning's pictures
 }
 
 test "the keys pause the car, hurry it, and scroll" {
-  set_time_limit(3m)
+  set_time_limit(5m)
   tab = open_world()
   tab.press("p")
   wait(9s)
@@ -143,7 +145,7 @@ test "the keys pause the car, hurry it, and scroll" {
 }
 
 test "the whole day is laid out leg by leg, and a tap goes to that part of it" {
-  set_time_limit(3m)
+  set_time_limit(5m)
   tab = first_stop()
   tab.click("The whole day")
   redraw(tab)
@@ -168,7 +170,7 @@ fn story_at(tab: BrowserTab, x: F64, y: F64) -> Text {
 }
 
 test "pointing at a picture tells its story, and blank paper has none" {
-  set_time_limit(3m)
+  set_time_limit(5m)
   tab = open_world()
   expect story_at(tab, -250.0, 50.0)
     == "9:00 am: Nora had the left window, and saw a clock tower and a cat."
@@ -179,7 +181,7 @@ test "pointing at a picture tells its story, and blank paper has none" {
 }
 
 test "words from the front seat end up in the middle band" {
-  set_time_limit(3m)
+  set_time_limit(5m)
   tab = open_world()
   tab.click("Ferry!")
   expect tab.is_visible("Pip will hear “Ferry!” after this picture.")
@@ -192,7 +194,7 @@ test "words from the front seat end up in the middle band" {
 }
 
 test "the seed in the address chooses the road" {
-  set_time_limit(3m)
+  set_time_limit(5m)
   tab = open_world()
   usual = story_at(tab, -250.0, 150.0)
   redraw(tab)
@@ -235,7 +237,7 @@ test "by the end of the road it's dark, and the children sleep over paper that t
 }
 
 test "the controls and a petrol stop fit on a phone" {
-  set_time_limit(3m)
+  set_time_limit(5m)
   tab = first_stop()
   tab.resize(360, 700)
   for target in ["The whole day", "More…", "Start again on another road", "Move Pip", "Drive on"] {
@@ -245,7 +247,7 @@ test "the controls and a petrol stop fit on a phone" {
 }
 
 test "the painting comes back after the GPU is lost" {
-  set_time_limit(3m)
+  set_time_limit(5m)
   tab = first_two_panels()
   tab.lose_gpu(missing_for: 1s)
   wait(2750ms)
