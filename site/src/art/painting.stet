@@ -9,15 +9,14 @@ import ./hand { Hand }
 import ./layout { Placed }
 import ./lettering
 import ./paper
-import ./scenery
+import ./scenery { Scattered }
 import ./sleep
 import ./stroke { Stroke }
 
 pub fn strokes_of(picture: Picture) -> List<Stroke> {
   var hand = Hand(picture.painter, picture.number)
   subjects = layout.arrange(picture)
-  backdrop.paint(edit hand, picture)
-  scenery.scatter(edit hand, picture, subjects.map(placed => placed.frame.grown(-6)))
+  _ = draw_background(edit hand, picture, subjects)
   draw_subjects(edit hand, subjects)
   write_captions(edit hand, subjects)
   var strokes = hand.strokes
@@ -26,6 +25,11 @@ pub fn strokes_of(picture: Picture) -> List<Stroke> {
   stroke.schedule(edit strokes, if picture.source == :hearsay { 0.1 } else { 0.01 }, 0.98)
   sleep.tire(edit strokes, picture.painter, picture.painter.drowsiness(picture.number))
   strokes
+}
+
+fn draw_background(edit hand: Hand, picture: Picture, subjects: [Placed]) -> List<Scattered> {
+  backdrop.paint(edit hand, picture)
+  scenery.scatter(edit hand, picture, subjects.map(placed => placed.frame.grown(-6)))
 }
 
 // The most important subject is drawn first, but the tallest goes at the back.

@@ -2,6 +2,12 @@ import ../rules/journey { whole_day }
 import ../rules/seating { Seat, Seating, at_breakfast }
 import ./stroke { Medium }
 
+// The scenery that `strokes_of` draws in a picture.
+pub fn scenery_of(picture: Picture) -> List<Scattered> {
+  var hand = Hand(picture.painter, picture.number)
+  draw_background(edit hand, picture, layout.arrange(picture))
+}
+
 table media_of(child: Child) -> List<Medium> {
   :nora => [:wash, :glaze, :brush, :pencil]
   :theo => [:felt]
@@ -35,4 +41,15 @@ test "a child's last picture is unfinished, and ends in a faint line that slides
   last = sleep.last_made(sleepy)
   expect last.pressure * (1 - last.fade) < 0.5
   expect last.points[last.points.size - 1].y > paper.picture_bottom
+}
+
+test "the scenery that's listed is the scenery that's drawn" {
+  picture = whole_day(1, at_breakfast).picture(7, each(Seat.all)) else panic("asleep too soon")
+  points = strokes_of(picture).flat_map(mark => mark.points)
+  expect not scenery_of(picture).is_empty()
+  for item in scenery_of(picture) {
+    for corner in item.figure.parts.map(part => part.points[0]) {
+      expect points.any(point => (point - corner).length() < 4)
+    }
+  }
 }

@@ -4,6 +4,7 @@ import shading { Vec2, vec2 }
 import ../rules/picture { Picture }
 import ../rules/things { Thing }
 import ../rules/words { Land, Sky }
+import ./figure { Figure }
 import ./geometry { Rect }
 import ./hand { Hand }
 import ./paper
@@ -12,6 +13,9 @@ import ./sketchbook
 // Scenery is added after the subjects, and before the background.
 const place_in_order = 5
 const tries = 12
+
+// The figure is where it was drawn.
+pub data Scattered { thing: Thing, figure: Figure }
 
 pub table on_land(land: Land, is_imagined: Bool) -> List<Thing> {
   :town      | false => [:street_lamp, :tree, :tree]
@@ -54,21 +58,26 @@ table longest_side(thing: Thing) -> F32 {
   else          => 22
 }
 
-// Each thing goes in a gap, and is left out if the child can't find one.
-pub fn scatter(edit hand: Hand, picture: Picture, take taken: List<Rect>) {
+// Each thing goes in a gap, and is left out if the child can't find one. Returns those that
+// were drawn, from back to front.
+pub fn scatter(edit hand: Hand, picture: Picture, take taken: List<Rect>) -> List<Scattered> {
   is_imagined = picture.source == :hearsay
   above = picture.sky.map(sky => in_sky(sky, is_imagined)) else []
   below = picture.land.map(land => on_land(land, is_imagined)) else []
+  var drawn = List<Scattered>()
   hand.begin(place_in_order)
   for i, thing in above + below {
     if thing is :sun | :moon | :rainbow and picture.number % 2 == 1 { continue }
-    figure = sketchbook.figure_of(thing, hand.child)
-    size = size_of(edit hand, thing, figure.bounds().size())
+    sketch = sketchbook.figure_of(thing, hand.child)
+    size = size_of(edit hand, thing, sketch.bounds().size())
     frame = find_gap(edit hand, size, i < above.size, taken) else continue
-    is_mirrored = hand.between(0, 1) < 0.5
-    hand.draw(figure.fitted(frame, is_mirrored))
+    figure = sketch.fitted(frame, is_mirrored: hand.between(0, 1) < 0.5)
+    hand.draw(figure)
     taken.push(frame)
+    drawn.push(Scattered { thing, figure })
   }
+
+  drawn
 }
 
 fn size_of(edit hand: Hand, thing: Thing, natural: Vec2) -> Vec2 {
