@@ -37,9 +37,15 @@ These are proved, for calls that return:
 
 The proofs stop at the list of what's in each picture. These are only tested:
 
-- Turning that list into strokes: that each child keeps to their own materials in every seat, that
-  Pip's animals fill the band, and that a child's last picture trails off unfinished. The cats, dogs
-  and others that Pip scatters in the sky are only half as large again as anyone else's.
+- Turning that list into strokes: that each child keeps to their own materials in every seat, and
+  that a child's last picture trails off unfinished.
+- **Every animal that Pip draws is enormous,** in any seat and any weather. One that's a subject
+  fills the band's height. Any other is at least two thirds of that along its longer side, and so is
+  each one of a flock or a shoal. Rooks and mussels count, as do the king's catch and the horse in
+  its trailer. People and fairies don't. When she's short of room she draws fewer, never smaller.
+- **The weather jokes survive.** If Pip is in the middle for a whole spell of woolly clouds, mackerel
+  sky, rain or dusk, and the front seat keeps quiet, at least one picture shows its animal. That
+  looms from behind a lone subject, which moves aside, and is no wider than it would be in company.
 - That things do get called out, that the middle child goes by the latest word on the weather, and
   that a window's picture is of its own side and includes what its painter cares about.
 - That the route visits all six kinds of country, and repeats no landmark but the petrol stations.
@@ -59,7 +65,8 @@ the sheet was lettered before setting off, and is no part of the middle picture.
 | page/ | The page's state and its controls. |
 
 To add a misunderstanding, add its things to things.stet and to a sketchbook, its word to words.stet,
-and the word to a land in route.stet. Then run `stet prove` and `stet test`.
+and the word to a land in route.stet. If a figure has small creatures in it, give Pip her own in
+pips_own.txt, and list it in sketchbook.stet. Then run `stet prove` and `stet test`.
 
 The page uses Stet's look, icons, sortable list, gestures, shortcuts with their palette, and
 tooltips. It does without three parts that might have fitted. extra/zoomable moves a finished

@@ -184,15 +184,17 @@ fn covers(figure: Figure, point: Vec2) -> Bool {
   })
 }
 
-// Three quarters of the figure, and all its eyes, are on the panel and clear of the others.
-fn is_plain_to_see(figure: Figure, others: [Figure]) -> Bool {
+// Three quarters of the figure is on the panel, and clear of the others.
+fn stands_out(figure: Figure, others: [Figure]) -> Bool {
   bounds = figure.bounds()
   grid = List.filled_by(256, i => bounds.at((F32(i % 16) + 0.5) / 16, (F32(i / 16) + 0.5) / 16))
   body = grid.filter(point => covers(figure, point))
-  eyes =
-    figure.parts.filter(part => part.role == :eye).map(part => Rect.around(part.points).centre())
   body.count(point => is_clear(point, others)) * 4 >= body.size * 3
-    and eyes.all(eye => is_clear(eye, others))
+}
+
+fn can_be_named(figure: Figure, in_front: [Figure]) -> Bool {
+  eyes = figure.parts.filter(part => part.role == :eye).map(part => Rect.around(part.points))
+  stands_out(figure, in_front) and eyes.all(eye => is_clear(eye.centre(), in_front))
 }
 
 fn is_clear(point: Vec2, others: [Figure]) -> Bool {
@@ -211,7 +213,7 @@ fn shows_joke(picture: Picture, sky: Sky) -> Bool {
   (scenery, subjects) = (scenery_of(picture), arrange(picture).map(placed => placed.figure))
   for i, item in scenery {
     in_front = scenery[i + 1..].map(later => later.figure) + subjects
-    if animals_of(sky).has(item.thing) and is_plain_to_see(item.figure, in_front) { return true }
+    if animals_of(sky).has(item.thing) and can_be_named(item.figure, in_front) { return true }
   }
 
   false
@@ -242,16 +244,41 @@ test "every spell that Pip spends in the middle has its joke" (seed: u32, is_nor
   expect untold.size == 0
 }
 
+fn keeps_subjects_plain(picture: Picture) -> Bool {
+  animals = scenery_of(picture).filter(item => has_creatures(item.thing)).map(item => item.figure)
+  arrange(picture).all(placed => stands_out(placed.figure, animals))
+}
+
 // Every spell has a picture with one subject, so this covers all seeds.
 test "any lone subject leaves room for the joke, and the joke doesn't muddle it" {
   set_time_limit(2m)
   sky = each(Sky.woolly, :mackerel, :rain, :dusk)
   for i, thing in Thing.all {
     picture = by_pip([thing], sky, i % 8, land: Land.all[i % Land.all.size])
-    subject = arrange(picture)[0].figure
-    animals = scenery_of(picture).filter(item => has_creatures(item.thing)).map(item => item.figure)
-    expect shows_joke(picture, sky)
-      and is_plain_to_see(subject, animals)
-      and longer_side(subject) > 75
+    expect shows_joke(picture, sky) and keeps_subjects_plain(picture)
+    expect longer_side(arrange(picture)[0].figure) > 75
   }
+}
+
+test "no animal in the sky muddles a subject, in any seat" (seed: u32, seating: Seating) {
+  set_time_limit(2m)
+  trip = whole_day(seed, seating)
+  for number, entry in trip.log {
+    expect keeps_subjects_plain(trip.picture(number, entry.seating.seat_of(:pip)) else continue)
+  }
+}
+
+test "a small subject isn't lost against an animal in the sky" {
+  expect keeps_subjects_plain(by_pip([:pear, :flower], :dusk, 41))
+  expect keeps_subjects_plain(by_pip([:flower, :truck], :rain, 0))
+}
+
+test "the animals in the sky are behind the subjects" {
+  picture = picture_by(:pip, 1, at_breakfast, 7)
+  strokes = painting.strokes_of(picture)
+  cat = strokes.find_last_where(
+    mark => mark.points.any(point => point.x > 110 and 30 < point.y < 50)
+  )
+  pumpkin = strokes.find_where(mark => mark.turn < 3)
+  expect (cat else panic("no cat")) < (pumpkin else panic("no pumpkin"))
 }

@@ -35,6 +35,13 @@ pub fn Rect.intersection(self, other: Rect) -> Rect {
   Rect { low: @low.max(other.low), high: @high.min(other.high) }
 }
 
+// How much of this rectangle is inside the other, from 0 to 1.
+pub fn Rect.share_in(self, other: Rect) -> F32 {
+  if not @overlaps(other) { return 0 }
+  share = @intersection(other).size() / @size()
+  share.x * share.y
+}
+
 pub fn Rect.union(self, other: Rect) -> Rect {
   Rect { low: @low.min(other.low), high: @high.max(other.high) }
 }

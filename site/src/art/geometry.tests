@@ -22,3 +22,5 @@ test "a curve passes through its points" {
 expect length(closed(rect(1, 1, 4, 3).corners())) == 14
 expect point_along([vec2(0, 0), vec2(2, 0), vec2(2, 6)], 0.625) == vec2(2, 3)
 expect subdivided([vec2(0, 0), vec2(8, 0)], 5) == [vec2(0, 0), vec2(4, 0), vec2(8, 0)]
+expect rect(0, 0, 4, 2).share_in(rect(2, 1, 9, 9)) == 0.25
+expect rect(0, 0, 4, 2).share_in(rect(5, 3, 9, 9)) == 0

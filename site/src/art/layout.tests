@@ -1,3 +1,4 @@
+import ../rules/children { Child }
 import ../rules/things { Thing }
 
 fn frames(painter: Child, number: Int, things: [Thing]) -> List<Rect> {

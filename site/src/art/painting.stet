@@ -29,7 +29,7 @@ pub fn strokes_of(picture: Picture) -> List<Stroke> {
 
 fn draw_background(edit hand: Hand, picture: Picture, subjects: [Placed]) -> List<Scattered> {
   backdrop.paint(edit hand, picture)
-  scenery.scatter(edit hand, picture, subjects.map(placed => placed.frame.grown(-6)))
+  scenery.scatter(edit hand, picture, subjects.map(placed => placed.frame))
 }
 
 // The most important subject is drawn first, but the tallest goes at the back.

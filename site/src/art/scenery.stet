@@ -1,4 +1,4 @@
-// The small things that are scattered over a picture's sky and land. At a window they're clouds and
+// The things that are scattered over a picture's sky and land. At a window they're clouds and
 // trees. In the middle they're whatever the last remark sounded like.
 import shading { Vec2, vec2 }
 import ../rules/picture { Picture }
@@ -13,6 +13,13 @@ import ./sketchbook
 // Scenery is added after the subjects, and before the background.
 const place_in_order = 5
 const tries = 12
+
+// An enormous animal is this long or this tall, which is three quarters of an enormous subject.
+const enormous_side: F32 = 63
+
+// At most this share of it may be hidden, and at most this share of anything may stand against it.
+const most_hidden: F32 = 0.3
+const most_backed: F32 = 0.2
 
 // The figure is where it was drawn.
 pub data Scattered { thing: Thing, figure: Figure }
@@ -58,20 +65,31 @@ table longest_side(thing: Thing) -> F32 {
   else          => 22
 }
 
+pub fn above(picture: Picture) -> List<Thing> {
+  picture.sky.map(sky => in_sky(sky, picture.source == :hearsay)) else []
+}
+
 // Each thing goes in a gap, and is left out if the child can't find one. Returns those that
 // were drawn, from back to front.
-pub fn scatter(edit hand: Hand, picture: Picture, take taken: List<Rect>) -> List<Scattered> {
-  is_imagined = picture.source == :hearsay
-  above = picture.sky.map(sky => in_sky(sky, is_imagined)) else []
-  below = picture.land.map(land => on_land(land, is_imagined)) else []
-  var drawn = List<Scattered>()
+pub fn scatter(edit hand: Hand, picture: Picture, subjects: [Rect]) -> List<Scattered> {
+  aloft = above(picture)
+  below = picture.land.map(land => on_land(land, picture.source == :hearsay)) else []
+  var drawn = List<Scattered>(), taken = subjects.map(frame => frame.grown(-6))
   hand.begin(place_in_order)
-  for i, thing in above + below {
+  for i, thing in aloft + below {
     if thing is :sun | :moon | :rainbow and picture.number % 2 == 1 { continue }
     sketch = sketchbook.figure_of(thing, hand.child)
-    size = size_of(edit hand, thing, sketch.bounds().size())
-    frame = find_gap(edit hand, size, i < above.size, taken) else continue
-    figure = sketch.fitted(frame, is_mirrored: hand.between(0, 1) < 0.5)
+    natural = sketch.bounds().size()
+    (frame, is_mirrored) = if sketchbook.is_enormous(thing, hand.child) {
+      size = natural * (enormous_side / max(natural.x, natural.y))
+      find_corner(size, subjects + drawn.map(item => item.figure.bounds())) else continue
+    } else {
+      size = size_of(edit hand, thing, natural)
+      gap = find_gap(edit hand, size, i < aloft.size, taken) else continue
+      (gap, hand.between(0, 1) < 0.5)
+    }
+
+    figure = sketch.fitted(frame, is_mirrored)
     hand.draw(figure)
     taken.push(frame)
     drawn.push(Scattered { thing, figure })
@@ -81,8 +99,21 @@ pub fn scatter(edit hand: Hand, picture: Picture, take taken: List<Rect>) -> Lis
 }
 
 fn size_of(edit hand: Hand, thing: Thing, natural: Vec2) -> Vec2 {
-  fondness: F32 = if hand.child == :pip and thing.kind == :animal { 1.5 } else { 1 }
-  natural * (longest_side(thing) * fondness * hand.between(0.8, 1.1) / max(natural.x, natural.y))
+  natural * (longest_side(thing) * hand.between(0.8, 1.1) / max(natural.x, natural.y))
+}
+
+// An enormous animal looms from a top corner. It faces outward, so that it's the tail that's
+// hidden. Returns its frame, and whether it's mirrored.
+fn find_corner(size: Vec2, taken: [Rect]) -> (Rect, Bool)? {
+  for is_on_left in [true, false] {
+    x = if is_on_left { 3 } else { paper.panel_width - 3 - size.x }
+    frame = geometry.rect(x, 4, size.x, size.y)
+    is_hidden = taken.sum(other => frame.share_in(other)) > most_hidden
+    is_in_the_way = taken.any(other => other.share_in(frame) > most_backed)
+    if not is_hidden and not is_in_the_way { return (frame, is_on_left) }
+  }
+
+  none
 }
 
 fn find_gap(edit hand: Hand, size: Vec2, is_in_sky: Bool, taken: [Rect]) -> Rect? {

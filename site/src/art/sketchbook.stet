@@ -13,6 +13,7 @@ const forest: Str = embed "figures/forest.txt"
 const mountains: Str = embed "figures/mountains.txt"
 const stops: Str = embed "figures/stops.txt"
 const scenery: Str = embed "figures/scenery.txt"
+const pips_own: Str = embed "figures/pips_own.txt"
 const portraits: Str = embed "figures/portraits.txt"
 const alphabet: Str = embed "figures/alphabet.txt"
 
@@ -27,6 +28,7 @@ const figures = read_all([
   mountains,
   stops,
   scenery,
+  pips_own,
   portraits,
 ])
 
@@ -39,7 +41,18 @@ fn read_all(books: [Str]) -> Map<Text, Figure> {
 }
 
 pub fn figure_of(thing: Thing, painter: Child) -> Figure {
-  if thing == :self_portrait { portrait(painter, :content) } else { figures[thing.name] }
+  if thing == :self_portrait { return portrait(painter, :content) }
+  if painter == :pip and has_small_creatures(thing) { return figures["pips_{thing.name}"] }
+  figures[thing.name]
+}
+
+pub fn is_enormous(thing: Thing, painter: Child) -> Bool {
+  painter == :pip and (thing.kind == :animal or has_small_creatures(thing))
+}
+
+// Each creature is only a small part of these things' usual figures, so Pip has her own.
+fn has_small_creatures(thing: Thing) -> Bool {
+  thing is :rooks | :mussels | :shoal | :fishing_king | :horsebox | :fish_in_jelly
 }
 
 pub fn portrait(child: Child, mood: Mood) -> Figure {
