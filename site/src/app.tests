@@ -1,4 +1,4 @@
-import test_tabs { BrowserTab, css, open_tab, wait }
+import test_tabs { BrowserTab, TestColor, css, open_tab, wait }
 import ./looking { Hue, hue_near, open_world, redraw, roughness }
 
 with test_tabs
@@ -234,6 +234,69 @@ test "by the end of the road it's dark, and the children sleep over paper that t
   tab.set_gpu_drawing(false)
   tab.click("Drive the same road again")
   expect tab.texts(css(".whereabouts")) == ["9:15 am, in town"]
+}
+
+// Hurries through any stops without changing seats, pauses at a time of day, and draws the scene.
+fn drive_to(tab: BrowserTab, clock: Str) {
+  tab.set_gpu_drawing(false)
+  tab.set_frame_rate(2)
+  if tab.attribute("Pause", "aria-pressed") == "true" { tab.click("Pause") }
+  if tab.attribute("Drive faster", "aria-pressed") == "false" { tab.click("Drive faster") }
+  while not tab.texts(css(".whereabouts"))[0].starts_with(clock) {
+    if tab.is_visible("Drive on") { tab.click("Drive on") }
+    wait(1s)
+  }
+
+  tab.click("Pause")
+  tab.set_frame_rate(4)
+  redraw(tab)
+}
+
+// A row of pixels along the top of a window, where no child's head is in the way.
+fn window_sky(tab: BrowserTab, band_top: F64) -> List<TestColor> {
+  (across, down) = looking.pixel_at(tab, 24.0, band_top + 8.5)
+  List.filled_by(48, i => tab.color_at(css("canvas"), across + F64(i * 2), down))
+}
+
+fn is_grey(colour: TestColor) -> Bool {
+  (colour.r - colour.b).abs() < 25 and (colour.r - colour.g).abs() < 25 and colour.g < 200
+}
+
+// While the car is paused, only rain moves.
+fn has_falling_drops(tab: BrowserTab) -> List<Bool> {
+  before = band_tops.map(top => window_sky(tab, top))
+  wait(250ms)
+  List.filled_by(2, i => window_sky(tab, band_tops[i]) != before[i])
+}
+
+const band_tops: List<F64> = [0.0, 210.0]
+
+test "on seed 7, both windows show mountains in grey rain at 12:15" {
+  set_time_limit(5m)
+  tab = open_world("/?seed=7")
+  drive_to(tab, "12:15 pm")
+  for top in band_tops {
+    expect window_sky(tab, top).count(is_grey) > 32
+    expect hue_near(tab, 89.0, top + 47.0) == :purple
+  }
+
+  expect has_falling_drops(tab) == [true, true]
+}
+
+test "on seed 7, both windows show the sea and no rain at 2:15, and are dark at 8:30" {
+  set_time_limit(5m)
+  tab = open_world("/?seed=7")
+  drive_to(tab, "2:15 pm")
+  for top in band_tops {
+    expect window_sky(tab, top).count(is_grey) == 0
+    expect [34.0, 47.0, 61.0].map(y => hue_near(tab, 89.0, top + y)) == [:blue, :blue, :yellow]
+  }
+
+  expect has_falling_drops(tab) == [false, false]
+  drive_to(tab, "8:30 pm")
+  for top in band_tops {
+    expect [12.0, 47.0].map(y => hue_near(tab, 89.0, top + y)) == [:dark, :dark]
+  }
 }
 
 test "the controls and a petrol stop fit on a phone" {
