@@ -54,7 +54,7 @@ fn show(edit scene: Scene, canvas: HTMLCanvasElement, seconds: F32) {
   pixels_per_unit = height / framing.size.y
   if pixels_per_unit != scene.pixels_per_unit { scene = Scene(pixels_per_unit) }
   scene.update(trip.today, framing, child => trip.mood_of(child), seconds)
-  scene.draw(canvas, framing, trip.today.distance())
+  scene.draw(canvas, framing, trip.today)
 }
 
 pub view Stage(on.another_road) {

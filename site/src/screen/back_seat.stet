@@ -3,23 +3,23 @@
 import gpu
 import graphics as g
 import shading {
-  Quad, Rgb, Rgba, Vec2, abs, black, exp, fract, mix, noise, sin, smoothstep, srgb, vec2, white,
+  Quad, Rgb, Rgba, Vec2, abs, black, exp, fract, mix, noise, sin, smoothstep, srgb, vec2,
 }
 import ../art/cover
 import ../art/geometry { Rect, rect }
 import ../art/paper { band_height }
 import ../art/sketchbook { Mood }
 import ../rules/children { Child }
+import ../rules/journey { Journey }
 import ../rules/seating { Seating }
 import ./framing { roll_width }
 import ./light
+import ./outlook { Outlook }
 import ./sheet { paper_white }
 import ./tile { Tile }
 
 const upholstery = srgb(0xa5573f)
 const rubber = srgb(0x33282a)
-const far_hills = srgb(0x8fbba8)
-const hedges = srgb(0x5d9a58)
 const window: Rect = rect(9, 10, 66, 52)
 
 // `row` counts the seats from the top, and is between two while the child clambers across.
@@ -45,7 +45,8 @@ pub fn BackSeat.update(edit self, seating: Seating, mood_of: fn(Child) -> Mood, 
   }
 }
 
-pub fn BackSeat.draw(self, edit pass: g.RenderPass, car: Rect, distance: F32) {
+pub fn BackSeat.draw(self, edit pass: g.RenderPass, car: Rect, journey: Journey) {
+  (distance, outlook) = (journey.distance(), Outlook.of(journey, @time))
   lit = light.daylight(distance) + light.lamplight(car.centre(), distance, distance)
   seat = Rect { low: car.low - vec2(roll_width / 2, 6), high: car.high + vec2(0, 6) }
   roll = rect(car.low.x - 2 * roll_width, car.low.y - 2, 3 * roll_width, car.size().y + 4)
@@ -53,7 +54,7 @@ pub fn BackSeat.draw(self, edit pass: g.RenderPass, car: Rect, distance: F32) {
     gpu.Buffer.of([seat]),
     :alpha,
     area => area.quad(),
-    (pixel, _) => (seat_colour(pixel.position_2d() - car.low, distance) * lit).opaque(),
+    (pixel, _) => (seat_colour(pixel.position_2d() - car.low, outlook) * lit).opaque(),
   )
   pass.draw_quads(
     gpu.Buffer.of([roll]),
@@ -81,7 +82,7 @@ fn BackSeat.quad_of(self, child: Child, sitter: Sitter, car: Rect, distance: F32
   Quad.rectangle(vec2(car.centre().x, car.low.y + y), vec2(size, size), tilt)
 }
 
-fn seat_colour(at: Vec2, distance: F32) -> Rgb {
+fn seat_colour(at: Vec2, outlook: Outlook) -> Rgb {
   within = vec2(at.x, fract(at.y / band_height) * band_height)
   pleat = smoothstep(0, 0.6, abs(sin(at.x * 0.262)))
   cushion = smoothstep(0, 9, min(within.y, band_height - within.y))
@@ -89,16 +90,7 @@ fn seat_colour(at: Vec2, distance: F32) -> Rgb {
   if not (0 < at.y < band_height or 2 * band_height < at.y < 3 * band_height) { return cloth }
   outside = window.distance_to(within)
   framed = cloth.mix(rubber, smoothstep(6.3, 5.8, outside))
-  framed.mix(passing_country(within, distance), smoothstep(4.3, 3.8, outside))
-}
-
-fn passing_country(at: Vec2, distance: F32) -> Rgb {
-  hill = 26 + noise(vec2(at.x * 0.03 + distance * 3, 1)) * 20
-  hedge = 46 + noise(vec2(at.x * 0.09 + distance * 40, 5)) * 12
-  light.sky(distance)
-    .mix(white, smoothstep(0, 160, at.y))
-    .mix(far_hills, smoothstep(0, 0.6, at.y - hill))
-    .mix(hedges, smoothstep(0, 0.6, at.y - hedge))
+  framed.mix(outlook.colour_at(within), smoothstep(4.3, 3.8, outside))
 }
 
 // The roll takes the middle third of its quad, and its shadow has the rest.

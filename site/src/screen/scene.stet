@@ -37,13 +37,14 @@ pub fn Scene.update(
   @back_seat.update(journey.seating, mood_of, seconds)
 }
 
-pub fn Scene.draw(self, canvas: HTMLCanvasElement, framing: Framing, distance: F32) {
+pub fn Scene.draw(self, canvas: HTMLCanvasElement, framing: Framing, journey: Journey) {
+  distance = journey.distance()
   g.Frame.new(canvas).render_to_screen(footwell, (edit pass) => {
     pass.camera = Camera2d { top_left: Vec2.zero(), size: framing.size }
     @sheet.draw(edit pass, framing, distance)
     if framing.car is some(car) {
       @tools.draw(edit pass, framing.runs[0].offset, light.daylight(distance))
-      @back_seat.draw(edit pass, car, distance)
+      @back_seat.draw(edit pass, car, journey)
     }
   })
 }
