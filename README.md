@@ -49,11 +49,14 @@ The proofs stop at the list of what's in each picture. These are only tested:
 - That things do get called out, that the middle child goes by the latest word on the weather, and
   that a window's picture is of its own side and includes what its painter cares about.
 - That the route visits all six kinds of country, and repeats no landmark but the petrol stations.
+- **The car's windows show the land and the weather of the stretch that it's on,** even while you
+  scroll back. No two lands look alike, rain is grey and falls, and the evening darkens the view.
 - The page and the shaders. site/src/app.tests works the controls, reads the text, and looks at
   pixels on a GPU that's drawn in software. It hasn't been run on a real one.
 
-Whether you can tell the three hands apart at a glance was judged by eye. The title at the start of
-the sheet was lettered before setting off, and is no part of the middle picture.
+Whether you can tell the three hands apart at a glance was judged by eye, and so was whether you can
+name each land in the windows. The title at the start of the sheet was lettered before setting off, and is no
+part of the middle picture.
 
 ## The code
 
@@ -61,7 +64,7 @@ the sheet was lettered before setting off, and is no part of the middle picture.
 |-|-|
 | rules/ | The route, the seats, the talk and the journey. words.stet has the misunderstandings. |
 | art/ | From a picture to its strokes. Each thing has one figure in [figures/](site/src/art/figures/README.md), and each child's hand draws it in its own way. |
-| screen/ | From strokes to pixels. pigment.stet is the shader for paint, ink and wax. |
+| screen/ | From strokes to pixels. pigment.stet is the shader for paint, ink and wax, and outlook.stet is the one for the windows. |
 | page/ | The page's state and its controls. |
 
 To add a misunderstanding, add its things to things.stet and to a sketchbook, its word to words.stet,

@@ -54,7 +54,7 @@ pub fn BackSeat.draw(self, edit pass: g.RenderPass, car: Rect, journey: Journey)
     gpu.Buffer.of([seat]),
     :alpha,
     area => area.quad(),
-    (pixel, _) => (seat_colour(pixel.position_2d() - car.low, outlook) * lit).opaque(),
+    (pixel, _) => seat_colour(pixel.position_2d() - car.low, outlook, lit).opaque(),
   )
   pass.draw_quads(
     gpu.Buffer.of([roll]),
@@ -82,14 +82,14 @@ fn BackSeat.quad_of(self, child: Child, sitter: Sitter, car: Rect, distance: F32
   Quad.rectangle(vec2(car.centre().x, car.low.y + y), vec2(size, size), tilt)
 }
 
-fn seat_colour(at: Vec2, outlook: Outlook) -> Rgb {
+fn seat_colour(at: Vec2, outlook: Outlook, lit: Rgb) -> Rgb {
   within = vec2(at.x, fract(at.y / band_height) * band_height)
   pleat = smoothstep(0, 0.6, abs(sin(at.x * 0.262)))
   cushion = smoothstep(0, 9, min(within.y, band_height - within.y))
-  cloth = upholstery * ((0.7 + pleat * 0.3) * (0.55 + cushion * 0.45))
+  cloth = upholstery * lit * ((0.7 + pleat * 0.3) * (0.55 + cushion * 0.45))
   if not (0 < at.y < band_height or 2 * band_height < at.y < 3 * band_height) { return cloth }
   outside = window.distance_to(within)
-  framed = cloth.mix(rubber, smoothstep(6.3, 5.8, outside))
+  framed = cloth.mix(rubber * lit, smoothstep(6.3, 5.8, outside))
   framed.mix(outlook.colour_at(within), smoothstep(4.3, 3.8, outside))
 }
 

@@ -21,10 +21,14 @@ pub fn daylight(distance: F32) -> Rgb {
     .mix(moonlit, darkness(distance))
 }
 
+// The light on what's seen through a window. No lamp reaches it, so it fades sooner and further.
+pub fn outdoors(distance: F32) -> Rgb { daylight(distance) * (1 - smoothstep(34, 42, distance) * 0.55) }
+
+// The sky stays blue until the stretch on which the children see the sunset.
 pub fn sky(distance: F32) -> Rgb {
   day_sky
-    .mix(evening_sky, smoothstep(32, 35, distance))
-    .mix(night_sky, smoothstep(37, 42, distance))
+    .mix(evening_sky, smoothstep(33.8, 34.4, distance))
+    .mix(night_sky, smoothstep(36, 41, distance))
 }
 
 // After dark, the light of each street lamp sweeps back through the car.

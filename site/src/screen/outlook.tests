@@ -11,9 +11,7 @@ fn in_view() -> List<Vec2> {
     .filter(at => at.y < 20 or at.x < 14 or at.x > 70)
 }
 
-fn seen(outlook: Outlook, at: Vec2) -> Rgb {
-  (outlook.colour_at(at) * light.daylight(outlook.distance)).to_srgb()
-}
+fn seen(outlook: Outlook, at: Vec2) -> Rgb { outlook.colour_at(at).to_srgb() }
 
 fn differs(one: Rgb, other: Rgb, by: F32) -> Bool {
   max((one.r - other.r).abs(), max((one.g - other.g).abs(), (one.b - other.b).abs())) > by
@@ -72,9 +70,10 @@ test "every weather looks unlike every other, over any land" (land: Land, tenths
 
 test "the sky is grey when it rains, and only then" (land: Land, tenths: Tenths) {
   for sky in day_skies {
-    top = average(by_day(land, sky, tenths), in_view().filter(at => at.y < 10))
-    is_grey = not differs(top, shading.gray(top.g), 0.08) and top.g < 0.75
-    expect is_grey == (sky == :rain)
+    top = in_view().filter(at => at.y < 10).map(at => seen(by_day(land, sky, tenths), at))
+    greys =
+      top.count(colour => not differs(colour, shading.gray(colour.g), 0.08) and colour.g < 0.75)
+    expect if sky == :rain { greys > top.size * 2 / 3 } else { greys < top.size / 10 }
   }
 }
 
