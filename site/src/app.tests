@@ -73,6 +73,19 @@ fn first_stop() -> BrowserTab {
   tab
 }
 
+test "Pip's pumpkin has moved aside for a cat that's three quarters of its band high" {
+  set_time_limit(5m)
+  tab = first_stop()
+  tab.click("Drive on")
+  wait(2s)
+  redraw(tab)
+  expect hue_near(tab, -305.0, 160.0) is :red | :yellow  // The pumpkin
+
+  // The cat's ear, whiskers, chest and haunch, and the paper below it
+  expect [113.0, 130.0, 150.0, 167.0, 178.0].map(y => hue_near(tab, -235.0, y))
+    == [:red, :dark, :yellow, :yellow, :blank]
+}
+
 test "at a petrol stop the viewer moves Pip to a window, and the styles change places" {
   set_time_limit(5m)
   tab = first_stop()
@@ -198,12 +211,12 @@ test "the seed in the address chooses the road" {
   tab = open_world()
   usual = story_at(tab, -250.0, 150.0)
   redraw(tab)
-  expect hue_near(tab, -235.0, 150.0) == :purple  // The bat's wing
+  expect hue_near(tab, -275.0, 150.0) == :purple  // The bat's wing
 
   tab.click("Start again on another road")
   wait(1s)
   other = story_at(tab, -250.0, 150.0)
-  expect other != usual and hue_near(tab, -235.0, 150.0) != :purple
+  expect other != usual and hue_near(tab, -275.0, 150.0) != :purple
   address = tab.address()
   tab.close()
   expect story_at(open_world(address), -250.0, 150.0) == other
