@@ -112,6 +112,38 @@ test "at a petrol stop a squabble frees the middle child, whether it's allowed o
   expect tab.texts(css(".name"))[1] != "Pip, 4" and not tab.is_visible("NOT FAIR!")
 }
 
+fn is_counting_down(tab: BrowserTab) -> Bool {
+  tab.has_text(css(".roadside"), "they'll squabble in")
+}
+
+test "seats stay as the viewer left them after a look back, and the next stop counts down afresh" {
+  set_time_limit(5m)
+  tab = first_stop()
+  tab.set_frame_rate(2)
+  tab.drag(css(".sitter.pip"), css(".sitter.nora"))
+  if each(true, false) {
+    tab.click("The whole day")
+  } else {
+    tab.type("Scroll through the day", "0")
+  }
+
+  wait(1s)
+  tab.click("Back to the car")
+  wait(1m)
+  expect tab.texts(css(".whereabouts")) == ["10:45 am, stopped for petrol"]
+  expect tab.texts(css(".sitter strong")) == ["Pip", "Nora", "Theo"] and not is_counting_down(tab)
+
+  // The next leg takes 64 seconds.
+  tab.click("Drive on")
+  wait(83s)
+  expect tab.texts(css(".whereabouts")) == ["12:45 pm, stopped for petrol"]
+    and is_counting_down(tab)
+  wait(2s)
+  expect tab.is_visible("NOT FAIR!")
+  wait(4s)
+  expect tab.texts(css(".name"))[1] != "Nora, 11" and not tab.is_visible("NOT FAIR!")
+}
+
 test "the slider, a drag and the wheel all scroll back to the morning's pictures" {
   set_time_limit(5m)
   tab = first_stop()
