@@ -1,4 +1,4 @@
-import test_tabs { BrowserTab, TestColor, css, open_tab, wait }
+import test_tabs { BrowserTab, TestColor, becomes_true, css, open_tab, wait }
 import ./looking { Hue, hue_near, open_world, redraw, roughness }
 
 with test_tabs
@@ -142,6 +142,75 @@ test "seats stay as the viewer left them after a look back, and the next stop co
   expect tab.is_visible("NOT FAIR!")
   wait(4s)
   expect tab.texts(css(".name"))[1] != "Nora, 11" and not tab.is_visible("NOT FAIR!")
+}
+
+type TakingHand = drag | point | focus
+
+fn take_hand(tab: BrowserTab, way: TakingHand) {
+  match way {
+    :drag => tab.drag(css(".sitter.pip"), css(".sitter.nora"))
+    :point => tab.hover(css(".roadside h2"))
+    :focus => tab.focus("Move Pip")
+  }
+}
+
+// All that can happen at a stop, short of moving someone or leaving.
+type Diversion =
+  | whole_day
+  | slider
+  | wheel
+  | arrow_key
+  | home_key
+  | pause
+  | call_out
+  | resize
+  | lost_gpu
+
+fn divert(tab: BrowserTab, diversion: Diversion) {
+  match diversion {
+    :whole_day => tab.click("The whole day")
+    :slider => tab.type("Scroll through the day", "100")
+    :wheel => {
+      tab.point_at(css("canvas"), 50.0, 50.0)
+      tab.scroll_by(css("canvas"), 0.0, -200.0)
+    }
+    :arrow_key => tab.press_in("Pause", "left")
+    :home_key => tab.press_in("Pause", "home")
+    :pause => for _ in 0..2 { tab.click("Pause") }
+    :call_out => tab.click("Ferry!")
+    :resize => tab.resize(700, 700)
+    :lost_gpu => tab.lose_gpu(missing_for: 1s)
+  }
+
+  wait(if diversion == :lost_gpu { 5s } else { 1s })
+  if not tab.is_disabled("Back to the car") { tab.click("Back to the car") }
+}
+
+test "once the viewer has taken a hand, nothing but their say ends a stop" {
+  set_time_limit(5m)
+  tab = first_stop()
+  tab.set_frame_rate(2)
+  expect is_counting_down(tab)
+  take_hand(tab, each(TakingHand.all))
+  order = tab.texts(css(".sitter strong"))
+  for diversion in Diversion.all {
+    divert(tab, diversion)
+    expect tab.is_visible("Drive on") and not is_counting_down(tab)
+  }
+
+  wait(25s)
+  expect tab.texts(css(".sitter strong")) == order
+}
+
+test "the hand that was taken at one stop is forgotten after a squabble, and on a new day" {
+  set_time_limit(5m)
+  tab = first_stop()
+  tab.set_frame_rate(2)
+  take_hand(tab, :drag)
+  tab.click(each("Let them squabble", "Start again on another road"))
+  tab.click("Drive faster")
+  expect becomes_true(30s, () => tab.is_visible("Drive on"))
+  expect tab.is_visible("Drag them into order, or they'll squabble in 20 s.")
 }
 
 test "the slider, a drag and the wheel all scroll back to the morning's pictures" {
