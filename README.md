@@ -12,7 +12,10 @@ six minutes, not counting stops, and some 40,000 strokes.
 ## What you can do
 
 - **Settle the seats** at each of five petrol stops, by dragging the children into order, or let them
-  squabble. Leave them alone for 20 seconds and they squabble anyway.
+  squabble. Leave them alone for 20 seconds and they squabble anyway. That count runs only while
+  the stop's card shows, and starts again when you come back to it. Once you take a hand, by dragging
+  a child, or pointing at or tabbing to the card, they wait for "Drive on" or "Let them squabble",
+  wherever you look meanwhile. Each new stop, and each new day, has its 20 seconds afresh.
 - **Call a word out** from the front seat, and it goes into the middle child's next picture.
 - **Point at a picture** to read what was seen, or what was said.
 - **Scroll back** by dragging, or with the wheel, the slider, the arrow keys, Home and End. Or lay
@@ -32,6 +35,8 @@ These are proved, for calls that return:
 - **A child calls out only when awake and at a window,** and only what that window shows.
 - **Every child has exactly one seat.** Seats change only at a petrol stop, and the seating that a
   squabble chooses gives the middle child a window.
+- **The journey remembers that you've taken a hand** until the car leaves that stop, and no longer.
+  That the page notices your hand, and then stops counting down, is only tested.
 - **Each picture is by the child who had that seat,** and there's none once that child is asleep.
 - **Driving, changing seats and calling out never alter the log** of who sat where and said what.
 

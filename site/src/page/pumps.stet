@@ -8,15 +8,15 @@ import ./trip
 const patience_seconds = 20
 
 pub view Pumps() {
-  // Once the viewer takes a hand, the children wait for as long as it takes.
-  var seconds_left: Int? = patience_seconds
+  // This card goes whenever the viewer looks away, so whatever has to outlast that is in the journey.
+  var seconds_left = patience_seconds
 
   task lose_patience {
-    run while @seconds_left is not none and not trip.is_paused
+    run while not trip.today.is_in_hand and not trip.is_paused
 
-    while @seconds_left is some(seconds) and seconds > 0 {
+    while @seconds_left > 0 {
       await sleep(1s)
-      @seconds_left = seconds - 1
+      @seconds_left -= 1
     }
 
     trip.squabble()
@@ -25,8 +25,8 @@ pub view Pumps() {
   <section
     class="card stack roadside"
     aria-label="Petrol stop"
-    on.pointermove={@seconds_left = none}
-    on.focusin={@seconds_left = none}
+    on.pointermove={trip.take_hand()}
+    on.focusin={trip.take_hand()}
   >
     <h2><Icon name={icons.fuel}/>"Who sits where?"</h2>
     <Sortable
@@ -35,7 +35,7 @@ pub view Pumps() {
       name={child => child.title}
       label="The back seat"
       on.move={
-        @seconds_left = none
+        trip.take_hand()
         reseat(value)
       }
     >
@@ -52,7 +52,7 @@ pub view Pumps() {
     </div>
     <small class="muted">
       "Drag them into order"
-      if @seconds_left is some(seconds) { ", or they'll squabble in {seconds} s" }
+      if not trip.today.is_in_hand { ", or they'll squabble in {@seconds_left} s" }
       "."
     </small>
   </section>

@@ -39,6 +39,8 @@ pub fn toggle_hurry() { @is_hurrying = not @is_hurrying }
 
 pub fn call_out(word: Word) { @today.call_out(word) }
 
+pub fn take_hand() { @today.take_hand() }
+
 pub fn change_seats(seating: Seating) { @today.change_seats(seating) }
 
 pub fn drive_on() { @today.leave_pumps() }

@@ -14,20 +14,26 @@ pub type Milliseconds = Int where 0 <= it <= stretch_ms
 pub data Entry { stretch: Stretch, seating: Seating, calls: List<Call> }
 
 // The log's last entry is for the stretch that the car is on, and `elapsed` is the time spent on
-// it. `prompt` is a word that the front seat will call out as the next one begins.
+// it. `prompt` is a word that the front seat will call out as the next one begins. `is_in_hand` says that
+// the viewer has taken a hand at this stop, so the children wait for as long as it takes.
 pub type Journey {
   pub readonly seed: u32,
   pub readonly log: List<Entry>,
   pub readonly seating: Seating,
   pub readonly elapsed: Milliseconds = 0,
   pub readonly prompt: Word? = none,
+  pub readonly is_in_hand: Bool = false,
 }
   claim 1 <= @log.size <= stretch_count
   // The countryside depends on the seed, and on nothing that anyone does in the car.
   claim every number in 0..@log.size { @log[number].stretch == route.stretch_at(@seed, number) }
   claim every number in 0..@log.size { has_honest_calls(@log[number], number) }
+  // So no stop inherits the hand that was taken at another.
+  claim if @is_in_hand { @is_at_pumps() }
 
 pub fn Journey.new(seed: u32) -> Journey {
+  claim not result.is_in_hand
+
   Journey { seed, log: [entry_for(seed, 0, at_breakfast, none)], seating: at_breakfast }
 }
 
@@ -51,6 +57,7 @@ pub fn Journey.is_at_pumps(self) -> Bool {
 pub fn Journey.drive(edit self, time: Milliseconds) {
   claim @seating == old @seating and keeps_the_past(old @log, @log)
   claim if old @is_at_pumps() { @is_at_pumps() and @log.size == old @log.size }
+  claim @is_in_hand == old @is_in_hand
 
   total = @elapsed + time
   if total < stretch_ms or day.ends_leg(@number()) {
@@ -60,9 +67,15 @@ pub fn Journey.drive(edit self, time: Milliseconds) {
   }
 }
 
+pub fn Journey.take_hand(edit self) {
+  claim identical(self, Journey { ..old self, is_in_hand: old @is_at_pumps() })
+
+  @is_in_hand = @is_at_pumps()
+}
+
 pub fn Journey.change_seats(edit self, seating: Seating) {
   claim @seating == (if old @is_at_pumps() { seating } else { old @seating })
-  claim @log == old @log
+  claim @log == old @log and @is_in_hand == old @is_in_hand
 
   if @is_at_pumps() { @seating = seating }
 }
@@ -72,12 +85,13 @@ pub fn Journey.leave_pumps(edit self) {
   claim if old @is_at_pumps() {
     @log.size == old @log.size + 1 and @log[@number()].seating == @seating
   }
+  claim not @is_in_hand
 
   if @is_at_pumps() { @begin_stretch(0) }
 }
 
 pub fn Journey.call_out(edit self, word: Word) {
-  claim @seating == old @seating and @log == old @log
+  claim @seating == old @seating and @log == old @log and @is_in_hand == old @is_in_hand
 
   @prompt = word
 }
@@ -86,7 +100,7 @@ fn Journey.begin_stretch(edit self, elapsed: Milliseconds) {
   require @log.size < stretch_count
 
   @log.push(entry_for(@seed, @log.size, @seating, @prompt))
-  (@elapsed, @prompt) = (elapsed, none)
+  (@elapsed, @prompt, @is_in_hand) = (elapsed, none, false)
 }
 
 // The picture in one band of a stretch that the car has reached, or none if its child is asleep.
