@@ -49,8 +49,9 @@ The proofs stop at the list of what's in each picture. These are only tested:
   each one of a flock or a shoal. Rooks and mussels count, as do the king's catch and the horse in
   its trailer. People and fairies don't. When she's short of room she draws fewer, never smaller.
 - **The weather jokes survive.** If Pip is in the middle for a whole spell of woolly clouds, mackerel
-  sky, rain or dusk, and the front seat keeps quiet, at least one picture shows its animal. That
-  looms from behind a lone subject, which moves aside, and is no wider than it would be in company.
+  sky, rain or dusk, and the front seat keeps quiet, at least one picture shows its animal. It
+  looms from behind the subjects. A lone subject moves aside for it, and if that's an animal too, it
+  keeps its height but is no wider than it would be beside a second subject.
 - That things do get called out, that the middle child goes by the latest word on the weather, and
   that a window's picture is of its own side and includes what its painter cares about.
 - That the route visits all six kinds of country, and repeats no landmark but the petrol stations.
@@ -60,15 +61,15 @@ The proofs stop at the list of what's in each picture. These are only tested:
   pixels on a GPU that's drawn in software. It hasn't been run on a real one.
 
 Whether you can tell the three hands apart at a glance was judged by eye, and so was whether you can
-name each land in the windows. The title at the start of the sheet was lettered before setting off, and is no
-part of the middle picture.
+name each land in the windows. The title at the start of the sheet was lettered before setting off,
+and is no part of the middle picture.
 
 ## The code
 
 | In site/src | What's there |
 |-|-|
 | rules/ | The route, the seats, the talk and the journey. words.stet has the misunderstandings. |
-| art/ | From a picture to its strokes. Each thing has one figure in [figures/](site/src/art/figures/README.md), and each child's hand draws it in its own way. |
+| art/ | From a picture to its strokes. Each thing has a figure in [figures/](site/src/art/figures/README.md), and each child's hand draws it in its own way. |
 | screen/ | From strokes to pixels. pigment.stet is the shader for paint, ink and wax, and outlook.stet is the one for the windows. |
 | page/ | The page's state and its controls. |
 

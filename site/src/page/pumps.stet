@@ -8,7 +8,7 @@ import ./trip
 const patience_seconds = 20
 
 pub view Pumps() {
-  // This card goes whenever the viewer looks away, so whatever has to outlast that is in the journey.
+  // This card goes whenever the viewer looks away, so it's the journey that remembers their hand.
   var seconds_left = patience_seconds
 
   task lose_patience {

@@ -14,8 +14,8 @@ pub type Milliseconds = Int where 0 <= it <= stretch_ms
 pub data Entry { stretch: Stretch, seating: Seating, calls: List<Call> }
 
 // The log's last entry is for the stretch that the car is on, and `elapsed` is the time spent on
-// it. `prompt` is a word that the front seat will call out as the next one begins. `is_in_hand` says that
-// the viewer has taken a hand at this stop, so the children wait for as long as it takes.
+// it. `prompt` is a word that the front seat will call out as the next one begins. `is_in_hand`
+// says that the viewer has taken a hand at this stop, so the children wait for as long as it takes.
 pub type Journey {
   pub readonly seed: u32,
   pub readonly log: List<Entry>,
@@ -28,7 +28,7 @@ pub type Journey {
   // The countryside depends on the seed, and on nothing that anyone does in the car.
   claim every number in 0..@log.size { @log[number].stretch == route.stretch_at(@seed, number) }
   claim every number in 0..@log.size { has_honest_calls(@log[number], number) }
-  // So no stop inherits the hand that was taken at another.
+  // No stop inherits the hand that was taken at another.
   claim if @is_in_hand { @is_at_pumps() }
 
 pub fn Journey.new(seed: u32) -> Journey {
@@ -85,6 +85,7 @@ pub fn Journey.leave_pumps(edit self) {
   claim if old @is_at_pumps() {
     @log.size == old @log.size + 1 and @log[@number()].seating == @seating
   }
+
   claim not @is_in_hand
 
   if @is_at_pumps() { @begin_stretch(0) }

@@ -22,7 +22,9 @@ pub fn daylight(distance: F32) -> Rgb {
 }
 
 // The light on what's seen through a window. No lamp reaches it, so it fades sooner and further.
-pub fn outdoors(distance: F32) -> Rgb { daylight(distance) * (1 - smoothstep(34, 42, distance) * 0.55) }
+pub fn outdoors(distance: F32) -> Rgb {
+  daylight(distance) * (1 - smoothstep(34, 42, distance) * 0.55)
+}
 
 // The sky stays blue until the stretch on which the children see the sunset.
 pub fn sky(distance: F32) -> Rgb {
