@@ -110,9 +110,9 @@ pub fn Journey.picture(self, number: StretchNumber, seat: Seat) -> Picture? {
 
   spec sitter = @log[number].seating.child_in(seat)
   claim (result is none) == (number > sitter.last_stretch)
-  claim if result is some(painted) { painted.painter == sitter }
+  claim if result is some(painted) { painted.painter == sitter and painted.number == number }
   claim if seat == :middle and result is some(painted) {
-    is_hearsay(painted, @log[number].calls, @said_up_to(number))
+    is_hearsay(painted, @log[number].calls, @log[..=number].flat_map(entry => entry.calls))
   }
 
   entry = @log[number]

@@ -47,7 +47,7 @@ pub fn from_window(
 // The middle child's picture, which is given no seed and no view. `now` is what was said on this
 // stretch, and `so_far` is all that's been said today.
 pub fn from_hearsay(painter: Child, number: StretchNumber, now: [Call], so_far: [Call]) -> Picture {
-  claim is_hearsay(result, now, so_far) and result.painter == painter
+  claim is_hearsay(result, now, so_far) and result.painter == painter and result.number == number
 
   var picture = Picture { painter, number, source: :hearsay, land: none, sky: none, subjects: [] }
   for call in so_far {
@@ -72,19 +72,24 @@ fn imagine(child: Child, word: Word, number: StretchNumber) -> Thing {
   if takes_first { word.mistaken } else { other }
 }
 
-// Nothing is in the picture that wasn't said, and every thing that was just called out is in it.
+// Each thing that was just called out is in the picture once, in the order of the calls, and
+// nothing else is. The land and the sky go by the latest word on each, and are blank until there is
+// one.
 pub spec fn is_hearsay(picture: Picture, now: [Call], so_far: [Call]) -> Bool {
+  sightings = now.filter(call => call.phrase is :sight(_))
   picture.source == :hearsay
-    and (every subject in picture.subjects {
-      any call in now { is_taken_from(subject, call) }
-    })
-    and picture.subjects.size == now.count(call => call.phrase is :sight(_))
-    and (if picture.land is some(land) {
-      any call in so_far { call.phrase == :land(land) }
-    })
-    and (if picture.sky is some(sky) {
-      any call in so_far { call.phrase == :sky(sky) }
-    })
+    and picture.subjects.size == sightings.size
+    and (every i in 0..sightings.size { is_taken_from(picture.subjects[i], sightings[i]) })
+    and picture.land == so_far.filter_map(land_in).last()
+    and picture.sky == so_far.filter_map(sky_in).last()
+}
+
+spec fn land_in(call: Call) -> Land? {
+  if call.phrase is :land(land) { land } else { none }
+}
+
+spec fn sky_in(call: Call) -> Sky? {
+  if call.phrase is :sky(sky) { sky } else { none }
 }
 
 spec fn is_taken_from(subject: Subject, call: Call) -> Bool {

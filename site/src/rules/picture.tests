@@ -12,6 +12,16 @@ test "a child hears what they want to hear" {
   expect heard(:pip, :tractor) == [:dinosaur]
 }
 
+test "each word is drawn once, in its own colour, even if two sound alike" {
+  sights = [Sight { word: :truck, livery: :red }, Sight { word: :ferry }, Sight { word: :viaduct }]
+  said = sights.map(sight => Call { speaker: :child(:nora), phrase: :sight(sight) })
+  expect from_hearsay(:pip, 5, said, said).subjects == [
+    Subject { thing: :duck, livery: :red, caption: :truck },
+    Subject { thing: :fairy, caption: :ferry },
+    Subject { thing: :duck, caption: :viaduct },
+  ]
+}
+
 test "silence leaves the middle of the paper blank" {
   picture = from_hearsay(:pip, 5, [], [])
   expect picture.subjects.is_empty() and picture.land is none and picture.sky is none
