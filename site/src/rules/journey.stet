@@ -1,6 +1,6 @@
 // The day so far: how far the car has come, and who sat where and said what along the way.
 import ./day { StretchNumber, stretch_count }
-import ./picture { Picture, from_hearsay, from_window, is_hearsay }
+import ./picture { Picture, from_hearsay, from_window, is_hearsay, is_seen }
 import ./route { Stretch }
 import ./seating { Seat, Seating, at_breakfast }
 import ./talk { Call }
@@ -114,6 +114,10 @@ pub fn Journey.picture(self, number: StretchNumber, seat: Seat) -> Picture? {
   claim if seat == :middle and result is some(painted) {
     is_hearsay(painted, @log[number].calls, @log[..=number].flat_map(entry => entry.calls))
   }
+
+  spec stretch = route.stretch_at(@seed, number)
+  claim if seat == :left and result is some(painted) { is_seen(painted, stretch, stretch.left) }
+  claim if seat == :right and result is some(painted) { is_seen(painted, stretch, stretch.right) }
 
   entry = @log[number]
   painter = entry.seating.child_in(seat)

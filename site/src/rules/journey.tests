@@ -36,6 +36,7 @@ test "each window's picture is of its own side of the road" (
   for (seat, outside) in [(Seat.left, stretch.left), (Seat.right, stretch.right)] {
     painted = journey.picture(number, seat) else continue
     expect painted.source == :window(outside.terrain)
+    expect painted.land == stretch.land and painted.sky == stretch.sky
     if outside.landmark is some(landmark) {
       expect painted.subjects[0].thing == landmark.word.meant
     }

@@ -27,6 +27,8 @@ pub fn from_window(
   stretch: Stretch,
   outside: View,
 ) -> Picture {
+  claim is_seen(result, stretch, outside) and result.painter == painter and result.number == number
+
   (first, second) =
     (talk.first_noticed(painter, outside), talk.also_noticed(painter, outside, number))
   subjects: List<Subject> = [
@@ -70,6 +72,27 @@ fn imagine(child: Child, word: Word, number: StretchNumber) -> Thing {
   (likes_first, likes_other) = (word.mistaken.kind == child.interest, other.kind == child.interest)
   takes_first = if likes_first == likes_other { number / 3 % 2 == 0 } else { likes_first }
   if takes_first { word.mistaken } else { other }
+}
+
+// The picture has its stretch's land and sky, and two different things that its window shows. One
+// is of the kind that the painter cares about, and a landmark always comes first.
+pub spec fn is_seen(picture: Picture, stretch: Stretch, outside: View) -> Bool {
+  picture.source == :window(outside.terrain)
+    and picture.land == stretch.land
+    and picture.sky == stretch.sky
+    and picture.subjects.size == 2
+    and picture.subjects[0].thing != picture.subjects[1].thing
+    and (every subject in picture.subjects {
+      any sight: Sight { outside.shows(sight) and is_likeness(subject, sight) }
+    })
+    and (any subject in picture.subjects { subject.thing.kind == picture.painter.interest })
+    and (if outside.landmark is some(landmark) { is_likeness(picture.subjects[0], landmark) })
+}
+
+spec fn is_likeness(subject: Subject, sight: Sight) -> Bool {
+  subject.thing == sight.word.meant
+    and subject.livery == sight.livery
+    and (subject.caption is none or subject.caption == sight.word)
 }
 
 // Each thing that was just called out is in the picture once, in the order of the calls, and

@@ -11,9 +11,19 @@ const stretches_per_sky = 4
 
 pub data Sight { word: Word, livery: Livery? = none }
 
+type Building = Sight where it.word.meant.kind == :building
+type Machine = Sight where it.word.meant.kind == :machine
+type Animal = Sight where it.word.meant.kind == :animal
+
 // What one window shows. There's always a building, a machine and an animal, and one of the two
 // windows has a landmark as well. `terrain` seeds the shapes of the hills, trees and clouds.
-pub data View { landmark: Sight?, building: Sight, machine: Sight, animal: Sight, terrain: Int }
+pub data View {
+  landmark: Sight?,
+  building: Building,
+  machine: Machine,
+  animal: Animal,
+  terrain: Int,
+}
 
 pub data Stretch { land: Land, sky: Sky, left: View, right: View }
 
@@ -55,6 +65,9 @@ table animals(land: Land) -> List<Word> {
 }
 
 pub fn stretch_at(seed: u32, number: StretchNumber) -> Stretch {
+  claim never panics
+  claim terminates
+
   (leg, step) = (number / stretches_per_leg, number % stretches_per_leg)
   land = land_of_leg(seed, leg)
 
@@ -118,7 +131,10 @@ fn deal_landmark(edit dealer: Rng, land: Land, number: StretchNumber) -> Word {
 }
 
 // Shuffles the cards and takes one, counting round again if there are too few.
-fn deal<T: Copy>(edit dealer: Rng, take cards: List<T>, position: Int) -> T {
+fn deal<T: Copy + Equal>(edit dealer: Rng, take cards: List<T>, position: Int) -> T {
+  require cards.size > 0, position >= 0
+  claim cards.has(result)
+
   dealer.shuffle(edit cards)
   cards[position % cards.size]
 }
