@@ -1,5 +1,5 @@
 // The day so far: how far the car has come, and who sat where and said what along the way.
-import ./day { StretchNumber, stretch_count }
+import ./day { StretchNumber, stretch_count, stretches_per_leg }
 import ./picture { Picture, from_hearsay, from_window, is_hearsay, is_seen }
 import ./route { Stretch }
 import ./seating { Seat, Seating, at_breakfast }
@@ -28,11 +28,25 @@ pub type Journey {
   // The countryside depends on the seed, and on nothing that anyone does in the car.
   claim every number in 0..@log.size { @log[number].stretch == route.stretch_at(@seed, number) }
   claim every number in 0..@log.size { has_honest_calls(@log[number], number) }
+  // They set off in the breakfast seats, and the bands change places only after a petrol stop.
+  claim @log[0].seating == at_breakfast
+  claim every number in 1..@log.size {
+    has_pumps(number - 1) or @log[number].seating == @log[number - 1].seating
+  }
+  // On the road, the children are in the seats that the log gives them.
+  claim @is_at_pumps() or @seating == @log[@number()].seating
   // No stop inherits the hand that was taken at another.
   claim if @is_in_hand { @is_at_pumps() }
+  // These hold of any method that's added later, too.
+  claim every pub method { @seed == old @seed and keeps_the_past(old @log, @log) }
+  claim every pub method except [change_seats] { @seating == old @seating }
+  claim every pub method except [take_hand, leave_pumps] { @is_in_hand == old @is_in_hand }
+  claim every pub method except [drive, leave_pumps] {
+    @log == old @log and @elapsed == old @elapsed
+  }
 
 pub fn Journey.new(seed: u32) -> Journey {
-  claim not result.is_in_hand
+  claim result.seed == seed and result.time_driven() == 0 and not result.is_in_hand
 
   Journey { seed, log: [entry_for(seed, 0, at_breakfast, none)], seating: at_breakfast }
 }
@@ -50,14 +64,20 @@ pub fn Journey.distance(self) -> F32 { F32(@number()) + F32(@elapsed) / stretch_
 pub fn Journey.has_arrived(self) -> Bool { @log.size == stretch_count and @elapsed == stretch_ms }
 
 pub fn Journey.is_at_pumps(self) -> Bool {
+  claim result == (has_pumps(@log.size - 1) and @elapsed == stretch_ms)
+
   day.ends_leg(@number()) and @elapsed == stretch_ms and not @has_arrived()
 }
 
 // The car waits at the end of each leg.
 pub fn Journey.drive(edit self, time: Milliseconds) {
-  claim @seating == old @seating and keeps_the_past(old @log, @log)
+  claim every number in (old @log.size)..@log.size { @log[number].seating == @seating }
   claim if old @is_at_pumps() { @is_at_pumps() and @log.size == old @log.size }
-  claim @is_in_hand == old @is_in_hand
+
+  // It goes as far as the time takes it, but never past a petrol stop or Nan's.
+  spec leg_end = ((old @number()) / stretches_per_leg + 1) * stretches_per_leg * stretch_ms
+  claim @time_driven() == min((old @time_driven()) + time, leg_end)
+  claim every number in (old @number())..@number() { not has_pumps(number) }
 
   total = @elapsed + time
   if total < stretch_ms or day.ends_leg(@number()) {
@@ -75,15 +95,15 @@ pub fn Journey.take_hand(edit self) {
 
 pub fn Journey.change_seats(edit self, seating: Seating) {
   claim @seating == (if old @is_at_pumps() { seating } else { old @seating })
-  claim @log == old @log and @is_in_hand == old @is_in_hand
 
   if @is_at_pumps() { @seating = seating }
 }
 
 pub fn Journey.leave_pumps(edit self) {
-  claim @seating == old @seating and keeps_the_past(old @log, @log)
   claim if old @is_at_pumps() {
-    @log.size == old @log.size + 1 and @log[@number()].seating == @seating
+    @log.size == old @log.size + 1 and @log[@number()].seating == @seating and @elapsed == 0
+  } else {
+    identical(self, old self)
   }
 
   claim not @is_in_hand
@@ -91,11 +111,7 @@ pub fn Journey.leave_pumps(edit self) {
   if @is_at_pumps() { @begin_stretch(0) }
 }
 
-pub fn Journey.call_out(edit self, word: Word) {
-  claim @seating == old @seating and @log == old @log and @is_in_hand == old @is_in_hand
-
-  @prompt = word
-}
+pub fn Journey.call_out(edit self, word: Word) { @prompt = word }
 
 fn Journey.begin_stretch(edit self, elapsed: Milliseconds) {
   require @log.size < stretch_count
@@ -138,6 +154,12 @@ fn Journey.said_up_to(self, number: StretchNumber) -> List<Call> {
 
   @log[..number + 1].flat_map(entry => entry.calls)
 }
+
+// The stretches that end at a petrol station are written out, so that no slip in day.stet moves
+// one.
+spec fn has_pumps(number: Int) -> Bool { number is 7 | 15 | 23 | 31 | 39 }
+
+spec fn Journey.time_driven(self) -> Int { (@log.size - 1) * stretch_ms + @elapsed }
 
 spec fn keeps_the_past(before: [Entry], after: [Entry]) -> Bool {
   before.size <= after.size and (every number in 0..before.size { after[number] == before[number] })
