@@ -7,6 +7,10 @@ import ./page/front_seat { FrontSeat }
 import ./page/stage { Stage }
 import ./page/trip
 import ./page/viewpoint
+import ./rules/journey { Journey }
+
+// Only the viewer's own controls can put a word in the front seat's mouth.
+claim never uses Journey.call_out except [FrontSeat]
 
 // The seed is kept in the address, so a road can be shared or driven again.
 view Page(edit seed: u32 = 1) at "/" {

@@ -14,20 +14,25 @@ pub type Milliseconds = Int where 0 <= it <= stretch_ms
 pub data Entry { stretch: Stretch, seating: Seating, calls: List<Call> }
 
 // The log's last entry is for the stretch that the car is on, and `elapsed` is the time spent on
-// it. `prompt` is a word that the front seat will call out as the next one begins. `is_in_hand`
+// it. `prompts` has the viewer's words, by the stretch that each is called out on. `is_in_hand`
 // says that the viewer has taken a hand at this stop, so the children wait for as long as it takes.
 pub type Journey {
   pub readonly seed: u32,
   pub readonly log: List<Entry>,
   pub readonly seating: Seating,
   pub readonly elapsed: Milliseconds = 0,
-  pub readonly prompt: Word? = none,
+  prompts: Map<Int, Word> = Map(),
   pub readonly is_in_hand: Bool = false,
 }
   claim 1 <= @log.size <= stretch_count
   // The countryside depends on the seed, and on nothing that anyone does in the car.
   claim every number in 0..@log.size { @log[number].stretch == route.stretch_at(@seed, number) }
   claim every number in 0..@log.size { has_honest_calls(@log[number], number) }
+  // The front seat says the viewer's words, once each, and nothing else.
+  claim every number in 0..@log.size {
+    talk.has_prompt_alone(@log[number].calls, @prompts.get(number))
+  }
+  claim every number, _ in @prompts { number <= @log.size }
   // They set off in the breakfast seats, and the bands change places only after a petrol stop.
   claim @log[0].seating == at_breakfast
   claim every number in 1..@log.size {
@@ -40,6 +45,7 @@ pub type Journey {
   // These hold of any method that's added later, too.
   claim every pub method { @seed == old @seed and keeps_the_past(old @log, @log) }
   claim every pub method except [change_seats] { @seating == old @seating }
+  claim every pub method except [call_out] { @prompts == old @prompts }
   claim every pub method except [take_hand, leave_pumps] { @is_in_hand == old @is_in_hand }
   claim every pub method except [drive, leave_pumps] {
     @log == old @log and @elapsed == old @elapsed
@@ -47,6 +53,7 @@ pub type Journey {
 
 pub fn Journey.new(seed: u32) -> Journey {
   claim result.seed == seed and result.time_driven() == 0 and not result.is_in_hand
+  claim result.prompts.size == 0
 
   Journey { seed, log: [entry_for(seed, 0, at_breakfast, none)], seating: at_breakfast }
 }
@@ -57,6 +64,9 @@ fn entry_for(seed: u32, number: StretchNumber, seating: Seating, prompt: Word?) 
 }
 
 pub fn Journey.number(self) -> StretchNumber { @log.size - 1 }
+
+// The word that the front seat will call out as the next stretch begins.
+pub fn Journey.prompt(self) -> Word? { @prompts.get(@log.size) }
 
 // How far the car has come, in stretches.
 pub fn Journey.distance(self) -> F32 { F32(@number()) + F32(@elapsed) / stretch_ms }
@@ -111,13 +121,18 @@ pub fn Journey.leave_pumps(edit self) {
   if @is_at_pumps() { @begin_stretch(0) }
 }
 
-pub fn Journey.call_out(edit self, word: Word) { @prompt = word }
+pub fn Journey.call_out(edit self, word: Word) {
+  claim @prompt() == word
+  claim every number in 0..@log.size { @prompts.get(number) == (old @prompts).get(number) }
+
+  @prompts[@log.size] = word
+}
 
 fn Journey.begin_stretch(edit self, elapsed: Milliseconds) {
   require @log.size < stretch_count
 
-  @log.push(entry_for(@seed, @log.size, @seating, @prompt))
-  (@elapsed, @prompt, @is_in_hand) = (elapsed, none, false)
+  @log.push(entry_for(@seed, @log.size, @seating, @prompt()))
+  (@elapsed, @is_in_hand) = (elapsed, false)
 }
 
 // The picture in one band of a stretch that the car has reached, or none if its child is asleep.

@@ -59,3 +59,16 @@ test "a word from the front seat is painted once, on the next stretch" {
 
   expect has_fairy == [false, true, false]
 }
+
+test "a word that's called at a petrol stop waits for the car to leave, and isn't said again" {
+  var journey = Journey(1)
+  for _ in 0..8 { journey.drive(stretch_ms) }
+  journey.call_out(:ewe)
+  journey.drive(stretch_ms)
+  expect journey.is_at_pumps() and journey.prompt() == :ewe
+  journey.leave_pumps()
+  expect journey.prompt() is none
+  journey.drive(stretch_ms)
+  from_the_front = journey.log.map(entry => entry.calls.count(call => call.speaker == :front_seat))
+  expect from_the_front == [0, 0, 0, 0, 0, 0, 0, 0, 1, 0]
+}

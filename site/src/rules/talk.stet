@@ -58,9 +58,7 @@ pub fn calls(
   prompt: Word?,
 ) -> List<Call> {
   claim every call in result { is_honest(call, stretch, seating, number) }
-  claim every call in result {
-    if call.speaker == :front_seat { call.phrase is :sight(sight) and prompt == sight.word }
-  }
+  claim has_prompt_alone(result, prompt)
 
   var said = List<Call>()
   if remarker(seating, number) is some(child) {
@@ -112,7 +110,14 @@ fn remarker(seating: Seating, number: StretchNumber) -> Child? {
   if first.is_awake(number) { first } else if second.is_awake(number) { second } else { none }
 }
 
-// A child speaks only when awake and at a window, and only of what that window shows.
+// The front seat makes one call if there's a prompt, which is just that word, and otherwise none.
+pub spec fn has_prompt_alone(said: [Call], prompt: Word?) -> Bool {
+  phrases = said.filter(call => call.speaker == :front_seat).map(call => call.phrase)
+  if prompt is some(word) { phrases == [Phrase.sight(Sight { word })] } else { phrases.is_empty() }
+}
+
+// A child speaks only when awake and at a window, and only of what that window shows. The front
+// seat may make things up, and answers to `has_prompt_alone`.
 pub spec fn is_honest(call: Call, stretch: Stretch, seating: Seating, number: Int) -> Bool {
   :child(child) = call.speaker else return true
   outside = if child == seating.left { stretch.left } else { stretch.right }
