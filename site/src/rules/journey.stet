@@ -170,6 +170,34 @@ fn Journey.said_up_to(self, number: StretchNumber) -> List<Call> {
   @log[..number + 1].flat_map(entry => entry.calls)
 }
 
+// The middle picture can't give the view away. On any two roads, the same child who has heard the
+// same words paints the same picture.
+pub proof fn words_decide_the_middle(one: Journey, other: Journey, number: StretchNumber) {
+  require number < one.log.size, number < other.log.size
+  require one.log[number].seating.middle == other.log[number].seating.middle
+  require every earlier in 0..=number { one.log[earlier].calls == other.log[earlier].calls }
+  claim one.picture(number, :middle) == other.picture(number, :middle)
+}
+
+// On the same road, a child paints the same picture from the same window, whatever else has gone
+// on.
+pub proof fn seed_decides_a_window(
+  one: Journey,
+  other: Journey,
+  number: StretchNumber,
+  seat: Seat,
+) {
+  require number < one.log.size, number < other.log.size, one.seed == other.seed, seat != :middle
+  require one.log[number].seating.child_in(seat) == other.log[number].seating.child_in(seat)
+  claim one.picture(number, seat) == other.picture(number, seat)
+}
+
+// Scrolling back finds each picture as it was painted.
+pub proof fn pictures_last(then: Journey, now: Journey, number: StretchNumber, seat: Seat) {
+  require number < then.log.size, keeps_the_past(then.log, now.log)
+  claim now.picture(number, seat) == then.picture(number, seat)
+}
+
 // The stretches that end at a petrol station are written out, so that no slip in day.stet moves
 // one.
 spec fn has_pumps(number: Int) -> Bool { number is 7 | 15 | 23 | 31 | 39 }
