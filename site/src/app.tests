@@ -58,6 +58,19 @@ test "a call shows in the bubble of the child who made it" {
   expect tab.texts(css(".pip .bubble")) == ["Where? Where?"] and tab.count(css(".bubble")) == 1
 }
 
+test "remarks on the weather and the land show in the bubbles too, even at speed" {
+  set_time_limit(5m)
+  tab = open_world()
+  tab.click("Drive faster")
+  wait(3s)
+  expect tab.texts(css(".bubble")) == ["A mackerel sky! House!", "Jam!"]
+  wait(16s)
+  tab.drag(css(".sitter.pip"), css(".sitter.nora"))
+  tab.click("Drive on")
+  expect tab.texts(css(".pip .bubble")) == ["It's all patchwork! Horse!"]
+  expect tab.texts(css(".theo .bubble")) == ["Fork!"] and tab.count(css(".bubble")) == 2
+}
+
 test "Theo's mouth is open as he shouts, and his pen is over the duck that he's drawing" {
   set_time_limit(5m)
   tab = open_world()

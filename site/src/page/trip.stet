@@ -29,6 +29,9 @@ pub fn set_off(seed: u32) {
 }
 
 pub fn pass_time(milliseconds: Int) {
+  // No frame is long enough to skip a call's bubble.
+  proved require milliseconds * hurry < banter.call_ms
+
   if not @is_paused {
     @today.drive(if @is_hurrying { milliseconds * hurry } else { milliseconds })
   }
@@ -60,10 +63,7 @@ pub action squabble() {
   @today.leave_pumps()
 }
 
-pub fn words_of(child: Child) -> Text? {
-  if @is_squabbling { return banter.war_cry(child) }
-  banter.shout(@today, child) else try banter.mutter(@today, child)
-}
+pub fn words_of(child: Child) -> Text? { banter.bubble(@today, child, @is_squabbling) }
 
 pub fn mood_of(child: Child) -> Mood {
   if @is_squabbling { return :furious }

@@ -1,4 +1,4 @@
-// What the children say that isn't about the view. None of it is painted.
+// What shows in the children's speech bubbles. Their calls are painted, and the rest of it isn't.
 import ./children { Child }
 import ./day
 import ./journey { Journey }
@@ -18,14 +18,30 @@ table demand(child: Child) -> Str {
   :pip  => "MY turn by the window!"
 }
 
-pub table war_cry(child: Child) -> Str {
+table war_cry(child: Child) -> Str {
   :nora => "I'm the eldest!"
   :theo => "Get off! I was here first!"
   :pip  => "NOT FAIR!"
 }
 
+// The words in a child's bubble just now, if there is one.
+pub fn bubble(journey: Journey, child: Child, is_squabbling: Bool) -> Text? {
+  // The middle child paints every call, so nothing may keep one from the viewer.
+  spec own = journey.log[journey.log.size - 1].calls.filter(call => call.speaker == :child(child))
+  claim if own.size > 0 and journey.elapsed < call_ms {
+    result == own.map(call => call.phrase.text()).join(" ")
+  }
+
+  if shout(journey, child) is some(words) { return words }
+  if is_squabbling { war_cry(child) } else { try mutter(journey, child) }
+}
+
 // What a child is calling out just now, if anything.
 pub fn shout(journey: Journey, child: Child) -> Text? {
+  claim if result is not none {
+    child != journey.seating.middle and not has_dropped_off(journey, child)
+  }
+
   own = journey.log[journey.number()].calls.filter(call => call.speaker == :child(child))
   if own.is_empty() or journey.elapsed >= call_ms { return none }
   own.map(call => call.phrase.text()).join(" ")

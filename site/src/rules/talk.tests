@@ -1,4 +1,5 @@
 import ./seating { at_breakfast }
+import ./words { Livery }
 
 fn said_at(seed: u32, seating: Seating, number: StretchNumber, prompt: Word? = none) -> List<Text> {
   calls(route.stretch_at(seed, number), seating, number, prompt).map(call => call.phrase.text())
@@ -29,3 +30,13 @@ test "a child always notices something that they care about" (
 }
 
 expect Phrase.sight(Sight { word: :bus, livery: :red }).text() == "Red bus!"
+
+test "no two things that can be said read alike" {
+  var phrases = Land.all.map(land => Phrase.land(land)) + Sky.all.map(sky => Phrase.sky(sky))
+  for word in Word.all {
+    phrases.push(:sight(Sight { word }))
+    for livery in Livery.all { phrases.push(:sight(Sight { word, livery })) }
+  }
+
+  expect Set.of(phrases.map(phrase => phrase.text())).size == phrases.size
+}
