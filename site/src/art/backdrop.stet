@@ -43,7 +43,30 @@ table sky_colours(sky: Sky, is_imagined: Bool) -> (Colour, Colour) {
   :night              | _     => (:navy, :lilac)
 }
 
+// No strip of an imagined land is a strip of the real one.
+claim every land: Land {
+  every imagined in strips(land, true) { not strips(land, false).has(imagined) }
+}
+
+// These remarks don't give away the colours of the sky, so the middle child gets them wrong.
+claim every sky in [Sky.mackerel, :sunset, :dusk] {
+  sky_colours(sky, true) != sky_colours(sky, false)
+}
+
 pub fn paint(edit hand: Hand, picture: Picture) {
+  // The middle gets the imagined land and sky, and a window the real ones.
+  spec is_middle = picture.source == :hearsay
+  claim before Hand.paint_sky(_, high, low, _) {
+    picture.sky is some(sky) and (high, low) == sky_colours(sky, is_middle)
+  }
+
+  claim before Hand.paint_land(_, colour, top, _, _) {
+    picture.land is some(land)
+      and (any own in strips(land, is_middle) {
+        colour == own.colour and identical(top, ridge(picture, own.level, own.relief))
+      })
+  }
+
   is_imagined = picture.source == :hearsay
   layers = picture.land.map(land => strips(land, is_imagined)) else []
   edges = layers.map(layer => ridge(picture, layer.level, layer.relief))

@@ -10,10 +10,24 @@ import ./layout { Placed }
 import ./lettering
 import ./paper
 import ./scenery { Scattered }
+import ./sketchbook
 import ./sleep
 import ./stroke { Stroke }
 
 pub fn strokes_of(picture: Picture) -> List<Stroke> {
+  // No figure comes out of the sketchbook but a subject, or scenery that belongs in this picture.
+  claim before sketchbook.figure_of(thing, painter) {
+    painter == picture.painter
+      and (picture.subjects.any(subject => subject.thing == thing)
+        or scenery.belongs_in(thing, picture))
+  }
+
+  claim never uses sketchbook.portrait except [sketchbook.figure_of]
+  // The only land and sky are this picture's backdrop.
+  claim before backdrop.paint(_, painted) { painted == picture }
+  claim never uses Hand.paint_land except [backdrop.paint]
+  claim never uses Hand.paint_sky except [backdrop.paint]
+
   var hand = Hand(picture.painter, picture.number)
   subjects = layout.arrange(picture)
   _ = draw_background(edit hand, picture, subjects)

@@ -56,6 +56,16 @@ pub table in_sky(sky: Sky, is_imagined: Bool) -> List<Thing> {
   :night    | true  => [:milk_bottle, :milk_bottle, :milk_bottle, :milk_bottle]
 }
 
+// Nothing that the middle child makes of a remark is ever scenery at a window.
+claim every picture: Picture {
+  every thing: Thing {
+    if comes_of_a_remark(thing, picture) {
+      (every land: Land { not on_land(land, false).has(thing) })
+        and (every sky: Sky { not in_sky(sky, false).has(thing) })
+    }
+  }
+}
+
 table longest_side(thing: Thing) -> F32 {
   :star         => 9
   :moon or :bow or :patch or :milk_bottle or :rooks => 16
@@ -72,6 +82,8 @@ pub fn above(picture: Picture) -> List<Thing> {
 // Each thing goes in a gap, and is left out if the child can't find one. Returns those that
 // were drawn, from back to front.
 pub fn scatter(edit hand: Hand, picture: Picture, subjects: [Rect]) -> List<Scattered> {
+  claim every item in result { belongs_in(item.thing, picture) }
+
   aloft = above(picture)
   below = picture.land.map(land => on_land(land, picture.source == :hearsay)) else []
   var drawn = List<Scattered>(), taken = subjects.map(frame => frame.grown(-6))
@@ -128,4 +140,31 @@ fn find_gap(edit hand: Hand, size: Vec2, is_in_sky: Bool, taken: [Rect]) -> Rect
   }
 
   none
+}
+
+// A window has the real scenery of its own land and sky, and the middle has only what it was told.
+pub spec fn belongs_in(thing: Thing, picture: Picture) -> Bool {
+  if picture.source == :hearsay { return comes_of_a_remark(thing, picture) }
+  (picture.land is some(land) and on_land(land, false).has(thing))
+    or (picture.sky is some(sky) and in_sky(sky, false).has(thing))
+}
+
+// This is written from the remarks, and apart from the tables that it checks.
+spec fn comes_of_a_remark(thing: Thing, picture: Picture) -> Bool {
+  match thing {
+    :toy_blocks => picture.land == :town    // "Blocks and blocks!"
+    :patch => picture.land == :farms        // "It's all patchwork!"
+    :bed => picture.land == :river          // "I can see the river bed!"
+    :waving_hand => picture.land == :coast  // "Big waves!"
+    :sandcastle => picture.land == :forest  // "Beeches everywhere!"
+    :foot => picture.land == :mountains     // "Foothills!"
+    :sheep => picture.sky == :woolly        // "Woolly clouds!"
+    :fish => picture.sky == :mackerel       // "A mackerel sky!"
+    :cat | :dog => picture.sky == :rain     // "It's raining cats and dogs!"
+    :bow => picture.sky == :rainbow         // "Rainbows!"
+    :flame => picture.sky == :sunset        // "The sky's on fire!"
+    :duck => picture.sky == :dusk           // "Dusk!"
+    :milk_bottle => picture.sky == :night   // "The Milky Way!"
+    else => false
+  }
 }

@@ -1,0 +1,32 @@
+import ../rules/children { Child }
+import ../rules/picture { Source }
+import ./stroke { Stroke }
+
+fn painted(painter: Child, source: Source, land: Land?, sky: Sky?) -> List<Stroke> {
+  var hand = Hand(painter, 0)
+  paint(edit hand, Picture { painter, number: 0, source, land, sky, subjects: [] })
+  hand.strokes
+}
+
+// The claims only say what may be painted, so a bare picture would pass them.
+test "every land and every sky gets painted, and only once there's word of it" {
+  (child, source) = (each(Child.all), each(Source.window(0), :hearsay))
+  expect Land.all.all(land => painted(child, source, land, none).size > 0)
+  expect Sky.all.all(sky => painted(child, source, none, sky).size > 0)
+  expect painted(child, source, none, none).is_empty()
+}
+
+test "the hills at a window go by its terrain, and not by who paints them" {
+  picture = Picture {
+    painter: :nora,
+    number: 3,
+    source: :window(5),
+    land: none,
+    sky: none,
+    subjects: [],
+  }
+
+  hills = ridge(picture, 64, 54)
+  expect ridge(Picture { ..picture, painter: each(Child.all) }, 64, 54) == hills
+  expect ridge(Picture { ..picture, source: :window(6) }, 64, 54) != hills
+}
