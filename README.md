@@ -16,7 +16,8 @@ six minutes, not counting stops, and some 40,000 strokes.
   the stop's card shows, and starts again when you come back to it. Once you take a hand, by dragging
   a child, or pointing at or tabbing to the card, they wait for "Drive on" or "Let them squabble",
   wherever you look meanwhile. Each new stop, and each new day, has its 20 seconds afresh.
-- **Call a word out** from the front seat, and it goes into the middle child's next picture.
+- **Call a word out** from the front seat, and it goes into the middle child's next picture. You're
+  hushed once that would be their last, in which they may drop off before they get to it.
 - **Point at a picture** to read what was seen, or what was said.
 - **Scroll back** by dragging, or with the wheel, the slider, the arrow keys, Home and End. Or lay
   out the whole day (D), and tap a part to go there.

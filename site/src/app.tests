@@ -363,8 +363,8 @@ test "by the end of the road it's dark, and the children sleep over paper that t
   expect tab.texts(css(".whereabouts")) == ["9:15 am, in town"]
 }
 
-// Hurries through any stops without changing seats, pauses at a time of day, and draws the scene.
-fn drive_to(tab: BrowserTab, clock: Str) {
+// Hurries through any stops without changing seats, and pauses at a time of day.
+fn hurry_to(tab: BrowserTab, clock: Str) {
   tab.set_gpu_drawing(false)
   tab.set_frame_rate(2)
   if tab.attribute("Pause", "aria-pressed") == "true" { tab.click("Pause") }
@@ -375,8 +375,21 @@ fn drive_to(tab: BrowserTab, clock: Str) {
   }
 
   tab.click("Pause")
+}
+
+fn drive_to(tab: BrowserTab, clock: Str) {
+  hurry_to(tab, clock)
   tab.set_frame_rate(4)
   redraw(tab)
+}
+
+test "the front seat is hushed once the middle child's next picture is their last" {
+  set_time_limit(5m)
+  tab = open_world()
+  hurry_to(tab, "7:30 pm")
+  expect tab.is_visible("More…") and not tab.is_visible("Hush. Let them sleep.")
+  hurry_to(tab, "7:45 pm")
+  expect tab.is_visible("Hush. Let them sleep.") and not tab.is_visible("More…")
 }
 
 // A row of pixels along the top of a window, where no child's head is in the way.

@@ -23,6 +23,7 @@ pub fn strokes_of(picture: Picture) -> List<Stroke> {
   }
 
   claim never uses sketchbook.portrait except [sketchbook.figure_of]
+
   // The only land and sky are this picture's backdrop.
   claim before backdrop.paint(_, painted) { painted == picture }
   claim never uses Hand.paint_land except [backdrop.paint]

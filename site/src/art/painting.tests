@@ -1,5 +1,9 @@
-import ../rules/journey { whole_day }
+import ../rules/journey { Journey, stretch_ms, whole_day }
+import ../rules/picture { from_hearsay }
+import ../rules/route { Sight }
 import ../rules/seating { Seat, Seating, at_breakfast }
+import ../rules/talk { Call }
+import ../rules/words { Word }
 import ./stroke { Medium }
 
 // The scenery that `strokes_of` draws in a picture.
@@ -52,4 +56,46 @@ test "the scenery that's listed is the scenery that's drawn" {
       expect points.any(point => (point - corner).length() < 4)
     }
   }
+}
+
+// A subject's strokes take the three turns of its rank. A sleepy child needn't finish them.
+fn is_begun(strokes: [Stroke], rank: Int) -> Bool {
+  strokes.any(mark => mark.medium != :reserve and mark.turn / 3 == rank)
+}
+
+test "until their last picture, a child gets to the second word however long the first takes" {
+  set_time_limit(2m)
+  painter = each(Child.all)
+  for word in Word.all {
+    said =
+      [word, :car].map(one => Call { speaker: :front_seat, phrase: :sight(Sight { word: one }) })
+    heard = from_hearsay(painter, painter.last_stretch - 1, said, said)
+    expect is_begun(strokes_of(Picture { ..heard, land: :town, sky: :dusk }), 1)
+  }
+}
+
+test "every word that the front seat gets in is painted, up to the last of the evening" (
+  seed: u32,
+  seating: Seating,
+  word: Word,
+) {
+  set_time_limit(2m)
+  var trip = Journey(seed), painted = 0
+  for number in 1..48 {
+    trip.call_out(word)
+    trip.drive(stretch_ms)
+    trip.change_seats(seating)
+    trip.leave_pumps()
+    if number < 41 or not trip.log[number].calls.any(call => call.speaker == :front_seat) {
+      continue
+    }
+
+    picture = trip.picture(number, :middle) else panic("the word fell on sleeping ears")
+    rank =
+      picture.subjects.find_last_where(subject => subject.caption == word) else panic("unheard")
+    expect is_begun(strokes_of(picture), rank)
+    painted += 1
+  }
+
+  expect painted == seating.middle.last_stretch - 41
 }

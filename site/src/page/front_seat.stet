@@ -27,7 +27,7 @@ pub view FrontSeat() {
   }
 
   <div class="front-seat">
-    if trip.today.number() >= @listener.last_stretch {
+    if trip.today.is_hushed() {
       <span>"Hush. Let them sleep."</span>
     } else if trip.today.prompt() is some(word) {
       <span role="status">"{@listener.title} will hear “{shouted(word)}” after this picture."</span>

@@ -32,7 +32,12 @@ pub type Journey {
   claim every number in 0..@log.size {
     talk.has_prompt_alone(@log[number].calls, @prompts.get(number))
   }
-  claim every number, _ in @prompts { number <= @log.size }
+  // None of them is wasted on a child who's asleep, or who drops off in that picture.
+  claim every number, _ in @prompts {
+    0 < number <= @log.size
+      and number
+        < (if number < @log.size { @log[number].seating } else { @seating }).middle.last_stretch
+  }
   // They set off in the breakfast seats, and the bands change places only after a petrol stop.
   claim @log[0].seating == at_breakfast
   claim every number in 1..@log.size {
@@ -67,6 +72,9 @@ pub fn Journey.number(self) -> StretchNumber { @log.size - 1 }
 
 // The word that the front seat will call out as the next stretch begins.
 pub fn Journey.prompt(self) -> Word? { @prompts.get(@log.size) }
+
+// A child may drop off before beginning on a word that comes in their last picture.
+pub fn Journey.is_hushed(self) -> Bool { @log.size >= @seating.middle.last_stretch }
 
 // How far the car has come, in stretches.
 pub fn Journey.distance(self) -> F32 { F32(@number()) + F32(@elapsed) / stretch_ms }
@@ -122,10 +130,10 @@ pub fn Journey.leave_pumps(edit self) {
 }
 
 pub fn Journey.call_out(edit self, word: Word) {
-  claim @prompt() == word
+  claim @prompt() == (if @log.size < @seating.middle.last_stretch { some(word) } else { none })
   claim every number in 0..@log.size { @prompts.get(number) == (old @prompts).get(number) }
 
-  @prompts[@log.size] = word
+  if not @is_hushed() { @prompts[@log.size] = word }
 }
 
 fn Journey.begin_stretch(edit self, elapsed: Milliseconds) {

@@ -25,7 +25,9 @@ fn tell_of_hearsay(painted: Picture, calls: [Call]) -> Text {
     .filter(call => call.phrase is :sight(_))
     .map(call => "“{call.phrase.text()}”")
     .join(" and ")
-  "{name} heard {heard} and drew {things_in(painted)}. The rest came of {remarks}"
+  is_last = painted.number == painted.painter.last_stretch
+  drew = if is_last { "dropped off before finishing" } else { "drew" }
+  "{name} heard {heard} and {drew} {things_in(painted)}. The rest came of {remarks}"
 }
 
 fn things_in(painted: Picture) -> Text {

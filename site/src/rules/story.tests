@@ -13,3 +13,9 @@ test "when both windows are asleep, the middle has nothing new to paint" {
   expect tell(trip, 47, :left) == "Pip was asleep."
   expect tell(trip, 47, :middle).starts_with("Nobody called anything out, so Nora had only")
 }
+
+test "the story doesn't say that a child drew what they may never have begun" {
+  trip = whole_day(1, at_breakfast)
+  expect tell(trip, 43, :middle).contains("” and drew ")
+  expect tell(trip, 44, :middle).contains("” and dropped off before finishing ")
+}
