@@ -44,6 +44,9 @@ pub fn shout(journey: Journey, child: Child) -> Text? {
 
   own = journey.log[journey.number()].calls.filter(call => call.speaker == :child(child))
   if own.is_empty() or journey.elapsed >= call_ms { return none }
+  spec entry = journey.log[journey.number()]
+  prove entry.calls.has(own[0]) and own[0].speaker == :child(child)
+  prove child != entry.seating.middle and journey.number() <= child.last_stretch
   own.map(call => call.phrase.text()).join(" ")
 }
 

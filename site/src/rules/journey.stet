@@ -28,6 +28,9 @@ pub type Journey {
   // The countryside depends on the seed, and on nothing that anyone does in the car.
   claim every number in 0..@log.size { @log[number].stretch == route.stretch_at(@seed, number) }
   claim every number in 0..@log.size { has_honest_calls(@log[number], number) }
+  claim every number in 0..@log.size {
+    talk.leaves_nothing_out(@log[number].calls, @log[number].stretch, @log[number].seating, number)
+  }
   // The front seat says the viewer's words, once each, and nothing else.
   claim every number in 0..@log.size {
     talk.has_prompt_alone(@log[number].calls, @prompts.get(number))
@@ -68,7 +71,11 @@ fn entry_for(seed: u32, number: StretchNumber, seating: Seating, prompt: Word?) 
   Entry { stretch, seating, calls: talk.calls(stretch, seating, number, prompt) }
 }
 
-pub fn Journey.number(self) -> StretchNumber { @log.size - 1 }
+pub fn Journey.number(self) -> StretchNumber {
+  claim result + 1 == @log.size
+
+  @log.size - 1
+}
 
 // The word that the front seat will call out as the next stretch begins.
 pub fn Journey.prompt(self) -> Word? { @prompts.get(@log.size) }

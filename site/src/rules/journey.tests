@@ -72,3 +72,11 @@ test "a word that's called at a petrol stop waits for the car to leave, and isn'
   from_the_front = journey.log.map(entry => entry.calls.count(call => call.speaker == :front_seat))
   expect from_the_front == [0, 0, 0, 0, 0, 0, 0, 0, 1, 0]
 }
+
+test "the middle child's land and sky are never out of date" (seed: u32, seating: Seating) {
+  journey = whole_day(seed, seating)
+  for number, entry in journey.log {
+    painted = journey.picture(number, :middle) else continue
+    expect painted.land == entry.stretch.land and painted.sky == entry.stretch.sky
+  }
+}

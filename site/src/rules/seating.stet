@@ -16,6 +16,8 @@ pub const at_breakfast = Seating { left: :nora, middle: :pip, right: :theo }
 
 // This is none unless the list has each child once.
 pub fn Seating.from_order(order: [Child]) -> Seating? {
+  claim every seating: Seating { (result == seating) == (seating.order() == order) }
+
   [left, middle, right] = order else return none
   if left == middle or middle == right or left == right { return none }
   Seating { left, middle, right }
@@ -24,6 +26,9 @@ pub fn Seating.from_order(order: [Child]) -> Seating? {
 pub fn Seating.order(self) -> List<Child> { [@left, @middle, @right] }
 
 pub fn Seating.child_in(self, seat: Seat) -> Child {
+  // The bands run from the top in the order that the viewer drags the children into.
+  claim result == @order()[Int(seat)]
+
   match seat {
     :left => @left
     :middle => @middle

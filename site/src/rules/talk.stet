@@ -59,6 +59,12 @@ pub fn calls(
 ) -> List<Call> {
   claim every call in result { is_honest(call, stretch, seating, number) }
   claim has_prompt_alone(result, prompt)
+  claim leaves_nothing_out(result, stretch, seating, number)
+
+  // The middle band has room for two things.
+  claim if stretch.left.landmark is none or stretch.right.landmark is none {
+    result.count(call => call.phrase is :sight(_)) <= 2
+  }
 
   var said = List<Call>()
   if remarker(seating, number) is some(child) {
@@ -108,6 +114,31 @@ fn remarker(seating: Seating, number: StretchNumber) -> Child? {
   }
 
   if first.is_awake(number) { first } else if second.is_awake(number) { second } else { none }
+}
+
+// A child who's awake calls out any landmark at their window. Someone remarks on each new land and
+// each new sky, for as long as either window is awake.
+pub spec fn leaves_nothing_out(
+  said: [Call],
+  stretch: Stretch,
+  seating: Seating,
+  number: StretchNumber,
+) -> Bool {
+  is_anyone_awake = number <= seating.left.last_stretch or number <= seating.right.last_stretch
+  has_landmark_of(said, seating.left, stretch.left, number)
+    and has_landmark_of(said, seating.right, stretch.right, number)
+    and (if is_anyone_awake and number % stretches_per_leg == 0 {
+      said.any(call => call.phrase == :land(stretch.land))
+    })
+    and (if is_anyone_awake and route.sky_changes_at(number) {
+      said.any(call => call.phrase == :sky(stretch.sky))
+    })
+}
+
+spec fn has_landmark_of(said: [Call], child: Child, outside: View, number: Int) -> Bool {
+  if number <= child.last_stretch and outside.landmark is some(landmark) {
+    said.has(Call { speaker: :child(child), phrase: :sight(landmark) })
+  }
 }
 
 // The front seat makes one call if there's a prompt, which is just that word, and otherwise none.
