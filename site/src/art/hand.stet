@@ -8,7 +8,7 @@ import ./crayon
 import ./felt_pen
 import ./figure { Figure }
 import ./geometry
-import ./stroke { Stroke }
+import ./stroke { Stroke, is_material_of }
 import ./watercolour
 
 // Each thing is outlined all over, then coloured in, and then given its details.
@@ -20,6 +20,7 @@ pub type Hand {
   rng: Rng,
   place_in_order: Int = 0,
 }
+  claim every stroke in @strokes { is_material_of(@child, stroke.medium) }
 
 pub fn Hand.new(child: Child, seed: Int) -> Hand {
   Hand { child, rng: random.stream(seed, Int(child)) }
@@ -29,6 +30,8 @@ pub fn Hand.new(child: Child, seed: Int) -> Hand {
 pub fn Hand.begin(edit self, place_in_order: Int) { @place_in_order = place_in_order }
 
 pub fn Hand.add(edit self, stage: Stage, take stroke: Stroke) {
+  require is_material_of(@child, stroke.medium)
+
   stroke.turn = @place_in_order * Stage.all.size + Int(stage)
   @strokes.push(stroke)
 }

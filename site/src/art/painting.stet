@@ -12,9 +12,13 @@ import ./paper
 import ./scenery { Scattered }
 import ./sketchbook
 import ./sleep
-import ./stroke { Stroke }
+import ./stroke { Stroke, is_material_of }
 
 pub fn strokes_of(picture: Picture) -> List<Stroke> {
+  // Each child keeps to their own materials.
+  claim before Hand.add(_, _, mark) { is_material_of(picture.painter, mark.medium) }
+  claim every mark in result { is_material_of(picture.painter, mark.medium) }
+
   // No figure comes out of the sketchbook but a subject, or scenery that belongs in this picture.
   claim before sketchbook.figure_of(thing, painter) {
     painter == picture.painter

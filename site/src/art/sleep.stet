@@ -4,7 +4,7 @@ import ../rules/children { Child, drowsy_stretches }
 import ./colours { Colour }
 import ./hand { drift }
 import ./paper
-import ./stroke { Medium, Stroke }
+import ./stroke { Medium, Stroke, is_material_of }
 
 const trail_points = 40
 
@@ -25,6 +25,10 @@ table tool_of(child: Child) -> (Medium, u32, F32) {
 
 // The strokes must have been scheduled.
 pub fn tire(edit strokes: List<Stroke>, child: Child, drowsiness: Int) {
+  claim if (old strokes).all(stroke => is_material_of(child, stroke.medium)) {
+    strokes.all(stroke => is_material_of(child, stroke.medium))
+  }
+
   if drowsiness == 0 { return }
   tiredness = F32(drowsiness) / drowsy_stretches
   for edit stroke in strokes {

@@ -1,5 +1,6 @@
 // A stroke is one movement of a brush, a pen or a crayon.
 import shading { Vec2 }
+import ../rules/children { Child }
 import ./geometry
 
 // The first three fill an outline, and the rest follow a path. A `reserve` is paper that's kept
@@ -7,6 +8,16 @@ import ./geometry
 pub type Medium = reserve | wash | glaze | brush | pencil | felt | wax
 
 pub fn Medium.fills(self) -> Bool { self is :reserve | :wash | :glaze }
+
+// Anyone may leave the paper bare.
+pub fn is_material_of(child: Child, medium: Medium) -> Bool {
+  match medium {
+    :reserve => true
+    :wash | :glaze | :brush | :pencil => child == :nora
+    :felt => child == :theo
+    :wax => child == :pip
+  }
+}
 
 // Strokes are listed from back to front, but are made in the order of their `turn`. `start` and
 // `end` are fractions of the time that the whole picture takes.
@@ -25,6 +36,9 @@ pub data Stroke {
 
 // Shares out the time between `from` and `to`, so that one stroke is made at a time.
 pub fn schedule(edit strokes: List<Stroke>, from: F32, to: F32) {
+  claim strokes.size == old strokes.size
+  claim every i in 0..strokes.size { strokes[i].medium == (old strokes)[i].medium }
+
   total = strokes.sum(effort)
   var spent: F32 = 0
   for at in List.filled_by(strokes.size, i => i).sorted_by(i => strokes[i].turn) {
