@@ -6,7 +6,7 @@ import ./hand { Hand }
 import ./lettering
 import ./paper
 import ./sketchbook { Mood }
-import ./stroke { Stroke }
+import ./stroke { Stroke, is_material_of }
 
 pub const title_area: Rect = rect(0, 0, paper.cover_width, paper.band_height)
 pub const portrait_area: Rect = rect(-8, -90, 96, 96)
@@ -21,6 +21,8 @@ table title_line(child: Child) -> (Str, List<Colour>) {
 }
 
 pub fn title(child: Child) -> List<Stroke> {
+  claim before Hand.add(_, _, mark) { is_material_of(child, mark.medium) }
+
   (text, colours) = title_line(child)
   left = paper.cover_width / 2 - F32(text.size) * letter_width / 2
   var hand = Hand(child, 0)
@@ -33,6 +35,8 @@ pub fn title(child: Child) -> List<Stroke> {
 }
 
 pub fn portrait(child: Child, mood: Mood) -> List<Stroke> {
+  claim before Hand.add(_, _, mark) { is_material_of(child, mark.medium) }
+
   var hand = Hand(child, 2)
   hand.draw(sketchbook.portrait(child, mood))
   finished(hand.strokes)

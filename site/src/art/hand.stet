@@ -30,8 +30,8 @@ pub fn Hand.new(child: Child, seed: Int) -> Hand {
 pub fn Hand.begin(edit self, place_in_order: Int) { @place_in_order = place_in_order }
 
 pub fn Hand.add(edit self, stage: Stage, take stroke: Stroke) {
-  require is_material_of(@child, stroke.medium)
-
+  // This isn't a `require`, since a call that broke one would be hidden from the callers' claims.
+  if not is_material_of(@child, stroke.medium) { panic("that's another child's") }
   stroke.turn = @place_in_order * Stage.all.size + Int(stage)
   @strokes.push(stroke)
 }

@@ -15,7 +15,7 @@ import ./sleep
 import ./stroke { Stroke, is_material_of }
 
 pub fn strokes_of(picture: Picture) -> List<Stroke> {
-  // Each child keeps to their own materials.
+  // Each child keeps to their own materials, and never so much as reaches for another's.
   claim before Hand.add(_, _, mark) { is_material_of(picture.painter, mark.medium) }
   claim every mark in result { is_material_of(picture.painter, mark.medium) }
 
