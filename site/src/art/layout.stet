@@ -19,6 +19,8 @@ const narrow_margin: F32 = 3
 pub data Placed { subject: Subject, figure: Figure, frame: Rect, is_mirrored: Bool }
 
 pub fn arrange(picture: Picture) -> List<Placed> {
+  claim result.map(placed => placed.subject) == picture.subjects
+
   sketches =
     picture.subjects.map(subject => (subject, sketchbook.figure_of(subject.thing, picture.painter)))
   var sizes = List<Vec2>()

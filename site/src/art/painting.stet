@@ -28,6 +28,11 @@ pub fn strokes_of(picture: Picture) -> List<Stroke> {
 
   claim never uses sketchbook.portrait except [sketchbook.figure_of]
 
+  // The only writing is the word that goes with a subject.
+  claim before lettering.write(_, text, _, _) {
+    any subject in picture.subjects { subject.caption is some(word) and text == word.spelling }
+  }
+
   // The only land and sky are this picture's backdrop.
   claim before backdrop.paint(_, painted) { painted == picture }
   claim never uses Hand.paint_land except [backdrop.paint]

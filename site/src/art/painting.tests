@@ -1,9 +1,11 @@
 import ../rules/journey { Journey, stretch_ms, whole_day }
-import ../rules/picture { from_hearsay }
+import ../rules/picture { Subject, from_hearsay }
 import ../rules/route { Sight }
 import ../rules/seating { Seat, Seating, at_breakfast }
 import ../rules/talk { Call }
-import ../rules/words { Word }
+import ../rules/things { Thing }
+import ../rules/words { Livery, Word }
+import ./hand { Stage }
 import ./stroke { Medium }
 
 // The scenery that `strokes_of` draws in a picture.
@@ -58,9 +60,53 @@ test "the scenery that's listed is the scenery that's drawn" {
   }
 }
 
-// A subject's strokes take the three turns of its rank. A sleepy child needn't finish them.
-fn is_begun(strokes: [Stroke], rank: Int) -> Bool {
-  strokes.any(mark => mark.medium != :reserve and mark.turn / 3 == rank)
+// A subject's strokes take the three turns of its rank.
+pub fn marks_of(picture: Picture, rank: Int) -> List<Stroke> {
+  strokes_of(picture).filter(mark => mark.medium != :reserve and mark.turn / 3 == rank)
+}
+
+// A morning's picture of some subjects, with no land or sky.
+pub fn study(painter: Child, subjects: [Subject]) -> Picture {
+  Picture { painter, number: 0, source: :window(0), land: none, sky: none, subjects }
+}
+
+// Every part has a stroke nearby, even if that only keeps the paper white. Pip's hand strays by a
+// twentieth of the figure's size each way.
+fn is_traced(picture: Picture, rank: Int) -> Bool {
+  placed = layout.arrange(picture)[rank]
+  drawn = strokes_of(picture).filter(mark => mark.turn / 3 == rank).flat_map(mark => mark.points)
+  reach = placed.frame.size().length() / 10
+  placed.figure.parts.all(part => drawn.any(point => (point - part.points[0]).length() < reach))
+}
+
+test "every thing gets drawn where it was placed, by any child, first or second" {
+  set_time_limit(2m)
+  (painter, rank) = (each(Child.all), each(0, 1))
+  for thing in Thing.all {
+    var subjects: List<Subject> = [Subject { thing: :hat }]
+    subjects.insert(rank, Subject { thing })
+    picture = study(painter, subjects)
+    expect is_traced(picture, rank) and not marks_of(picture, rank).is_empty()
+  }
+}
+
+test "a bus comes out in the colour that it was seen or said to be" {
+  (painter, livery) = (each(Child.all), each(Livery.all))
+  colour = Colour.from_name(livery.name) else panic("there's no such colour")
+  marks = marks_of(study(painter, [Subject { thing: :bus, livery }]), 0)
+  colouring = marks.first_where(mark => mark.turn == Int(Stage.colouring)) else panic("it's blank")
+  expect [colour.paint, colour.pen, colour.crayon].has(colouring.colour)
+}
+
+test "a subject's word is written under it, and a subject with none has a clear margin" {
+  (painter, rank) = (each(Child.all), each(0, 1))
+  var picture = study(painter, [Subject { thing: :hat }, Subject { thing: :hat }])
+  picture.subjects[rank].caption = :hut
+  is_written = [0, 1].map(at => {
+    marks_of(picture, at).any(mark => mark.points.all(point => point.y > paper.picture_bottom))
+  })
+
+  expect is_written == [rank == 0, rank == 1]
 }
 
 test "until their last picture, a child gets to the second word however long the first takes" {
@@ -70,7 +116,7 @@ test "until their last picture, a child gets to the second word however long the
     said =
       [word, :car].map(one => Call { speaker: :front_seat, phrase: :sight(Sight { word: one }) })
     heard = from_hearsay(painter, painter.last_stretch - 1, said, said)
-    expect is_begun(strokes_of(Picture { ..heard, land: :town, sky: :dusk }), 1)
+    expect not marks_of(Picture { ..heard, land: :town, sky: :dusk }, 1).is_empty()
   }
 }
 
@@ -93,7 +139,7 @@ test "every word that the front seat gets in is painted, up to the last of the e
     picture = trip.picture(number, :middle) else panic("the word fell on sleeping ears")
     rank =
       picture.subjects.find_last_where(subject => subject.caption == word) else panic("unheard")
-    expect is_begun(strokes_of(picture), rank)
+    expect not marks_of(picture, rank).is_empty()
     painted += 1
   }
 
