@@ -392,6 +392,17 @@ test "the front seat is hushed once the middle child's next picture is their las
   expect tab.is_visible("Hush. Let them sleep.") and not tab.is_visible("More…")
 }
 
+test "driving the same road again keeps the seed" {
+  set_time_limit(5m)
+  tab = open_world("/?seed=7")
+  first = story_at(tab, -250.0, 50.0)
+  expect first != "9:00 am: Nora had the left window, and saw a clock tower and a cat."  // Seed 1's
+  hurry_to(tab, "8:45 pm, at Nan's")
+  tab.click("Drive the same road again")
+  wait(500ms)
+  expect first.starts_with("9:00 am") and story_at(tab, -250.0, 50.0) == first
+}
+
 // A row of pixels along the top of a window, where no child's head is in the way.
 fn window_sky(tab: BrowserTab, band_top: F64) -> List<TestColor> {
   (across, down) = looking.pixel_at(tab, 24.0, band_top + 8.5)

@@ -52,6 +52,9 @@ pub fn drive_on() { @today.leave_pumps() }
 pub action squabble() {
   skip if running
 
+  // However the scramble goes, the child who had the middle has a window.
+  claim before Journey.change_seats(_, seating) { seating.middle != (old @today).seating.middle }
+
   before = @today.seating
   @is_squabbling = true
   for _ in 0..4 {

@@ -1,4 +1,4 @@
-import ./journey { whole_day }
+import ./journey { stretch_ms, whole_day }
 import ./seating { Seating, at_breakfast }
 
 test "the crane is explained from both sides" {
@@ -18,4 +18,21 @@ test "the story doesn't say that a child drew what they may never have begun" {
   trip = whole_day(1, at_breakfast)
   expect tell(trip, 43, :middle).contains("” and drew ")
   expect tell(trip, 44, :middle).contains("” and dropped off before finishing ")
+}
+
+test "the story quotes the front seat as well as the children" {
+  var trip = Journey(1)
+  trip.call_out(:ferry)
+  trip.drive(stretch_ms)
+  expect tell(trip, 1, :middle)
+    .starts_with("Pip heard “Crane!” and “Ferry!” and drew a gigantic bird and a fairy.")
+}
+
+// The page opens after these were said, so the story is the only place to read them.
+test "the first picture's story quotes all that was said on the first stretch" (seed: u32) {
+  trip = Journey(seed)
+  expect trip.log[0].calls.size == 4
+  for call in trip.log[0].calls {
+    expect tell(trip, 0, :middle).contains("“{call.phrase.text()}”")
+  }
 }
