@@ -30,3 +30,15 @@ test "the hills at a window go by its terrain, and not by who paints them" {
   expect ridge(Picture { ..picture, painter: each(Child.all) }, 64, 54) == hills
   expect ridge(Picture { ..picture, source: :window(6) }, 64, 54) != hills
 }
+
+// The claims take `ridge` on trust, so it could give the middle a real skyline.
+test "a ridge rises no higher than its strip says, whatever the land" (
+  picture: Picture,
+  land: Land,
+  is_imagined: Bool,
+) {
+  for layer in strips(land, is_imagined) {
+    edge = ridge(picture, layer.level, layer.relief)
+    expect edge.all(point => layer.level - layer.relief <= point.y <= layer.level)
+  }
+}
