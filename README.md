@@ -26,25 +26,60 @@ six minutes, not counting stops, and some 40,000 strokes.
 
 ## The rules that it keeps
 
-These are proved, for calls that return:
+An open question: the page opens on the second stretch, with the first already painted. So what was
+said on the first, including the remark behind the town's toy blocks, is never in a bubble, and is
+read only by pointing at the picture. That's been left, so that the page opens on "Crane!" alone.
 
-- **The middle picture comes only from words that were spoken.** Each of its subjects is a
-  misunderstanding of something called out on that stretch, and there are as many subjects as things
-  called. Its land and its sky were each remarked on, then or earlier. No word's misunderstanding is
-  the thing that was meant.
-- **The same seed gives the same countryside,** whoever sits where and whatever is called out.
-- **A child calls out only when awake and at a window,** and only what that window shows.
-- **Every child has exactly one seat.** Seats change only at a petrol stop, and the seating that a
-  squabble chooses gives the middle child a window.
+### Proved
+
+These hold for calls that return.
+
+- **The middle picture comes only from words that were spoken.** It has one misunderstanding of each
+  thing that was called out on that stretch, and no other subject. Its land and its sky go by the
+  latest remark on each. On any two roads, the same child who has heard the same words has the same
+  picture. No word's misunderstanding is the thing that was meant.
+- **So does its scenery.** Each piece is what the remark on its land or its sky sounds like, and none
+  is scenery that a window could have. It gets the imagined backdrop, and a window gets the real one.
+  The only writing in a picture is the word for one of its subjects.
+- **Every call of a child's is in their bubble** for the first 5.2 seconds of its stretch's 8, and no
+  frame is long enough to skip that. That the page shows the bubble is only tested, and it shows
+  none while you look back.
+- **A child calls out only when awake and at a window,** and only what that window shows. They always
+  call out a landmark there, and while either is awake, one remarks on each leg's land and on each
+  spell of weather.
+- **The front seat says your words, once each, and nothing else.** A word is for the next stretch,
+  and is taken unless the middle child will be asleep by the end of that. Only the front seat's
+  controls can call one. That they pass on the word that you chose is only tested.
+- **A window's picture is of its own stretch and side.** It has that land and that sky, and two
+  different things that the window shows. Any landmark comes first, and one of the two is a
+  building for Nora, a machine for Theo or an animal for Pip.
+- **The same seed gives the same countryside,** whoever sits where and whatever is called out, and
+  any seed gives a road.
+- **Every child has exactly one seat.** The seats and the bands change only at the five petrol
+  stops, which driving never passes. A squabble only ever puts the middle child at a window.
 - **The journey remembers that you've taken a hand** until the car leaves that stop, and no longer.
   That the page notices your hand, and then stops counting down, is only tested.
 - **Each picture is by the child who had that seat,** and there's none once that child is asleep.
-- **Driving, changing seats and calling out never alter the log** of who sat where and said what.
+  Every stroke is in their own materials, as are their portrait and their line of the title.
+- **Nothing that's done to a journey alters its seed or its past,** so a picture has the same things
+  in it when you scroll back.
 
-The proofs stop at the list of what's in each picture. These are only tested:
+The proofs stop at which figures, words, backdrops and materials a picture's strokes may be made
+from. They don't say that anything is drawn, or what it looks like, or what reaches the screen. They
+take the tables on trust: the words, the scenery at a window, and the shapes in the sketchbooks. The
+two claims about a frame and a squabble rest on Stet's experimental model of a page.
 
-- Turning that list into strokes: that each child keeps to their own materials in every seat, and
-  that a child's last picture trails off unfinished.
+A hand also checks each stroke's material as it runs. That's proved never to fail in a picture, a
+portrait or the title.
+
+### Only tested
+
+- That every subject is drawn where it was placed, in a figure of its own, in its colour and with its
+  word, and that every land and sky has a backdrop and some scenery.
+- That the hands differ in more than their materials. Nora picks out bricks, Theo adds spokes and
+  speed lines, Pip strays over the lines, and each gives more room to what they care about.
+- That strokes fade and wander as a child tires, and that their last picture trails off unfinished.
+  It's the only one in which a word may never be begun.
 - **Every animal that Pip draws is enormous,** in any seat and any weather. One that's a subject
   fills the band's height. Any other is at least two thirds of that along its longer side, and so is
   each one of a flock or a shoal. Rooks and mussels count, as do the king's catch and the horse in
@@ -53,8 +88,8 @@ The proofs stop at the list of what's in each picture. These are only tested:
   sky, rain or dusk, and the front seat keeps quiet, at least one picture shows its animal. It
   looms from behind the subjects. A lone subject moves aside for it, and if that's an animal too, it
   keeps its height but is no wider than it would be beside a second subject.
-- That things do get called out, that the middle child goes by the latest word on the weather, and
-  that a window's picture is of its own side and includes what its painter cares about.
+- That the middle child's land and sky are never out of date, that no two calls read alike, and that
+  a picture's story tells what was said.
 - That the route visits all six kinds of country, and repeats no landmark but the petrol stations.
 - **The car's windows show the land and the weather of the stretch that it's on,** even while you
   scroll back. No two lands look alike, rain is grey and falls, and the evening darkens the view.
@@ -76,7 +111,8 @@ and is no part of the middle picture.
 
 To add a misunderstanding, add its things to things.stet and to a sketchbook, its word to words.stet,
 and the word to a land in route.stet. If a figure has small creatures in it, give Pip her own in
-pips_own.txt, and list it in sketchbook.stet. Then run `stet prove` and `stet test`.
+pips_own.txt, and list it in sketchbook.stet. New scenery for the middle goes in both a table and
+`comes_of_a_remark`, in scenery.stet. Then run `stet prove` and `stet test`.
 
 The page uses Stet's look, icons, sortable list, gestures, shortcuts with their palette, and
 tooltips. It does without three parts that might have fitted. extra/zoomable moves a finished
