@@ -48,8 +48,8 @@ These hold for calls that return.
   call out a landmark there, and while either is awake, one remarks on each leg's land and on each
   spell of weather.
 - **The front seat says your words, once each, and nothing else.** A word is for the next stretch,
-  and is taken unless the middle child will be asleep by the end of that. Only the front seat's
-  controls can call one. That they pass on the word that you chose is only tested.
+  in place of any that's waiting, and is taken unless the middle child will be asleep by the end of
+  that. Only the front seat's controls can call one. That they pass on your choice is only tested.
 - **A window's picture is of its own stretch and side.** It has that land and that sky, and two
   different things that the window shows. Any landmark comes first, and one of the two is a
   building for Nora, a machine for Theo or an animal for Pip.
