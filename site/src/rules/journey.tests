@@ -80,3 +80,11 @@ test "the middle child's land and sky are never out of date" (seed: u32, seating
     expect painted.land == entry.stretch.land and painted.sky == entry.stretch.sky
   }
 }
+
+test "Theo, who spoke of the rain and then lost his window, has to be told of it by someone else" {
+  journey = whole_day(1, Seating { left: :nora, middle: :theo, right: :pip })
+  expect journey.log[6].calls.has(Call { speaker: :child(:theo), phrase: :sky(:rain) })
+  expect journey.picture(8, :middle)?.sky is some(:rain)
+  said = journey.log[..9].flat_map(entry => entry.calls)
+  expect said.any(call => call.phrase == :sky(:rain) and call.speaker != :child(:theo))
+}
