@@ -96,15 +96,16 @@ spec fn is_likeness(subject: Subject, sight: Sight) -> Bool {
 }
 
 // Each thing that was just called out is in the picture once, in the order of the calls, and
-// nothing else is. The land and the sky go by the latest word on each, and are blank until there is
-// one.
+// nothing else is. The land and the sky go by the latest word on each from someone else, and are
+// blank until there is one.
 pub spec fn is_hearsay(picture: Picture, now: [Call], so_far: [Call]) -> Bool {
   sightings = now.filter(call => call.phrase is :sight(_))
+  from_others = so_far.filter(call => call.speaker != :child(picture.painter))
   picture.source == :hearsay
     and picture.subjects.size == sightings.size
     and (every i in 0..sightings.size { is_taken_from(picture.subjects[i], sightings[i]) })
-    and picture.land == so_far.filter_map(land_in).last()
-    and picture.sky == so_far.filter_map(sky_in).last()
+    and picture.land == from_others.filter_map(land_in).last()
+    and picture.sky == from_others.filter_map(sky_in).last()
 }
 
 spec fn land_in(call: Call) -> Land? {
