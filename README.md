@@ -36,7 +36,7 @@ These hold for calls that return.
 
 - **The middle picture comes only from words that were spoken.** It has one misunderstanding of each
   thing that was called out on that stretch, and no other subject. Its land and its sky go by the
-  latest remark on each. On any two roads, the same child who has heard the same words has the same
+  latest remark on each that someone else made. On any two roads, the same child who has heard the same words has the same
   picture. No word's misunderstanding is the thing that was meant.
 - **So does its scenery.** Each piece is what the remark on its land or its sky sounds like, and none
   is scenery that a window could have. It gets the imagined backdrop, and a window gets the real one.
@@ -46,7 +46,7 @@ These hold for calls that return.
   none while you look back.
 - **A child calls out only when awake and at a window,** and only what that window shows. They always
   call out a landmark there, and while either is awake, one remarks on each leg's land and on each
-  spell of weather.
+  spell of weather, and on the weather again after each stop.
 - **The front seat says your words, once each, and nothing else.** A word is for the next stretch,
   in place of any that's waiting, and is taken unless the middle child will be asleep by the end of
   that. Only the front seat's controls can call one. That they pass on your choice is only tested.

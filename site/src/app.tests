@@ -67,7 +67,7 @@ test "remarks on the weather and the land show in the bubbles too, even at speed
   wait(16s)
   tab.drag(css(".sitter.pip"), css(".sitter.nora"))
   tab.click("Drive on")
-  expect tab.texts(css(".pip .bubble")) == ["It's all patchwork! Horse!"]
+  expect tab.texts(css(".pip .bubble")) == ["It's all patchwork! It's raining cats and dogs! Horse!"]
   expect tab.texts(css(".theo .bubble")) == ["Fork!"] and tab.count(css(".bubble")) == 2
 }
 

@@ -53,6 +53,8 @@ pub fn from_hearsay(painter: Child, number: StretchNumber, now: [Call], so_far: 
 
   var picture = Picture { painter, number, source: :hearsay, land: none, sky: none, subjects: [] }
   for call in so_far {
+    // Nobody mishears what they said themselves, before they lost their window.
+    if call.speaker == :child(painter) { continue }
     if call.phrase is :land(land) { picture.land = land }
     if call.phrase is :sky(sky) { picture.sky = sky }
   }

@@ -91,7 +91,7 @@ fn land_of_leg(seed: u32, leg: Int) -> Land {
   deal(edit dealer, Land.all.filter(land => land != :town), leg)
 }
 
-// The weather changes halfway between the changes of land, so that each gets a remark of its own.
+// The weather changes halfway between the changes of land, so that the two never change at once.
 pub fn sky_changes_at(number: StretchNumber) -> Bool {
   number == 0 or (number + 2) % stretches_per_sky == 0
 }

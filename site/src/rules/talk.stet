@@ -68,11 +68,13 @@ pub fn calls(
 
   var said = List<Call>()
   if remarker(seating, number) is some(child) {
-    if number % stretches_per_leg == 0 {
+    begins_leg = number % stretches_per_leg == 0
+    if begins_leg {
       said.push(Call { speaker: :child(child), phrase: :land(stretch.land) })
     }
 
-    if route.sky_changes_at(number) {
+    // After a stop, the child who last spoke of the weather may be the one who needs telling.
+    if begins_leg or route.sky_changes_at(number) {
       said.push(Call { speaker: :child(child), phrase: :sky(stretch.sky) })
     }
   }
@@ -117,7 +119,7 @@ fn remarker(seating: Seating, number: StretchNumber) -> Child? {
 }
 
 // A child who's awake calls out any landmark at their window. Someone remarks on each new land and
-// each new sky, for as long as either window is awake.
+// each new sky, and on the sky again after a stop, for as long as either window is awake.
 pub spec fn leaves_nothing_out(
   said: [Call],
   stretch: Stretch,
@@ -129,6 +131,7 @@ pub spec fn leaves_nothing_out(
     and has_landmark_of(said, seating.right, stretch.right, number)
     and (if is_anyone_awake and number % stretches_per_leg == 0 {
       said.any(call => call.phrase == :land(stretch.land))
+        and said.any(call => call.phrase == :sky(stretch.sky))
     })
     and (if is_anyone_awake and route.sky_changes_at(number) {
       said.any(call => call.phrase == :sky(stretch.sky))
