@@ -49,6 +49,16 @@ test "strokes appear as time passes" {
   expect hue_near(tab, -183.0, 140.0) == :blue
 }
 
+test "the words behind the first picture are in the bubbles, on opening and on another road" {
+  set_time_limit(5m)
+  tab = open_world()
+  expect tab.texts(css(".bubble")) == ["Blocks and blocks! Rainbows! Tower!", "Flats!"]
+  wait(6s)
+  expect tab.count(css(".bubble")) == 0
+  tab.click("Start again on another road")
+  expect tab.texts(css(".nora .bubble"))[0].starts_with("Blocks and blocks!")
+}
+
 test "a call shows in the bubble of the child who made it" {
   set_time_limit(5m)
   tab = open_world()
@@ -67,7 +77,8 @@ test "remarks on the weather and the land show in the bubbles too, even at speed
   wait(16s)
   tab.drag(css(".sitter.pip"), css(".sitter.nora"))
   tab.click("Drive on")
-  expect tab.texts(css(".pip .bubble")) == ["It's all patchwork! It's raining cats and dogs! Horse!"]
+  expect tab.texts(css(".pip .bubble"))
+    == ["It's all patchwork! It's raining cats and dogs! Horse!"]
   expect tab.texts(css(".theo .bubble")) == ["Fork!"] and tab.count(css(".bubble")) == 2
 }
 
