@@ -12,6 +12,9 @@ import ./rules/journey { Journey }
 // Only the viewer's own controls can put a word in the front seat's mouth.
 claim never uses Journey.call_out except [FrontSeat]
 
+// The car moves only a frame at a time, so nothing can drive it past a call's bubble.
+claim never uses Journey.drive except [stage.play]
+
 // The seed is kept in the address, so a road can be shared or driven again.
 view Page(edit seed: u32 = 1) at "/" {
   var keys = shortcuts.Listener()
