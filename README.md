@@ -26,10 +26,6 @@ six minutes, not counting stops, and some 40,000 strokes.
 
 ## The rules that it keeps
 
-An open question: the page opens on the second stretch, with the first already painted. So what was
-said on the first, including the remark behind the town's toy blocks, is never in a bubble, and is
-read only by pointing at the picture. That's been left, so that the page opens on "Crane!" alone.
-
 ### Proved
 
 These hold for calls that return.
@@ -41,9 +37,9 @@ These hold for calls that return.
 - **So does its scenery.** Each piece is what the remark on its land or its sky sounds like, and none
   is scenery that a window could have. It gets the imagined backdrop, and a window gets the real one.
   The only writing in a picture is the word for one of its subjects.
-- **Every call of a child's is in their bubble** for the first 5.2 seconds of its stretch's 8, and no
-  frame is long enough to skip that. That the page shows the bubble is only tested, and it shows
-  none while you look back.
+- **Every call of a child's is in their bubble** for the first 5.2 seconds of its stretch's 8. Only
+  a frame moves the car, and none is long enough to skip that. That the page shows the bubble is
+  only tested, and it shows none while you look back.
 - **A child calls out only when awake and at a window,** and only what that window shows. They always
   call out a landmark there, and while either is awake, one remarks on each leg's land and on each
   spell of weather, and on the weather again after each stop.

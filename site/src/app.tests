@@ -1,10 +1,10 @@
 import test_tabs { BrowserTab, TestColor, becomes_true, css, open_tab, wait }
-import ./looking { Hue, hue_near, open_world, redraw, roughness }
+import ./looking { Hue, hue_near, open_at_breakfast, open_world, redraw, roughness }
 
 with test_tabs
 
-// The page opens on the second stretch, and the paper moves 150 units in 8 seconds. So after about
-// 8 seconds the first panel begins 450 units left of the roll, and the second 300.
+// The paper moves 150 units in 8 seconds. So about 8 seconds into the second stretch, the first
+// panel begins 450 units left of the roll, and the second 300.
 fn first_two_panels() -> BrowserTab {
   tab = open_world()
   wait(7s)
@@ -51,7 +51,7 @@ test "strokes appear as time passes" {
 
 test "the words behind the first picture are in the bubbles, on opening and on another road" {
   set_time_limit(5m)
-  tab = open_world()
+  tab = open_at_breakfast()
   expect tab.texts(css(".bubble")) == ["Blocks and blocks! Rainbows! Tower!", "Flats!"]
   wait(6s)
   expect tab.count(css(".bubble")) == 0
@@ -338,8 +338,10 @@ test "the seed in the address chooses the road" {
   redraw(tab)
   expect hue_near(tab, -275.0, 150.0) == :purple  // The bat's wing
 
+  tab.set_gpu_drawing(false)
   tab.click("Start again on another road")
-  wait(1s)
+  wait(8500ms)
+  redraw(tab)
   other = story_at(tab, -250.0, 150.0)
   expect other != usual and hue_near(tab, -275.0, 150.0) != :purple
   address = tab.address()
@@ -371,7 +373,7 @@ test "by the end of the road it's dark, and the children sleep over paper that t
 
   tab.set_gpu_drawing(false)
   tab.click("Drive the same road again")
-  expect tab.texts(css(".whereabouts")) == ["9:15 am, in town"]
+  expect tab.texts(css(".whereabouts")) == ["9:00 am, in town"]
 }
 
 // Hurries through any stops without changing seats, and pauses at a time of day.
@@ -411,7 +413,7 @@ test "driving the same road again keeps the seed" {
   hurry_to(tab, "8:45 pm, at Nan's")
   tab.click("Drive the same road again")
   wait(500ms)
-  expect first.starts_with("9:00 am") and story_at(tab, -250.0, 50.0) == first
+  expect first.starts_with("9:00 am") and story_at(tab, -100.0, 50.0) == first
 }
 
 // A row of pixels along the top of a window, where no child's head is in the way.

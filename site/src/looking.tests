@@ -2,7 +2,7 @@
 // paper's measurements, written out here, and not from the code that draws it.
 import test_tabs { BrowserTab, TestColor, css, open_blank_tab, wait }
 
-pub fn open_world(address: Str = "/") -> BrowserTab {
+pub fn open_at_breakfast(address: Str = "/") -> BrowserTab {
   tab = open_blank_tab()
   tab.add_gpu()
   tab.resize(900, 400)
@@ -11,6 +11,13 @@ pub fn open_world(address: Str = "/") -> BrowserTab {
   tab.visit(address)
   size_canvas(tab)
   wait(500ms)
+  tab
+}
+
+// Opens the page, and drives to half a second into the second stretch, which is the crane's.
+pub fn open_world(address: Str = "/") -> BrowserTab {
+  tab = open_at_breakfast(address)
+  wait(8s)
   tab
 }
 

@@ -2,28 +2,21 @@
 import ../art/sketchbook { Mood }
 import ../rules/banter
 import ../rules/children { Child }
-import ../rules/journey { Journey, stretch_ms }
+import ../rules/journey { Journey }
 import ../rules/seating { Seating }
 import ../rules/words { Word }
 
 const hurry = 3
 
-pub var today = under_way(1)
+pub var today = Journey(1)
 pub var departures = 0
 pub var is_squabbling = false
 pub var is_paused = false
 pub var is_hurrying = false
 
-// The first stretch is painted already, so that the page opens on a picture.
-fn under_way(seed: u32) -> Journey {
-  var begun = Journey(seed)
-  begun.drive(stretch_ms)
-  begun
-}
-
 pub fn set_off(seed: u32) {
   squabble.stop()
-  @today = under_way(seed)
+  @today = Journey(seed)
   @departures += 1
   (@is_squabbling, @is_paused) = (false, false)
 }

@@ -3,7 +3,7 @@ import random { Rng }
 import ./day { StretchNumber, leg_count, stretch_count, stretches_per_leg }
 import ./words { Land, Livery, Sky, Word }
 
-// The first landmark that the viewer sees painted is always the crane.
+// The day's second landmark is always the crane.
 pub const crane_stretch = 1
 
 const sunset_stretch = 34

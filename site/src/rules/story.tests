@@ -28,7 +28,6 @@ test "the story quotes the front seat as well as the children" {
     .starts_with("Pip heard “Crane!” and “Ferry!” and drew a gigantic bird and a fairy.")
 }
 
-// The page opens after these were said, so the story is the only place to read them.
 test "the first picture's story quotes all that was said on the first stretch" (seed: u32) {
   trip = Journey(seed)
   expect trip.log[0].calls.size == 4
