@@ -226,6 +226,17 @@ test "once the viewer has taken a hand, nothing but their say ends a stop" {
   expect tab.texts(css(".sitter strong")) == order
 }
 
+test "the children don't squabble while the viewer is in another tab" {
+  set_time_limit(5m)
+  tab = open_at_breakfast()
+  hurry_to(tab, "10:45 am, stopped")
+  tab.click("Pause")
+  tab.hide()
+  wait(25s)
+  tab.show()
+  expect tab.is_visible("Drag them into order, or they'll squabble in 20 s.")
+}
+
 test "the hand that was taken at one stop is forgotten after a squabble, and on a new day" {
   set_time_limit(5m)
   tab = first_stop()
