@@ -226,15 +226,41 @@ test "once the viewer has taken a hand, nothing but their say ends a stop" {
   expect tab.texts(css(".sitter strong")) == order
 }
 
-test "the children don't squabble while the viewer is in another tab" {
+// All that can come between the viewer and a stop's card.
+type Absence = other_tab | word_list | whole_day | look_back | lost_gpu
+
+fn stay_away(tab: BrowserTab, absence: Absence, time: Duration) {
+  match absence {
+    :other_tab => tab.hide()
+    :word_list => tab.click("More…")
+    :whole_day => tab.click("The whole day")
+    :look_back => tab.type("Scroll through the day", "0")
+    :lost_gpu => tab.lose_gpu(missing_for: time)
+  }
+
+  wait(time)
+  match absence {
+    :other_tab => tab.show()
+    :word_list => tab.press("escape")
+    :whole_day | :look_back => tab.click("Back to the car")
+    :lost_gpu => _ = becomes_true(5s, () => tab.is_visible("Drive on"))
+  }
+}
+
+test "a stop waits for a viewer who can't get at its card, and then gives them 20 seconds afresh" {
   set_time_limit(5m)
   tab = open_at_breakfast()
   hurry_to(tab, "10:45 am, stopped")
+  tab.set_frame_rate(1)
   tab.click("Pause")
-  tab.hide()
-  wait(25s)
-  tab.show()
-  expect tab.is_visible("Drag them into order, or they'll squabble in 20 s.")
+  for absence in Absence.all {
+    wait(2s)
+    stay_away(tab, absence, 21s)
+    expect tab.is_visible("Drag them into order, or they'll squabble in 20 s.")
+  }
+
+  wait(21s)
+  expect tab.is_visible("NOT FAIR!")
 }
 
 test "the hand that was taken at one stop is forgotten after a squabble, and on a new day" {
