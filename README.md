@@ -12,10 +12,11 @@ six minutes, not counting stops, and some 40,000 strokes.
 ## What you can do
 
 - **Settle the seats** at each of five petrol stops, by dragging the children into order, or let them
-  squabble. Leave them alone for 20 seconds and they squabble anyway. That count runs only while
-  the stop's card shows, and starts again when you come back to it. Once you take a hand, by dragging
-  a child, or pointing at or tabbing to the card, they wait for "Drive on" or "Let them squabble",
-  wherever you look meanwhile. Each new stop, and each new day, has its 20 seconds afresh.
+  squabble. Leave them alone for 20 seconds and they squabble anyway. That count is held by a pause,
+  and starts again when you come back from the paper, the list of words or another tab. Once you take
+  a hand, by dragging a child, or pointing at or tabbing to the card, they wait for "Drive on" or
+  "Let them squabble", wherever you look meanwhile. Each new stop, and each new day, has its 20
+  seconds afresh.
 - **Call a word out** from the front seat, and it goes into the middle child's next picture. You're
   hushed once that would be their last, in which they may drop off before they get to it.
 - **Point at a picture** to read what was seen, or what was said.

@@ -12,11 +12,13 @@ const every_word = Word.all
   .map(word => Command { id: word, label: shouted(word) })
   .sorted_by(command => command.label[..])
 
+// The list of every word is modal, so nothing else can be reached while it's open.
+pub var is_choosing = false
+
 fn shouted(word: Word) -> Text { Phrase.sight(Sight { word }).text() }
 
 pub view FrontSeat() {
   var calls_made = 0
-  var is_choosing = false
   live listener = trip.today.seating.middle
 
   fn call_out(word: Word) {

@@ -1,8 +1,10 @@
 // A petrol stop, where the viewer settles who sits where, or lets the children fight it out.
 import icons { Icon }
+import tab
 import extra/sortable { Move, Sortable }
 import ../rules/children { Child }
 import ../rules/seating { Seating }
+import ./front_seat
 import ./trip
 
 const patience_seconds = 20
@@ -10,9 +12,16 @@ const patience_seconds = 20
 pub view Pumps() {
   // This card goes whenever the viewer looks away, so it's the journey that remembers their hand.
   var seconds_left = patience_seconds
+  live is_within_reach = tab.visible and not front_seat.is_choosing
+
+  task regain_patience {
+    run while not @is_within_reach
+
+    @seconds_left = patience_seconds
+  }
 
   task lose_patience {
-    run while not trip.today.is_in_hand and not trip.is_paused
+    run while @is_within_reach and not trip.today.is_in_hand and not trip.is_paused
 
     while @seconds_left > 0 {
       await sleep(1s)
