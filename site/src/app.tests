@@ -355,6 +355,14 @@ test "pointing at a picture tells its story, and blank paper has none" {
   expect story_at(tab, -1.0, 50.0).starts_with("Whoever sits in the middle")
 }
 
+test "the keys alone can get at a picture's story" {
+  set_time_limit(5m)
+  tab = open_world()
+  for _ in 0..2 { tab.press("down") }
+  expect tab.texts(css(".caption"))[0].starts_with("9:15 am: Pip heard “Crane!”")
+  expect tab.is_disabled("Back to the car")
+}
+
 test "words from the front seat end up in the middle band" {
   set_time_limit(5m)
   tab = open_world()
