@@ -1,5 +1,9 @@
 import test_tabs { BrowserTab, TestColor, becomes_true, css, open_tab, wait }
 import ./looking { Hue, hue_near, open_at_breakfast, open_world, redraw, roughness }
+import ./rules/day
+import ./rules/journey
+import ./rules/seating
+import ./rules/story
 
 with test_tabs
 
@@ -361,6 +365,34 @@ test "the keys alone can get at a picture's story" {
   for _ in 0..2 { tab.press("down") }
   expect tab.texts(css(".caption"))[0].starts_with("9:15 am: Pip heard “Crane!”")
   expect tab.is_disabled("Back to the car")
+}
+
+test "the keys reach every picture's story in turn, on a phone or a wide screen, in either view" {
+  set_time_limit(5m)
+  tab = open_at_breakfast()
+  hurry_to(tab, "11:15 am")
+  tab.resize(each(360, 1400), 600)
+  day_so_far = journey.whole_day(1, seating.at_breakfast)
+  stories = List.filled_by(30, i => {
+    "{day.clock(i / 3)}: {story.tell(day_so_far, i / 3, seating.Seat.all[i % 3])}"
+  })
+
+  for _ in 0..2 {
+    wait(500ms)
+    for told in stories.reversed() + [stories[0]] {
+      tab.press("up")
+      expect tab.texts(css(".caption")) == [told]
+    }
+
+    for told in stories[1..] + [stories[29]] {
+      tab.press("down")
+      expect tab.texts(css(".caption")) == [told]
+    }
+
+    // The pointer takes over from the keys, and leaves nothing behind when it goes.
+    tab.hover(css("canvas"))
+    tab.click("The whole day")
+  }
 }
 
 test "words from the front seat end up in the middle band" {
