@@ -19,9 +19,10 @@ six minutes, not counting stops, and some 40,000 strokes.
   seconds afresh.
 - **Call a word out** from the front seat, and it goes into the middle child's next picture. You're
   hushed once that would be their last, in which they may drop off before they get to it.
-- **Point at a picture** to read what was seen, or what was said.
-- **Scroll back** by dragging, or with the wheel, the slider, the arrow keys, Home and End. Or lay
-  out the whole day (D), and tap a part to go there.
+- **Point at a picture** to read what was seen, or what was said. The up and down arrows point at
+  each in turn.
+- **Scroll back** by dragging, or with the wheel, the slider, the left and right arrows, Home and
+  End. Or lay out the whole day (D), and tap a part to go there.
 - **Pause** (P), or **drive faster** (F).
 - **Take another road.** The seed is in the address, as in `/?seed=7`. A reload starts the day again.
 

@@ -131,6 +131,16 @@ test "at a petrol stop the viewer moves Pip to a window, and the styles change p
   expect hue_near(tab, -290.0, 115.0) != :blank
 }
 
+test "the arrow keys move a child who has been picked up, and not the paper or the story" {
+  set_time_limit(5m)
+  tab = open_at_breakfast()
+  hurry_to(tab, "10:45 am, stopped")
+  tab.focus("Move Theo")
+  for key in ["space", "up", "up", "down", "space"] { tab.press(key) }
+  expect tab.texts(css(".sitter strong")) == ["Nora", "Theo", "Pip"]
+  expect tab.texts(css(".caption"))[0].starts_with("Whoever sits in the middle")
+}
+
 test "at a petrol stop a squabble frees the middle child, whether it's allowed or just breaks out" {
   set_time_limit(5m)
   tab = first_stop()

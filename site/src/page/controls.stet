@@ -5,7 +5,7 @@ import ../rules/day
 import ./trip
 import ./viewpoint
 
-pub type Action = pause | hurry | whole_day | earlier | later | breakfast | now
+pub type Action = pause | hurry | whole_day | earlier | later | breakfast | now | story_before | story_after
 
 pub const commands: List<Command<Action>> = [
   Command { id: Action.pause, label: "Pause", keys: "p" },
@@ -15,6 +15,8 @@ pub const commands: List<Command<Action>> = [
   Command { id: Action.later, label: "Scroll on", keys: "right" },
   Command { id: Action.breakfast, label: "Go to the start", keys: "home" },
   Command { id: Action.now, label: "Back to the car", keys: "end" },
+  Command { id: Action.story_before, label: "The story before", keys: "up" },
+  Command { id: Action.story_after, label: "The story after", keys: "down" },
 ]
 
 pub fn perform(chosen: Action) {
@@ -26,6 +28,8 @@ pub fn perform(chosen: Action) {
     :later => viewpoint.fling(1.2)
     :breakfast => viewpoint.slide_to(0)
     :now => viewpoint.follow_car()
+    :story_before => viewpoint.point_at_next(false)
+    :story_after => viewpoint.point_at_next(true)
   }
 }
 

@@ -1,5 +1,7 @@
 // What part of the sheet the viewer is looking at.
 import shading { Vec2, exp, mix }
+import ../art/paper { panel_width }
+import ../rules/seating { Seat }
 import ../screen/framing { Framing, first_edge, unrolled }
 import ./trip
 
@@ -30,7 +32,7 @@ pub live frame = if @shows_whole_day {
 
 pub live is_following = @held_edge is none and not @shows_whole_day
 
-pub live pointed_place = if @pointer is some(at) { @frame.on_sheet(at * @frame.size) } else { none }
+live pointed_place = if @pointer is some(at) { @frame.on_sheet(at * @frame.size) } else { none }
 
 pub live slider = if @edge == @latest {
   slider_steps
@@ -45,6 +47,32 @@ pub fn follow_car() { (@held_edge, @speed, @shows_whole_day) = (none, 0, false) 
 pub fn toggle_whole_day() { @shows_whole_day = not @shows_whole_day }
 
 pub fn point_at(at: Vec2?) { @pointer = at }
+
+// The stretch and the seat of the picture that's pointed at, if it has been begun.
+pub fn pointed_picture() -> (Int, Seat)? {
+  (number, seat) = paper.panel_at(try @pointed_place)
+  if 0 <= number < trip.today.log.size { (number, seat) } else { none }
+}
+
+// The keys move the pointer by a picture, down a stretch's bands and then on to the next stretch.
+// They start beside the roll, and the paper scrolls to keep their picture in view.
+pub fn point_at_next(is_forward: Bool) {
+  bands = Seat.all.size
+  wanted = if pointed_picture() is some((number, seat)) {
+    number * bands + Int(seat) + (if is_forward { 1 } else { -1 })
+  } else {
+    nearest = (@edge / panel_width - 1).floor().to_int_clamped(0, trip.today.number())
+    nearest * bands + (if is_forward { 0 } else { bands - 1 })
+  }
+
+  index = wanted.clamp(0, trip.today.log.size * bands - 1)
+
+  // From just inside its left edge, the pointer stays on a moving picture for longest.
+  place = paper.panel_corner(index / bands, Seat.all[index % bands]) + 1
+  @speed = 0
+  hold(F32(index / bands + 2) * panel_width)
+  @pointer = (@frame.on_screen(place) else panic("the picture is out of view")) / @frame.size
+}
 
 // A tap on the whole day goes to that part of it.
 pub fn tap() {

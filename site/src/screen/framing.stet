@@ -67,6 +67,11 @@ pub fn Framing.on_sheet(self, at: Vec2) -> Vec2? {
   at - (try @runs.first_where(run => run.part.has(at - run.offset))).offset
 }
 
+// Where a place on the sheet is on the screen, if it's in view.
+pub fn Framing.on_screen(self, place: Vec2) -> Vec2? {
+  place + (try @runs.first_where(run => run.part.has(place))).offset
+}
+
 pub fn seat_area(car: Rect, seat: Seat) -> Rect {
   rect(car.low.x, car.low.y + F32(Int(seat)) * band_height, car_width, band_height)
 }

@@ -5,6 +5,17 @@ test "the panel that's being painted is wholly in view, on a phone or a wide scr
   for corner in rect(751, 1, 148, 313).corners() {
     expect Rect { low: Vec2.zero(), high: framing.size }.has(corner + run.offset)
     expect framing.on_sheet(corner + run.offset) is some(found) and (found - corner).length() < 0.01
+    expect framing.on_screen(corner) == corner + run.offset
+  }
+}
+
+test "wherever the keys send the paper, their picture is in view" {
+  aspect = F32(each(0.3, 0.45, 1.0, 2.4, 6.0))
+  for number in 0..48 {
+    for edge in [unrolled(F32(number)), unrolled(F32(number + 1))] {
+      framing = Framing.in_car(aspect, max(edge, min(first_edge(aspect), unrolled(48))))
+      expect framing.on_screen(vec2(F32(number * 150 + 1), 1)) is some(at) and at.x > 0
+    }
   }
 }
 
