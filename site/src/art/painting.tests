@@ -2,6 +2,7 @@ import ../rules/journey { Journey, stretch_ms, whole_day }
 import ../rules/picture { Subject, from_hearsay }
 import ../rules/route { Sight }
 import ../rules/seating { Seat, Seating, at_breakfast }
+import ../rules/story
 import ../rules/talk { Call }
 import ../rules/things { Thing }
 import ../rules/words { Livery, Word }
@@ -144,4 +145,11 @@ test "every word that the front seat gets in is painted, up to the last of the e
   }
 
   expect painted == seating.middle.last_stretch - 41
+}
+
+test "the story of Pip's last picture doesn't speak of scenery that she never got to" {
+  trip = whole_day(1, at_breakfast)
+  picture = trip.picture(44, :middle) else panic("asleep too soon")
+  expect strokes_of(picture).all(mark => mark.turn / 3 < picture.subjects.size)
+  expect not story.tell(trip, 44, :middle).contains("The rest came of")
 }
