@@ -153,3 +153,16 @@ test "the story of Pip's last picture doesn't speak of scenery that she never go
   expect strokes_of(picture).all(mark => mark.turn / 3 < picture.subjects.size)
   expect not story.tell(trip, 44, :middle).contains("The rest came of")
 }
+
+test "an evening's stories say no more and no less than got painted" (seed: u32, seating: Seating) {
+  set_time_limit(2m)
+  trip = whole_day(seed, seating)
+  for number in 41..48 {
+    picture = trip.picture(number, :middle) else continue
+    first = picture.subjects.first() else continue
+    told = story.tell(trip, number, :middle)
+    is_past_subjects = strokes_of(picture).any(mark => mark.turn / 3 >= picture.subjects.size)
+    expect is_past_subjects or not (told.contains(" drew ") or told.contains("The rest came of"))
+    expect not (is_past_subjects and told.contains("before finishing {first.thing.label}"))
+  }
+}
