@@ -25,9 +25,15 @@ fn tell_of_hearsay(painted: Picture, calls: [Call]) -> Text {
     .filter(call => call.phrase is :sight(_))
     .map(call => "“{call.phrase.text()}”")
     .join(" and ")
-  is_last = painted.number == painted.painter.last_stretch
-  drew = if is_last { "dropped off before finishing" } else { "drew" }
-  "{name} heard {heard} and {drew} {things_in(painted)}. The rest came of {remarks}"
+
+  // A last picture may stop anywhere, so its story says only what it was meant to have.
+  (drew, came) = if painted.number == painted.painter.last_stretch {
+    ("dropped off before finishing a picture of", "was to come")
+  } else {
+    ("drew", "came")
+  }
+
+  "{name} heard {heard} and {drew} {things_in(painted)}. The rest {came} of {remarks}"
 }
 
 fn things_in(painted: Picture) -> Text {
