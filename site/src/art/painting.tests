@@ -166,3 +166,8 @@ test "an evening's stories say no more and no less than got painted" (seed: u32,
     expect not (is_past_subjects and told.contains("before finishing {first.thing.label}"))
   }
 }
+
+test "a blue car is heard as a jar of blue jam" {
+  marks = marks_of(study(:theo, [Subject { thing: :jam_jar, livery: :blue }]), 0)
+  expect not marks.any(mark => mark.colour == Colour.red.pen)
+}
