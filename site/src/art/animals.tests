@@ -168,7 +168,7 @@ test "every creature in Pip's scenery is enormous, in any seat, land and weather
   }
 }
 
-fn covers(figure: Figure, point: Vec2) -> Bool {
+pub fn covers(figure: Figure, point: Vec2) -> Bool {
   figure.parts.any(part => {
     var crossings = 0, from = part.points[part.points.size - 1]
     for to in part.points {

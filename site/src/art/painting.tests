@@ -6,6 +6,8 @@ import ../rules/story
 import ../rules/talk { Call }
 import ../rules/things { Thing }
 import ../rules/words { Livery, Word }
+import ./animals { covers }
+import ./figure { Figure }
 import ./hand { Stage }
 import ./stroke { Medium }
 
@@ -170,4 +172,36 @@ test "an evening's stories say no more and no less than got painted" (seed: u32,
 test "a blue car is heard as a jar of blue jam" {
   marks = marks_of(study(:theo, [Subject { thing: :jam_jar, livery: :blue }]), 0)
   expect not marks.any(mark => mark.colour == Colour.red.pen)
+}
+
+// The colour that shows at each place on a grid over a figure.
+fn colours_showing(figure: Figure) -> List<Colour> {
+  bounds = figure.bounds()
+  List
+    .filled_by(400, i => bounds.at((F32(i % 20) + 0.5) / 20, (F32(i / 20) + 0.5) / 20))
+    .filter_map(at => figure.parts.last_where(part => covers(Figure { parts: [part] }, at))?.colour)
+}
+
+test "a colour that's seen or called covers a quarter of its thing, whatever that's taken for" {
+  var words = Set<Word>()
+  for seed in 0..10 {
+    for entry in whole_day(u32(seed), at_breakfast).log {
+      outside = entry.stretch.left
+      for sight in [outside.building, outside.machine] {
+        if sight.livery is not none { words.add(sight.word) }
+      }
+    }
+  }
+
+  expect words.size == 10
+  var hidden = List<Thing>()
+  for word in words {
+    for thing in [word.meant, word.mistaken, word.also_mistaken else word.mistaken] {
+      placed = layout.arrange(study(:nora, [Subject { thing, livery: :purple }]))
+      showing = colours_showing(placed[0].figure)
+      if showing.count(colour => colour == :purple) * 4 < showing.size { hidden.push(thing) }
+    }
+  }
+
+  expect hidden == []
 }
