@@ -2,7 +2,8 @@
 
 A figure is its name, followed by one indented line for each shape, from back to front. A shape is a
 word, a colour from colours.stet, and some numbers. Figures face right, y runs up, and the size
-doesn't matter, since each is scaled to fit its place.
+doesn't matter, since each is scaled to fit its place. A colour that's called, as in "Red bus!", goes
+on the largest shape and all that match it, so that shape mustn't be hidden.
 
 | Shape | Numbers | What it is |
 |-|-|-|

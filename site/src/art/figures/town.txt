@@ -43,8 +43,8 @@ traffic_jam
   wheels black 6  11 5  37 5  63 5  91 5
 
 jam_jar
-  blob sky 4 6  30 0  56 6  59 34  55 60  30 66  5 60  1 34
-  blob red 7 8  30 3  53 8  55 32  53 52  30 54  7 52  5 32
+  blob sky 5 46  30 44  55 46  55 60  30 66  5 60
+  blob red 4 6  30 0  56 6  59 32  55 52  30 54  5 52  1 32
   poly white 8 76  52 76  62 58  50 62  41 56  30 62  19 56  10 62  -2 58
   dots red 2.4  14 69  25 66  35 71  46 67
   oval white 30 28 17 14
