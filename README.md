@@ -43,8 +43,8 @@ These hold for calls that return.
   a frame moves the car, and none is long enough to skip that. That the page shows the bubble is
   only tested, and it shows none while you look back.
 - **A child calls out only when awake and at a window,** and only what that window shows. They always
-  call out a landmark there, and while either is awake, one remarks on each leg's land and on each
-  spell of weather, and on the weather again after each stop.
+  call out a landmark there, and while either is awake, one remarks on the land and the weather
+  as each leg begins. Neither ever changes without a remark.
 - **The front seat says your words, once each, and nothing else.** A word is for the next stretch,
   in place of any that's waiting, and is taken unless the middle child will be asleep by the end of
   that. Only the front seat's controls can call one. That they pass on your choice is only tested.
@@ -54,11 +54,13 @@ These hold for calls that return.
 - **The same seed gives the same countryside,** whoever sits where and whatever is called out, and
   any seed gives a road.
 - **Every child has exactly one seat.** The seats and the bands change only at the five petrol
-  stops, which driving never passes. A squabble only ever puts the middle child at a window.
+  stops, which driving never passes. A squabble puts the middle child at a window before the car
+  moves on.
 - **The journey remembers that you've taken a hand** until the car leaves that stop, and no longer.
   That the page notices your hand, and then stops counting down, is only tested.
 - **Each picture is by the child who had that seat,** and there's none once that child is asleep.
-  Every stroke is in their own materials, as are their portrait and their line of the title.
+  Every stroke is in their own materials, as are their portrait and their line of the title. No two
+  children share a material.
 - **Nothing that's done to a journey alters its seed or its past,** so a picture has the same things
   in it when you scroll back.
 

@@ -19,6 +19,11 @@ pub fn is_material_of(child: Child, medium: Medium) -> Bool {
   }
 }
 
+// The hands can be told apart by their materials, since no two children share one.
+claim every medium: Medium {
+  medium == :reserve or Child.all.count(child => is_material_of(child, medium)) == 1
+}
+
 // Strokes are listed from back to front, but are made in the order of their `turn`. `start` and
 // `end` are fractions of the time that the whole picture takes.
 pub data Stroke {

@@ -5,7 +5,16 @@ import ../rules/day
 import ./trip
 import ./viewpoint
 
-pub type Action = pause | hurry | whole_day | earlier | later | breakfast | now | story_before | story_after
+pub type Action =
+  | pause
+  | hurry
+  | whole_day
+  | earlier
+  | later
+  | breakfast
+  | now
+  | story_before
+  | story_after
 
 pub const commands: List<Command<Action>> = [
   Command { id: Action.pause, label: "Pause", keys: "p" },

@@ -47,6 +47,7 @@ pub action squabble() {
 
   // However the scramble goes, the child who had the middle has a window.
   claim before Journey.change_seats(_, seating) { seating.middle != (old @today).seating.middle }
+  claim before Journey.leave_pumps(_) { Journey.change_seats called }
 
   before = @today.seating
   @is_squabbling = true

@@ -26,9 +26,10 @@ table war_cry(child: Child) -> Str {
 
 // The words in a child's bubble just now, if there is one.
 pub fn bubble(journey: Journey, child: Child, is_squabbling: Bool) -> Text? {
-  // The middle child paints every call, so nothing may keep one from the viewer.
+  // The middle child paints every call, so nothing may keep one from the viewer. The time is
+  // written out, so that no slip in `call_ms` shortens it.
   spec own = journey.log[journey.log.size - 1].calls.filter(call => call.speaker == :child(child))
-  claim if own.size > 0 and journey.elapsed < call_ms {
+  claim if own.size > 0 and journey.elapsed < 5200 {
     result == own.map(call => call.phrase.text()).join(" ")
   }
 

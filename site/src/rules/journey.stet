@@ -207,6 +207,22 @@ pub proof fn seed_decides_a_window(
   claim one.picture(number, seat) == other.picture(number, seat)
 }
 
+// The land and the weather never change without a word to the middle child. This goes by the road
+// itself, and not by the timetable that the calls share with their own claim.
+pub proof fn changes_are_remarked_on(journey: Journey, number: StretchNumber) {
+  require 0 < number < journey.log.size
+
+  spec before = journey.log[number - 1].stretch
+  spec now = journey.log[number]
+  claim if now.stretch.land != before.land {
+    now.calls.any(call => call.phrase == :land(now.stretch.land))
+  }
+
+  claim if now.stretch.sky != before.sky {
+    now.calls.any(call => call.phrase == :sky(now.stretch.sky))
+  }
+}
+
 // Scrolling back finds each picture as it was painted.
 pub proof fn pictures_last(then: Journey, now: Journey, number: StretchNumber, seat: Seat) {
   require number < then.log.size, keeps_the_past(then.log, now.log)
