@@ -26,6 +26,16 @@ six minutes, not counting stops, and some 40,000 strokes.
 - **Pause** (P), or **drive faster** (F).
 - **Take another road.** The seed is in the address, as in `/?seed=7`. A reload starts the day again.
 
+## Open questions
+
+- **Should the car wait while you look back?** It drives on, and no bubbles show meanwhile, so the
+  middle child paints from calls that you can read only in the stories. It could wait for you, or
+  the bubbles could show over the old pictures.
+- **Should a day be kept?** A reload, or one click on "Start again on another road", loses your seats,
+  your words and the painting, and nothing asks first. The page could ask, or save the day.
+- **Is Pip's panda large enough?** It fills the band's height only together with its car, as her toad
+  does with its stool. Each is about two thirds of the height alone. She could have her own figures.
+
 ## The rules that it keeps
 
 ### Proved
@@ -34,14 +44,14 @@ These hold for calls that return.
 
 - **The middle picture comes only from words that were spoken.** It has one misunderstanding of each
   thing that was called out on that stretch, and no other subject. Its land and its sky go by the
-  latest remark on each that someone else made. On any two roads, the same child who has heard the same words has the same
-  picture. No word's misunderstanding is the thing that was meant.
+  latest remark on each that someone else made. On any two roads, the same child who has heard the
+  same calls has the same picture. No word's misunderstanding is the thing that was meant.
 - **So does its scenery.** Each piece is what the remark on its land or its sky sounds like, and none
   is scenery that a window could have. It gets the imagined backdrop, and a window gets the real one.
   The only writing in a picture is the word for one of its subjects.
-- **Every call of a child's is in their bubble** for the first 5.2 seconds of its stretch's 8. Only
-  a frame moves the car, and none is long enough to skip that. That the page shows the bubble is
-  only tested, and it shows none while you look back.
+- **Every call of a child's is in their bubble** for the first 5.2 seconds of its stretch's 8. The
+  car is driven only by frames, and none is long enough to skip that. That the page shows the bubble
+  is only tested, and it shows none while you look back.
 - **A child calls out only when awake and at a window,** and only what that window shows. They always
   call out a landmark there, and while either is awake, one remarks on the land and the weather
   as each leg begins. Neither ever changes without a remark.
@@ -66,8 +76,9 @@ These hold for calls that return.
 
 The proofs stop at which figures, words, backdrops and materials a picture's strokes may be made
 from. They don't say that anything is drawn, or what it looks like, or what reaches the screen. They
-take the tables on trust: the words, the scenery at a window, and the shapes in the sketchbooks. The
-two claims about a frame and a squabble rest on Stet's experimental model of a page.
+take the tables on trust: the children, the things, the words and how a call is spelled out, the
+scenery at a window, and the shapes in the sketchbooks. The claims about a frame and a squabble rest
+on Stet's experimental model of a page.
 
 A hand also checks each stroke's material as it runs. That's proved never to fail in a picture, a
 portrait or the title.
@@ -89,7 +100,8 @@ portrait or the title.
   looms from behind the subjects. A lone subject moves aside for it, and if that's an animal too, it
   keeps its height but is no wider than it would be beside a second subject.
 - That the middle child's land and sky are never out of date, that no two calls read alike, and that
-  a picture's story tells what was said.
+  a picture's story tells what was said, and not of painting that was never done.
+- That the keys reach every story, and that a stop's count waits while you can't reach its card.
 - That the route visits all six kinds of country, and repeats no landmark but the petrol stations.
 - **The car's windows show the land and the weather of the stretch that it's on,** even while you
   scroll back. No two lands look alike, rain is grey and falls, and the evening darkens the view.

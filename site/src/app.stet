@@ -12,7 +12,7 @@ import ./rules/journey { Journey }
 // Only the viewer's own controls can put a word in the front seat's mouth.
 claim never uses Journey.call_out except [FrontSeat]
 
-// The car moves only a frame at a time, so nothing can drive it past a call's bubble.
+// The car is driven only by frames, so nothing can take it past a call's bubble.
 claim never uses Journey.drive except [stage.play]
 
 // The seed is kept in the address, so a road can be shared or driven again.
