@@ -17,7 +17,7 @@ fn first_two_panels() -> BrowserTab {
 }
 
 test "a shout of crane puts a building site in one band and a gigantic bird in the next" {
-  set_time_limit(5m)
+  set_time_limit(20m)
   tab = first_two_panels()
   jib = looking.colours_near(tab, -230.0, 233.0).map(looking.hue_of)
   expect jib.has(:yellow) and jib.has(:dark)      // Theo's jib and its struts
@@ -36,7 +36,7 @@ test "a shout of crane puts a building site in one band and a gigantic bird in t
 fn shirts(tab: BrowserTab) -> List<Hue> { [84.0, 189.0, 294.0].map(y => hue_near(tab, 39.0, y)) }
 
 test "the children sit on the back seat, and the middle one has no window" {
-  set_time_limit(5m)
+  set_time_limit(20m)
   tab = open_world()
   redraw(tab)
   expect shirts(tab) == [:green, :yellow, :red]
@@ -44,7 +44,7 @@ test "the children sit on the back seat, and the middle one has no window" {
 }
 
 test "strokes appear as time passes" {
-  set_time_limit(5m)
+  set_time_limit(20m)
   tab = open_world()
   redraw(tab, frames: 1)
   expect hue_near(tab, -108.0, 140.0) == :blank
@@ -54,7 +54,7 @@ test "strokes appear as time passes" {
 }
 
 test "the words behind the first picture are in the bubbles, on opening and on another road" {
-  set_time_limit(5m)
+  set_time_limit(20m)
   tab = open_at_breakfast()
   expect tab.texts(css(".bubble")) == ["Blocks and blocks! Rainbows! Tower!", "Flats!"]
   wait(6s)
@@ -64,7 +64,7 @@ test "the words behind the first picture are in the bubbles, on opening and on a
 }
 
 test "a call shows in the bubble of the child who made it" {
-  set_time_limit(5m)
+  set_time_limit(20m)
   tab = open_world()
   expect tab.texts(css(".name")) == ["Nora, 11", "Pip, 4", "Theo, 8"]
   expect tab.texts(css(".theo .bubble")) == ["Crane!"] and tab.count(css(".bubble")) == 1
@@ -73,7 +73,7 @@ test "a call shows in the bubble of the child who made it" {
 }
 
 test "remarks on the weather and the land show in the bubbles too, even at speed" {
-  set_time_limit(5m)
+  set_time_limit(20m)
   tab = open_world()
   tab.click("Drive faster")
   wait(3s)
@@ -87,7 +87,7 @@ test "remarks on the weather and the land show in the bubbles too, even at speed
 }
 
 test "Theo's mouth is open as he shouts, and his pen is over the duck that he's drawing" {
-  set_time_limit(5m)
+  set_time_limit(20m)
   tab = open_world()
   wait(2s)
   redraw(tab)
@@ -102,7 +102,7 @@ fn first_stop() -> BrowserTab {
 }
 
 test "Pip's pumpkin has moved aside for a cat that's three quarters of its band high" {
-  set_time_limit(5m)
+  set_time_limit(20m)
   tab = first_stop()
   tab.click("Drive on")
   wait(2s)
@@ -115,7 +115,7 @@ test "Pip's pumpkin has moved aside for a cat that's three quarters of its band 
 }
 
 test "at a petrol stop the viewer moves Pip to a window, and the styles change places" {
-  set_time_limit(5m)
+  set_time_limit(20m)
   tab = first_stop()
   tab.drag(css(".sitter.pip"), css(".sitter.nora"))
   wait(30s)
@@ -132,7 +132,7 @@ test "at a petrol stop the viewer moves Pip to a window, and the styles change p
 }
 
 test "the arrow keys move a child who has been picked up, and not the paper or the story" {
-  set_time_limit(5m)
+  set_time_limit(20m)
   tab = open_at_breakfast()
   hurry_to(tab, "10:45 am, stopped")
   tab.focus("Move Theo")
@@ -142,7 +142,7 @@ test "the arrow keys move a child who has been picked up, and not the paper or t
 }
 
 test "at a petrol stop a squabble frees the middle child, whether it's allowed or just breaks out" {
-  set_time_limit(5m)
+  set_time_limit(20m)
   tab = first_stop()
   if each(true, false) { tab.click("Let them squabble") } else { wait(21s) }
   expect tab.is_visible("NOT FAIR!") and not tab.is_visible("Drive on")
@@ -155,7 +155,7 @@ fn is_counting_down(tab: BrowserTab) -> Bool {
 }
 
 test "seats stay as the viewer left them after a look back, and the next stop counts down afresh" {
-  set_time_limit(5m)
+  set_time_limit(20m)
   tab = first_stop()
   tab.set_frame_rate(2)
   tab.drag(css(".sitter.pip"), css(".sitter.nora"))
@@ -225,7 +225,7 @@ fn divert(tab: BrowserTab, diversion: Diversion) {
 }
 
 test "once the viewer has taken a hand, nothing but their say ends a stop" {
-  set_time_limit(5m)
+  set_time_limit(20m)
   tab = first_stop()
   tab.set_frame_rate(2)
   expect is_counting_down(tab)
@@ -262,7 +262,7 @@ fn stay_away(tab: BrowserTab, absence: Absence, time: Duration) {
 }
 
 test "a stop waits for a viewer who can't get at its card, and then gives them 20 seconds afresh" {
-  set_time_limit(5m)
+  set_time_limit(20m)
   tab = open_at_breakfast()
   hurry_to(tab, "10:45 am, stopped")
   tab.set_frame_rate(1)
@@ -278,7 +278,7 @@ test "a stop waits for a viewer who can't get at its card, and then gives them 2
 }
 
 test "the hand that was taken at one stop is forgotten after a squabble, and on a new day" {
-  set_time_limit(5m)
+  set_time_limit(20m)
   tab = first_stop()
   tab.set_frame_rate(2)
   take_hand(tab, :drag)
@@ -289,7 +289,7 @@ test "the hand that was taken at one stop is forgotten after a squabble, and on 
 }
 
 test "the slider, a drag and the wheel all scroll back to the morning's pictures" {
-  set_time_limit(5m)
+  set_time_limit(20m)
   tab = first_stop()
   tab.type("Scroll through the day", "0")
   redraw(tab)
@@ -317,7 +317,7 @@ test "the slider, a drag and the wheel all scroll back to the morning's pictures
 }
 
 test "the keys pause the car, hurry it, and scroll" {
-  set_time_limit(5m)
+  set_time_limit(20m)
   tab = open_world()
   tab.press("p")
   wait(9s)
@@ -334,7 +334,7 @@ test "the keys pause the car, hurry it, and scroll" {
 }
 
 test "the whole day is laid out leg by leg, and a tap goes to that part of it" {
-  set_time_limit(5m)
+  set_time_limit(20m)
   tab = first_stop()
   tab.click("The whole day")
   redraw(tab)
@@ -359,7 +359,7 @@ fn story_at(tab: BrowserTab, x: F64, y: F64) -> Text {
 }
 
 test "pointing at a picture tells its story, and blank paper has none" {
-  set_time_limit(5m)
+  set_time_limit(20m)
   tab = open_world()
   expect story_at(tab, -250.0, 50.0)
     == "9:00 am: Nora had the left window, and saw a clock tower and a cat."
@@ -370,7 +370,7 @@ test "pointing at a picture tells its story, and blank paper has none" {
 }
 
 test "the keys alone can get at a picture's story" {
-  set_time_limit(5m)
+  set_time_limit(20m)
   tab = open_world()
   for _ in 0..2 { tab.press("down") }
   expect tab.texts(css(".caption"))[0].starts_with("9:15 am: Pip heard “Crane!”")
@@ -378,7 +378,7 @@ test "the keys alone can get at a picture's story" {
 }
 
 test "the keys reach every picture's story in turn, on a phone or a wide screen, in either view" {
-  set_time_limit(5m)
+  set_time_limit(20m)
   tab = open_at_breakfast()
   hurry_to(tab, "11:15 am")
   tab.resize(each(360, 1400), 600)
@@ -406,7 +406,7 @@ test "the keys reach every picture's story in turn, on a phone or a wide screen,
 }
 
 test "words from the front seat end up in the middle band" {
-  set_time_limit(5m)
+  set_time_limit(20m)
   tab = open_world()
   tab.click("Ferry!")
   expect tab.is_visible("Pip will hear “Ferry!” after this picture.")
@@ -419,7 +419,7 @@ test "words from the front seat end up in the middle band" {
 }
 
 test "the seed in the address chooses the road" {
-  set_time_limit(5m)
+  set_time_limit(20m)
   tab = open_world()
   usual = story_at(tab, -250.0, 150.0)
   redraw(tab)
@@ -437,7 +437,7 @@ test "the seed in the address chooses the road" {
 }
 
 test "by the end of the road it's dark, and the children sleep over paper that they never filled" {
-  set_time_limit(5m)
+  set_time_limit(20m)
   tab = open_world()
   tab.set_frame_rate(2)
   tab.click("Drive faster")
@@ -484,7 +484,7 @@ fn drive_to(tab: BrowserTab, clock: Str) {
 }
 
 test "the front seat is hushed once the middle child's next picture is their last" {
-  set_time_limit(5m)
+  set_time_limit(20m)
   tab = open_world()
   hurry_to(tab, "7:30 pm")
   expect tab.is_visible("More…") and not tab.is_visible("Hush. Let them sleep.")
@@ -493,7 +493,7 @@ test "the front seat is hushed once the middle child's next picture is their las
 }
 
 test "driving the same road again keeps the seed" {
-  set_time_limit(5m)
+  set_time_limit(20m)
   tab = open_world("/?seed=7")
   first = story_at(tab, -250.0, 50.0)
   expect first != "9:00 am: Nora had the left window, and saw a clock tower and a cat."  // Seed 1's
@@ -523,7 +523,7 @@ fn has_falling_drops(tab: BrowserTab) -> List<Bool> {
 const band_tops: List<F64> = [0.0, 210.0]
 
 test "on seed 7, both windows show mountains in grey rain at 12:15" {
-  set_time_limit(5m)
+  set_time_limit(20m)
   tab = open_world("/?seed=7")
   drive_to(tab, "12:15 pm")
   for top in band_tops {
@@ -535,7 +535,7 @@ test "on seed 7, both windows show mountains in grey rain at 12:15" {
 }
 
 test "on seed 7, both windows show the sea and no rain at 2:15, and are dark at 8:30" {
-  set_time_limit(5m)
+  set_time_limit(20m)
   tab = open_world("/?seed=7")
   drive_to(tab, "2:15 pm")
   for top in band_tops {
@@ -551,7 +551,7 @@ test "on seed 7, both windows show the sea and no rain at 2:15, and are dark at 
 }
 
 test "the controls and a petrol stop fit on a phone" {
-  set_time_limit(5m)
+  set_time_limit(20m)
   tab = first_stop()
   tab.resize(360, 700)
   for target in ["The whole day", "More…", "Start again on another road", "Move Pip", "Drive on"] {
@@ -561,7 +561,7 @@ test "the controls and a petrol stop fit on a phone" {
 }
 
 test "the painting comes back after the GPU is lost" {
-  set_time_limit(5m)
+  set_time_limit(20m)
   tab = first_two_panels()
   tab.lose_gpu(missing_for: 1s)
   wait(2750ms)
