@@ -24,17 +24,41 @@ six minutes, not counting stops, and some 40,000 strokes.
 - **Scroll back** by dragging, or with the wheel, the slider, the left and right arrows, Home and
   End. Or lay out the whole day (D), and tap a part to go there.
 - **Pause** (P), or **drive faster** (F).
-- **Take another road.** The seed is in the address, as in `/?seed=7`. A reload starts the day again.
+- **Take another road,** or the same one again. That begins a new day, and keeps the old.
+- **Open the glovebox,** to go back to a kept day or throw one away.
+- **Copy a link** to the day so far, or **save it as a picture.**
 
-## Open questions
+The car drives on while you look back at the open day, with no bubbles, since you can pause it. An
+animal and what it sits on count as one subject, as Pip's panda does with its car, and her toad with
+its stool.
 
-- **Should the car wait while you look back?** It drives on, and no bubbles show meanwhile, so the
-  middle child paints from calls that you can read only in the stories. It could wait for you, or
-  the bubbles could show over the old pictures.
-- **Should a day be kept?** A reload, or one click on "Start again on another road", loses your seats,
-  your words and the painting, and nothing asks first. The page could ask, or save the day.
-- **Is Pip's panda large enough?** It fills the band's height only together with its car, as her toad
-  does with its stool. Each is about two thirds of the height alone. She could have her own figures.
+## Keeping, sending and printing
+
+**No kept day is lost or has its past altered,** unless you throw it away. A day comes back exactly
+as it was painted, by reload, glovebox or link. Whatever a link or a kept day holds, the middle
+picture comes only from that day's calls, and a seed has the countryside that it has always had.
+
+- **A day is kept as it goes,** from 9:15 am. It comes back at the start of the stretch that it was
+  on, with any word still waiting. At a stop it comes back to the stop, with the seats as they
+  stood, and with no countdown if you had taken a hand. A finished day comes back at Nan's. A pause
+  isn't kept.
+- **A reload** comes back to that tab's own day, even before 9:15, and counts as opening it.
+- **An address** such as `/?seed=7` opens the day last opened on that road, or begins one. With no
+  seed it opens the day last opened of all, or begins road 1. The address then shows the road.
+- **Two tabs share a day** for as long as they paint it alike, and the glovebox has whichever has got
+  further. Once their paintings differ, each is a day of its own.
+- **The glovebox** lists the kept days, last opened first. While it shows, the car waits, even after
+  a squabble, and a stop's count starts again. It asks before it throws a day away, and won't throw
+  away the open one. A day that's open in another tab is kept again when that tab drives on or
+  reloads. One that can't be read is left where it is, and isn't listed.
+- **If the browser can't save,** the page says so and drives on, and tries again at each change.
+- **A link** holds the whole day so far, and the date when it was begun, in at most 500 characters.
+  Opening it puts a copy in the glovebox at once, so driving on never changes the sender's day. A
+  finished day is kept once, and an unfinished one gives a new copy each time. A link that's cut
+  short, or breaks a rule, is refused whole, and the page opens as it would with no seed.
+- **The picture** is a PNG that's 3,000 pixels wide. It has the title, and a row for each leg begun,
+  under its first time and who sat where. It's all paper and strokes, in daylight, and each picture
+  is as it will be when its child stops.
 
 ## The rules that it keeps
 
