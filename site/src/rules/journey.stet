@@ -1,5 +1,6 @@
 // The day so far: how far the car has come, and who sat where and said what along the way.
 import ./day { StretchNumber, stretch_count, stretches_per_leg }
+import ./diary { Diary }
 import ./picture { Picture, from_hearsay, from_window, is_hearsay, is_seen }
 import ./route { Stretch }
 import ./seating { Seat, Seating, at_breakfast }
@@ -30,6 +31,10 @@ pub type Journey {
   claim every number in 0..@log.size { has_honest_calls(@log[number], number) }
   claim every number in 0..@log.size {
     talk.leaves_nothing_out(@log[number].calls, @log[number].stretch, @log[number].seating, number)
+  }
+  // What was said can be worked out again from the road, the seats and the viewer's words.
+  claim every number in 0..@log.size {
+    @log[number] == entry_for(@seed, number, @log[number].seating, @prompts.get(number))
   }
   // The front seat says the viewer's words, once each, and nothing else.
   claim every number in 0..@log.size {
@@ -64,6 +69,44 @@ pub fn Journey.new(seed: u32) -> Journey {
   claim result.prompts.size == 0
 
   Journey { seed, log: [entry_for(seed, 0, at_breakfast, none)], seating: at_breakfast }
+}
+
+// Takes a day up again, at its stop, or else at the start of its stretch.
+pub fn Journey.resume(diary: Diary) -> Journey {
+  claim result.diary(diary.begun) == diary
+  claim result.elapsed == (if diary.stage == :driving { 0 } else { stretch_ms })
+
+  var prompts = Map<Int, Word>()
+  for number, prompt in diary.words + [diary.waiting] {
+    if prompt is some(word) { prompts[number] = word }
+  }
+
+  Journey {
+    seed: diary.seed,
+    log: List.filled_by(diary.words.size, number => {
+      entry_for(diary.seed, number, diary.seatings[number / stretches_per_leg], diary.words[number])
+    }),
+    seating: diary.seating,
+    elapsed: if diary.stage == :driving { 0 } else { stretch_ms },
+    prompts,
+    is_in_hand: diary.stage == :in_hand,
+  }
+}
+
+pub fn Journey.diary(self, begun: Moment) -> Diary {
+  claim never panics
+
+  is_stopped = @is_at_pumps() or @has_arrived()
+  legs = @number() / stretches_per_leg + 1
+  Diary {
+    begun,
+    seed: @seed,
+    seatings: List.filled_by(legs, leg => @log[leg * stretches_per_leg].seating),
+    words: List.filled_by(@log.size, number => @prompts.get(number)),
+    seating: @seating,
+    waiting: @prompt(),
+    stage: if @is_in_hand { :in_hand } else if is_stopped { :stopped } else { :driving },
+  }
 }
 
 fn entry_for(seed: u32, number: StretchNumber, seating: Seating, prompt: Word?) -> Entry {
@@ -227,6 +270,26 @@ pub proof fn changes_are_remarked_on(journey: Journey, number: StretchNumber) {
 pub proof fn pictures_last(then: Journey, now: Journey, number: StretchNumber, seat: Seat) {
   require number < then.log.size, keeps_the_past(then.log, now.log)
   claim now.picture(number, seat) == then.picture(number, seat)
+}
+
+// A day comes back with every stretch, seat and call that it had, and so with the same pictures and
+// stories. It's at the same stop, or else at the start of the same stretch.
+pub proof fn comes_back(journey: Journey, begun: Moment) {
+  spec back = Journey.resume(journey.diary(begun))
+  claim back.seed == journey.seed and back.log == journey.log
+  claim back.seating == journey.seating and back.prompt() == journey.prompt()
+  claim back.is_in_hand == journey.is_in_hand
+  claim back.elapsed
+    == (if journey.is_at_pumps() or journey.has_arrived() { stretch_ms } else { 0 })
+}
+
+// A diary that follows another can take its place, and none of the painting is lost.
+pub proof fn following_keeps_the_past(earlier: Diary, later: Diary) {
+  require later.follows(earlier)
+
+  spec then = Journey.resume(earlier)
+  spec now = Journey.resume(later)
+  claim keeps_the_past(then.log, now.log) and then.time_driven() <= now.time_driven()
 }
 
 // The stretches that end at a petrol station are written out, so that no slip in day.stet moves
