@@ -1,8 +1,13 @@
 // What's written down of a day, to keep it or to send it. A diary has the seed and the choices that
 // were made. It has no countryside, calls or pictures, so those can only come from the rules.
+import bytes { Bytes }
+import codec
 import ./day { stretch_count, stretches_per_leg }
 import ./seating { Seating, at_breakfast }
 import ./words { Word }
+
+// Without this, a link could end in "-" or "_", which a message might take for punctuation.
+const last_letter = "z"
 
 // A car that's `stopped` is at the pumps or at Nan's. It's `in_hand` once the viewer has taken one.
 pub type Stage = driving | stopped | in_hand
@@ -29,6 +34,22 @@ pub data Diary {
     and (stage == :driving or words.size % stretches_per_leg == 0)
     and (stage != :in_hand or words.size < stretch_count)
     and (stage != :driving and words.size < stretch_count or seating == seatings[seatings.size - 1])
+
+pub Diary is Bytes
+
+// The diary as it's written in a link. Words and children go by their names, and not by their
+// places in a table, so an old link outlasts a new word.
+pub fn Diary.code(self) -> Text {
+  claim Diary.from_code(result) == self
+
+  codec.base64_with(bytes.encode(self), codec.base64_url_safe) + last_letter
+}
+
+// This is none for a code that's cut short, or that breaks any of the `where` above.
+pub fn Diary.from_code(code: Str) -> Diary? {
+  written = try code.strip_suffix(last_letter)
+  bytes.try_decode<Diary>(try codec.from_base64_exact(written, codec.base64_url_safe))
+}
 
 pub fn Diary.is_finished(self) -> Bool { @words.size == stretch_count and @stage == :stopped }
 

@@ -1,4 +1,7 @@
+import crc
+import ./children { Child }
 import ./journey { Journey, stretch_ms }
+import ./route
 import ./seating { Seat }
 import ./story
 
@@ -96,3 +99,128 @@ test "a day doesn't follow its future, another painting or another day" {
     .diary(monday)
     .follows(our_day(8).diary(monday))
 }
+
+// The longest diary there is, with a word on every stretch that takes one.
+pub fn busiest_day(seed: u32) -> Journey {
+  var journey = Journey(seed)
+  for number in 0..stretch_count {
+    journey.call_out(Word.all[Word.all.size - 1 - number])
+    journey.drive(stretch_ms)
+    journey.change_seats(pip_by_the_window)
+    journey.leave_pumps()
+  }
+
+  journey
+}
+
+test "the longest code is well within 500 characters, and no part of it is a day" {
+  diary = busiest_day(4_294_967_295).diary(Moment.from_seconds(each(-1, 1) * 576_460_752_303))
+  expect diary.words.count(word => word is not none) == 46
+  code = diary.code()
+  expect code.size < 400 and Diary.from_code(code) == diary
+  for size in 0..code.size { expect Diary.from_code(code[..size]) is none }
+  for size in 0..code.size - 1 { expect Diary.from_code(code[..size] + last_letter) is none }
+  expect Diary.from_code(code + "A") is none
+}
+
+test "any day's code is short, and ends in nothing that a message would take for punctuation" (
+  seed: u32,
+  legs: u8,
+  steps: List<Step>,
+  begun: Moment,
+) {
+  code = any_day(seed, legs, steps).diary(begun).code()
+  expect code.size < 400 and code[code.size - 1] is not '-' | '_'
+}
+
+// A diary's fields, with none of its rules.
+data Forgery is Bytes {
+  begun: Moment = monday,
+  seed: u32 = 7,
+  seatings: List<Seats> = [breakfast],
+  words: List<Word?> = [none],
+  seating: Seats = breakfast,
+  waiting: Word? = none,
+  stage: Stage = :driving,
+}
+
+data Seats { left: Child, middle: Child, right: Child }
+
+const breakfast = Seats { left: :nora, middle: :pip, right: :theo }
+const swapped = Seats { left: :pip, middle: :nora, right: :theo }
+
+fn quiet(stretches: Int) -> Forgery {
+  Forgery {
+    seatings: List.filled(stretches.ceil_div(8), breakfast),
+    words: List.filled(stretches, none),
+  }
+}
+
+fn with_word(take forgery: Forgery, number: Int) -> Forgery {
+  forgery.words[number] = :ferry
+  forgery
+}
+
+fn is_refused(forgery: Forgery) -> Bool {
+  Diary.from_code(codec.base64_url(bytes.encode(forgery)) + last_letter) is none
+}
+
+test "a day that the rules don't allow is refused, and its nearest neighbour isn't" {
+  crowded = Seats { ..breakfast, left: :pip }
+  pairs = [
+    (quiet(0), quiet(1)),
+    (quiet(49), quiet(48)),
+    (Forgery { ..quiet(8), seatings: [breakfast, breakfast] }, quiet(8)),
+    (Forgery { ..quiet(9), seatings: [breakfast] }, quiet(9)),
+    (Forgery { seatings: [swapped], seating: swapped }, Forgery {}),
+    (with_word(quiet(2), 0), with_word(quiet(2), 1)),
+    (with_word(quiet(48), 44), with_word(quiet(48), 43)),
+    (Forgery { ..quiet(44), waiting: :ewe }, Forgery { ..quiet(43), waiting: :ewe }),
+    (Forgery { ..quiet(7), stage: :stopped }, Forgery { ..quiet(8), stage: :stopped }),
+    (Forgery { ..quiet(48), stage: :in_hand }, Forgery { ..quiet(40), stage: :in_hand }),
+    (Forgery { ..quiet(8), seating: swapped }, quiet(8)),
+    (
+      Forgery { ..quiet(48), stage: :stopped, seating: swapped },
+      Forgery { ..quiet(40), stage: :stopped, seating: swapped },
+    ),
+    (
+      Forgery { ..quiet(8), stage: :stopped, seating: crowded },
+      Forgery { ..quiet(8), stage: :stopped, seating: swapped },
+    ),
+  ]
+
+  for (forged, fair) in pairs { expect is_refused(forged) and not is_refused(fair) }
+}
+
+test "a damaged code is refused, or else is a day that can be driven on" (at: u16, byte: u8) {
+  var written = bytes.encode(our_day(20).diary(monday))
+  written[at % written.size] = byte
+  diary = Diary.from_code(codec.base64_url(written) + last_letter) else return
+  expect after(Journey.resume(diary), [:drive_to_a_stop]).diary(diary.begun).follows(diary)
+}
+
+// Kept days and sent links have only a seed and some choices. So a change to the route, the talk or
+// the misunderstandings would alter their past, and these would then fail.
+test "a link that has been sent still opens the same day" {
+  sent = "h1USdxIHP8RAcujp7D32gwZVmm46_sArDcDwjsDmiMCsnR4ABAg-oWgGpgMGVZpuOv7AKw3A5ojA8I7A"
+    + "Kw3A8I7A5ojAKw3A8I7A5ojAKw3A8I7A5ojAKw3A8I7A5ojAKw3A8I7A5ojgB3gw4MDrx-Dg4ODg4ODg"
+    + "4MDrx-Dg4ODg4ODg4ODg4ODg4ODg4ODg4ODg4ODg4ODg4ODg4ODg4Az"
+  expect Diary.from_code(sent) == our_day(48).diary(monday)
+}
+
+test "each seed has the countryside and the pictures that it has always had" {
+  var sum: u32 = 0
+  for seed in List.filled_by(100, i => u32(i)) + [4_294_967_295] {
+    for journey in [busiest_day(seed), any_day(seed, 6, [])] {
+      for entry in journey.log {
+        sum = crc.crc32(sum, bytes.encode(Road { stretch: entry.stretch }))
+      }
+
+      sum = crc.crc32(sum, stories(journey).join(" "))
+    }
+  }
+
+  expect sum == 2_500_054_778
+}
+
+data Road is Bytes { stretch: route.Stretch }
