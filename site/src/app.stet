@@ -1,12 +1,13 @@
 // The page.
 import widgets/shortcuts
+import widgets/toasts { ToastList }
 import widgets/tooltips { Tooltips }
 import ./page/caption { Caption }
 import ./page/controls { Dashboard, Timeline }
 import ./page/front_seat { FrontSeat }
+import ./page/keeping
 import ./page/stage { Stage }
 import ./page/trip
-import ./page/viewpoint
 import ./rules/journey { Journey }
 
 // Only the viewer's own controls can put a word in the front seat's mouth.
@@ -16,17 +17,18 @@ claim never uses Journey.call_out except [FrontSeat]
 claim never uses Journey.drive except [stage.play]
 
 // The seed is kept in the address, so a road can be shared or driven again.
-view Page(edit seed: u32 = 1) at "/" {
+view Page(seed: u32? = none) at "/" {
   var keys = shortcuts.Listener()
 
   task set_off {
-    restart on @seed
+    restart on seed
 
-    trip.set_off(@seed)
-    viewpoint.follow_car()
+    keeping.follow_address(seed)
   }
 
-  fn take_another_road() { @seed = u32((Int(@seed) + 1 + Random.below(9_999)) % 10_000) }
+  fn take_another_road() {
+    keeping.begin(u32((Int(trip.today.seed) + 1 + Random.below(9_999)) % 10_000))
+  }
 
   <main
     class={if trip.today.log[trip.today.number()].stretch.sky == :night { "dark" } else { "light" }}
@@ -41,6 +43,7 @@ view Page(edit seed: u32 = 1) at "/" {
       <FrontSeat/>
       <Timeline/>
     </footer>
+    <ToastList/>
     <Tooltips/>
   </main>
 }

@@ -1,5 +1,5 @@
 import test_tabs { BrowserTab, TestColor, becomes_true, css, open_tab, wait }
-import ./looking { Hue, hue_near, open_at_breakfast, open_world, redraw, roughness }
+import ./looking { Hue, hue_near, hurry_to, open_at_breakfast, open_world, redraw, roughness }
 import ./rules/day
 import ./rules/journey
 import ./rules/seating
@@ -433,7 +433,7 @@ test "the seed in the address chooses the road" {
   expect other != usual and hue_near(tab, -275.0, 150.0) != :purple
   address = tab.address()
   tab.close()
-  expect story_at(open_world(address), -250.0, 150.0) == other
+  expect story_at(open_world(address, browser: "another"), -250.0, 150.0) == other
 }
 
 test "by the end of the road it's dark, and the children sleep over paper that they never filled" {
@@ -461,20 +461,6 @@ test "by the end of the road it's dark, and the children sleep over paper that t
   tab.set_gpu_drawing(false)
   tab.click("Drive the same road again")
   expect tab.texts(css(".whereabouts")) == ["9:00 am, in town"]
-}
-
-// Hurries through any stops without changing seats, and pauses at a time of day.
-fn hurry_to(tab: BrowserTab, clock: Str) {
-  tab.set_gpu_drawing(false)
-  tab.set_frame_rate(2)
-  if tab.attribute("Pause", "aria-pressed") == "true" { tab.click("Pause") }
-  if tab.attribute("Drive faster", "aria-pressed") == "false" { tab.click("Drive faster") }
-  while not tab.texts(css(".whereabouts"))[0].starts_with(clock) {
-    if tab.is_visible("Drive on") { tab.click("Drive on") }
-    wait(1s)
-  }
-
-  tab.click("Pause")
 }
 
 fn drive_to(tab: BrowserTab, clock: Str) {

@@ -2,12 +2,17 @@
 // paper's measurements, written out here, and not from the code that draws it.
 import test_tabs { BrowserTab, TestColor, css, open_blank_tab, wait }
 
-pub fn open_at_breakfast(address: Str = "/") -> BrowserTab {
-  tab = open_blank_tab()
+pub fn blank_tab(browser: Str = "tab") -> BrowserTab {
+  tab = open_blank_tab(browser: browser)
   tab.add_gpu()
   tab.resize(900, 400)
   tab.set_frame_rate(4)
   tab.set_gpu_drawing(false)
+  tab
+}
+
+pub fn open_at_breakfast(address: Str = "/", browser: Str = "tab") -> BrowserTab {
+  tab = blank_tab(browser: browser)
   tab.visit(address)
   size_canvas(tab)
   wait(500ms)
@@ -15,10 +20,24 @@ pub fn open_at_breakfast(address: Str = "/") -> BrowserTab {
 }
 
 // Opens the page, and drives to half a second into the second stretch, which is the crane's.
-pub fn open_world(address: Str = "/") -> BrowserTab {
-  tab = open_at_breakfast(address)
+pub fn open_world(address: Str = "/", browser: Str = "tab") -> BrowserTab {
+  tab = open_at_breakfast(address: address, browser: browser)
   wait(8s)
   tab
+}
+
+// Hurries through any stops without changing seats, and pauses at a time of day.
+pub fn hurry_to(tab: BrowserTab, clock: Str) {
+  tab.set_gpu_drawing(false)
+  tab.set_frame_rate(2)
+  if tab.attribute("Pause", "aria-pressed") == "true" { tab.click("Pause") }
+  if tab.attribute("Drive faster", "aria-pressed") == "false" { tab.click("Drive faster") }
+  while not tab.texts(css(".whereabouts"))[0].starts_with(clock) {
+    if tab.is_visible("Drive on") { tab.click("Drive on") }
+    wait(1s)
+  }
+
+  tab.click("Pause")
 }
 
 // Enlarges a window that's 400 high, until its canvas is 900 by 520.

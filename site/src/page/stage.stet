@@ -65,7 +65,7 @@ pub view Stage(on.another_road) {
     }
     if @has_gpu == true and viewpoint.is_following {
       <Voices/>
-      if trip.today.is_at_pumps() and not trip.is_squabbling { <Pumps/> }
+      if trip.today.is_at_pumps() and not trip.is_squabbling { <Pumps key={trip.departures}/> }
       if trip.today.has_arrived() { <Arrival on.another_road={on.another_road()}/> }
     }
   </div>

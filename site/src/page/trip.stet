@@ -2,6 +2,7 @@
 import ../art/sketchbook { Mood }
 import ../rules/banter
 import ../rules/children { Child }
+import ../rules/diary { Diary }
 import ../rules/journey { Journey }
 import ../rules/seating { Seating }
 import ../rules/words { Word }
@@ -9,14 +10,17 @@ import ../rules/words { Word }
 const hurry = 3
 
 pub var today = Journey(1)
+var begun = Moment.epoch()
 pub var departures = 0
 pub var is_squabbling = false
 pub var is_paused = false
 pub var is_hurrying = false
 
-pub fn set_off(seed: u32) {
+pub live diary = @today.diary(@begun)
+
+pub fn set_off(from: Diary) {
   squabble.stop()
-  @today = Journey(seed)
+  (@today, @begun) = (Journey.resume(from), from.begun)
   @departures += 1
   (@is_squabbling, @is_paused) = (false, false)
 }

@@ -1,0 +1,76 @@
+// Which day is open. This chooses one to suit the address, and keeps it as it goes.
+import browser
+import router
+import widgets/toasts
+import ../rules/diary { Diary }
+import ../rules/journey { Journey }
+import ./kept_days { Kept }
+import ./trip
+import ./viewpoint
+
+const first_road: u32 = 1
+const cannot_keep = "This browser can't keep the day."
+
+pub var open_id: Text? = none
+var opened = Moment.epoch()
+var has_failed = false
+
+pub fn follow_address(seed: u32?) {
+  // The address follows the open day, too.
+  if @open_id is not none and seed == trip.today.seed { return }
+  if was_here_before() and kept_days.bookmark() is some(own) and seed == own.diary.seed {
+    return open(own.id, own.diary)
+  }
+
+  open_latest(seed)
+}
+
+// Whether the page was reloaded, or reached by Back or Forward.
+fn was_here_before() -> Bool {
+  window.performance
+    .get_entries_by_type("navigation")
+    .any(entry => entry.as<PerformanceNavigationTiming>()?.type is some(:reload | :back_forward))
+}
+
+fn open_latest(seed: u32?) {
+  latest = kept_days.all().first_where(kept => seed is none or seed == kept.diary.seed)
+    else return begin(seed else first_road)
+  open(latest.id, latest.diary)
+}
+
+pub fn begin(seed: u32) { open(kept_days.new_id(), Journey(seed).diary(Clock.now())) }
+
+pub fn open(id: Str, diary: Diary) {
+  // The day comes first even if the clock has been put back.
+  @opened = max(Clock.now(), (kept_days.all().first()?.opened else Moment.epoch()) + 1ms)
+  @open_id = id
+  trip.set_off(diary)
+  viewpoint.follow_car()
+  router.replace("/?seed={diary.seed}")
+}
+
+task keep_as_it_goes {
+  restart on trip.diary, trip.departures
+
+  keep()
+}
+
+task own_up {
+  run while @has_failed
+
+  while await toasts.show_with_button(cannot_keep, "Try again", kind: :warning, duration: 0s) {
+    keep()
+  }
+}
+
+fn keep() {
+  var day = Kept { id: @open_id else return, diary: trip.diary, opened: @opened }
+  if day.diary.words.size > 1 {
+    id = kept_days.keep(day)
+    @has_failed = id is none
+    day.id = id else day.id
+  }
+
+  @open_id = day.id
+  kept_days.move_bookmark(day)
+}

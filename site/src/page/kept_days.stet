@@ -1,0 +1,56 @@
+// The days that the browser keeps. Each has a key of its own, so that a tab writes only its own day,
+// and one that can't be read spoils no other.
+import json { Json }
+import page
+import ../rules/diary { Diary }
+
+// This area outlasts a crash.
+const area = page.StorageArea.unsent
+const prefix = "day/"
+
+pub data Kept { key id: Text, diary: Diary, opened: Moment }
+pub Kept is Json { is_saved = true }
+
+pub fn new_id() -> Text { page.uuid() }
+
+// The days that can be read, last opened first.
+pub fn all() -> List<Kept> {
+  Storage
+    .keys(area)
+    .filter_map(name => read(try name.strip_prefix(prefix), try Storage.get(area, name)))
+    .sorted_by(kept => kept.opened)
+    .reversed()
+}
+
+fn read(id: Str, text: Str) -> Kept? {
+  kept = try json.try_decode<Kept>(text)
+  if kept.id == id { kept } else { none }
+}
+
+// Returns the id that the day is now kept under, or none if the browser wouldn't save it.
+pub fn keep(day: Kept) -> Text? {
+  text = Storage.get(area, prefix + day.id) else return write(day, none)
+  if read(day.id, text) is some(kept) and further_of(day.diary, kept.diary) is some(diary) {
+    return write(Kept { id: day.id, diary, opened: max(day.opened, kept.opened) }, text)
+  }
+
+  // Another tab has taken this day a different way, so what's there stays.
+  write(Kept { ..day, id: new_id() }, none)
+}
+
+fn further_of(ours: Diary, theirs: Diary) -> Diary? {
+  if ours.follows(theirs) { ours } else if theirs.follows(ours) { theirs } else { none }
+}
+
+fn write(day: Kept, in_place_of: Str?) -> Text? {
+  is_saved = Storage.set_if_unchanged(area, prefix + day.id, in_place_of, json.encode(day))
+  if is_saved { day.id } else { none }
+}
+
+// Each tab has a bookmark of its own, since another may be further on in the same day.
+pub fn bookmark() -> Kept? { json.try_decode<Kept>(try Storage.get(:tab, "bookmark")) }
+
+pub fn move_bookmark(day: Kept) {
+  // An old bookmark would take a reload back in time.
+  if not Storage.set(:tab, "bookmark", json.encode(day)) { _ = Storage.set(:tab, "bookmark", none) }
+}
