@@ -1,4 +1,5 @@
 // The page.
+import widgets/dialog { ConfirmDialog }
 import widgets/shortcuts
 import widgets/toasts { ToastList }
 import widgets/tooltips { Tooltips }
@@ -43,6 +44,7 @@ view Page(seed: u32? = none) at "/" {
       <FrontSeat/>
       <Timeline/>
     </footer>
+    <ConfirmDialog/>
     <ToastList/>
     <Tooltips/>
   </main>

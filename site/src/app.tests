@@ -241,12 +241,13 @@ test "once the viewer has taken a hand, nothing but their say ends a stop" {
 }
 
 // All that can come between the viewer and a stop's card.
-type Absence = other_tab | word_list | whole_day | look_back | lost_gpu
+type Absence = other_tab | word_list | glovebox | whole_day | look_back | lost_gpu
 
 fn stay_away(tab: BrowserTab, absence: Absence, time: Duration) {
   match absence {
     :other_tab => tab.hide()
     :word_list => tab.click("More…")
+    :glovebox => tab.click("Glovebox")
     :whole_day => tab.click("The whole day")
     :look_back => tab.type("Scroll through the day", "0")
     :lost_gpu => tab.lose_gpu(missing_for: time)
@@ -255,7 +256,7 @@ fn stay_away(tab: BrowserTab, absence: Absence, time: Duration) {
   wait(time)
   match absence {
     :other_tab => tab.show()
-    :word_list => tab.press("escape")
+    :word_list | :glovebox => tab.press("escape")
     :whole_day | :look_back => tab.click("Back to the car")
     :lost_gpu => _ = becomes_true(5s, () => tab.is_visible("Drive on"))
   }

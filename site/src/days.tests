@@ -45,6 +45,12 @@ pub fn order(tab: BrowserTab) -> List<Text> {
   tab.texts(css(".name")).map(name => Text(name.cut(',').0))
 }
 
+// The glovebox's rows, which leaves it showing.
+pub fn listed(tab: BrowserTab) -> List<Text> {
+  if tab.count(css(".glovebox")) == 0 { tab.click("Glovebox") }
+  tab.texts(css(".kept-day"))
+}
+
 // Every story, from the first, as the keys find them.
 pub fn stories(tab: BrowserTab) -> List<Text> {
   var told = List<Text>()

@@ -2,6 +2,7 @@
 import icons { Icon }
 import widgets/shortcuts { Command }
 import ../rules/day
+import ./glovebox { Glovebox }
 import ./trip
 import ./viewpoint
 
@@ -46,6 +47,7 @@ pub view Dashboard(on.another_road) {
   <header>
     <h1>"My Turn by the Window"</h1>
     <p class="whereabouts">"{day.clock(trip.today.number())}, {whereabouts()}"</p>
+    <div class="keepsakes"><Glovebox/></div>
     <button
       class="ghost icon"
       aria-label="Pause"

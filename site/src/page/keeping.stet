@@ -49,6 +49,14 @@ pub fn open(id: Str, diary: Diary) {
   router.replace("/?seed={diary.seed}")
 }
 
+pub fn throw_away(id: Str) {
+  if id == @open_id { return }
+  kept_days.remove(id)
+
+  // That may have made room.
+  if @has_failed { keep() }
+}
+
 task keep_as_it_goes {
   restart on trip.diary, trip.departures
 

@@ -6,7 +6,7 @@ import ../rules/diary { Diary }
 
 // This area outlasts a crash.
 const area = page.StorageArea.unsent
-const prefix = "day/"
+pub const prefix = "day/"
 
 pub data Kept { key id: Text, diary: Diary, opened: Moment }
 pub Kept is Json { is_saved = true }
@@ -46,6 +46,8 @@ fn write(day: Kept, in_place_of: Str?) -> Text? {
   is_saved = Storage.set_if_unchanged(area, prefix + day.id, in_place_of, json.encode(day))
   if is_saved { day.id } else { none }
 }
+
+pub fn remove(id: Str) { _ = Storage.set(area, prefix + id, none) }
 
 // Each tab has a bookmark of its own, since another may be further on in the same day.
 pub fn bookmark() -> Kept? { json.try_decode<Kept>(try Storage.get(:tab, "bookmark")) }

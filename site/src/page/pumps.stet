@@ -5,6 +5,7 @@ import extra/sortable { Move, Sortable }
 import ../rules/children { Child }
 import ../rules/seating { Seating }
 import ./front_seat
+import ./glovebox
 import ./trip
 
 const patience_seconds = 20
@@ -12,7 +13,7 @@ const patience_seconds = 20
 pub view Pumps() {
   // This card goes whenever the viewer looks away, so it's the journey that remembers their hand.
   var seconds_left = patience_seconds
-  live is_within_reach = tab.visible and not front_seat.is_choosing
+  live is_within_reach = tab.visible and not front_seat.is_choosing and not glovebox.is_showing
 
   task regain_patience {
     run while not @is_within_reach

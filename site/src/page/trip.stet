@@ -6,6 +6,7 @@ import ../rules/diary { Diary }
 import ../rules/journey { Journey }
 import ../rules/seating { Seating }
 import ../rules/words { Word }
+import ./glovebox
 
 const hurry = 3
 
@@ -29,7 +30,7 @@ pub fn pass_time(milliseconds: Int) {
   // No frame is long enough to skip a call's bubble.
   proved require milliseconds * hurry < banter.call_ms
 
-  if not @is_paused {
+  if not @is_paused and not glovebox.is_showing {
     @today.drive(if @is_hurrying { milliseconds * hurry } else { milliseconds })
   }
 }
@@ -60,6 +61,7 @@ pub action squabble() {
     await sleep(900ms)
   }
 
+  await until not glovebox.is_showing
   @is_squabbling = false
   @today.leave_pumps()
 }

@@ -1,0 +1,87 @@
+// The page's tests of the glovebox.
+import test_tabs { BrowserTab, css, open_tab, wait }
+import ./days { listed, open_with, reload, stored_days, whereabouts }
+import ./rules/diary { any_day, busiest_day, our_day }
+
+with test_tabs
+
+const ours = "Road 7, 11:45 am Begun Feb 28, 2027 In the middle: Pip, Nora"
+
+test "the glovebox lists the days, holds the car, opens one and throws one away" {
+  set_time_limit(20m)
+  tab = open_with([our_day(11)])
+  for _ in 0..2 { tab.click("Start again on another road") }
+  wait(17s)
+  other = "Road {tab.address().cut('=').1 else ""}, 9:30 am"
+  expect listed(tab) == ["{other} Begun Mar 1, 2027 In the middle: Pip", ours]
+  expect not tab.is_visible("Throw away {other}")
+  wait(1m)
+  expect whereabouts(tab) == "9:30 am, in town"
+
+  tab.click("Open Road 7, 11:45 am")
+  expect whereabouts(tab).starts_with("11:45 am") and tab.address() == "/?seed=7"
+  expect days.has_case_1s_stories(tab) and listed(tab)[0] == ours
+  tab.click("Throw away {other}")
+  tab.click("Keep it")
+  expect listed(tab).size == 2 and stored_days(tab).size == 2
+  tab.click("Throw away {other}")
+  tab.click("Throw it away")
+  expect listed(tab) == [ours]
+  reload(tab)
+  expect listed(tab) == [ours]
+}
+
+test "an empty glovebox says when a day will be kept" {
+  tab = open_tab("/")
+  expect listed(tab).is_empty() and tab.is_visible("Nothing yet. A day is kept from 9:15 am.")
+}
+
+test "the glovebox works by keyboard, and fits a phone" {
+  set_time_limit(20m)
+  tab = open_with([our_day(11), busiest_day(4_294_967_295), our_day(2)])
+  tab.resize(360, 700)
+  tab.press_in("Glovebox", "enter")
+  expect listed(tab)[1]
+    == "Road 4294967295, 8:45 pm, at Nan's Begun Feb 28, 2027 "
+      + "In the middle: Pip, Nora, Nora, Nora, Nora, Nora"
+  for box in tab.bounding_boxes(css(".glovebox, .glovebox button, .kept-day")) {
+    expect 0.0 <= box.x and box.x + box.width <= 360.0 and box.y + box.height <= 700.0
+  }
+
+  expect not tab.overflows_horizontally(css(".glovebox"))
+  for key in ["tab", "tab", "enter"] { tab.press(key) }
+  tab.press_in("Throw it away", "enter")
+  expect listed(tab)[1..] == [ours]
+
+  // The page's own keys are left alone meanwhile.
+  for key in ["p", "tab", "enter"] { tab.press(key) }
+  expect whereabouts(tab).starts_with("11:45 am") and tab.is_focused("Glovebox")
+  expect tab.attribute("Pause", "aria-pressed") == "false"
+}
+
+test "the car doesn't leave after a squabble until the glovebox is shut" {
+  set_time_limit(20m)
+  tab = open_with([our_day(15), any_day(9, 1, [])])
+  tab.click("Let them squabble")
+  tab.click("Glovebox")
+  wait(10s)
+  expect whereabouts(tab) == "10:45 am, stopped for petrol"
+  is_same_day = each(true, false)
+  tab.click(if is_same_day { "Close" } else { "Open Road 7, 12:45 pm" })
+  wait(1s)
+  expect whereabouts(tab).starts_with(if is_same_day { "11:00 am" } else { "12:45 pm" })
+  expect not tab.is_visible("NOT FAIR!")
+}
+
+test "the list keeps up with another tab, whose open day is kept again if it's thrown away" {
+  set_time_limit(20m)
+  one = open_with([our_day(2), any_day(9, 1, [:take_hand])])
+  expect listed(one)[1].starts_with("Road 7, 9:30 am")
+  other = open_with([], address: "/?seed=7")
+  wait(8s)
+  one.click("Throw away Road 7, 9:45 am")
+  one.click("Throw it away")
+  expect listed(one).size == 1
+  wait(8s)
+  expect whereabouts(other) == "10:00 am, in town" and listed(one)[0].starts_with("Road 7, 10:00")
+}
