@@ -1,4 +1,5 @@
 // The page.
+import router
 import widgets/dialog { ConfirmDialog }
 import widgets/shortcuts
 import widgets/toasts { ToastList }
@@ -17,14 +18,14 @@ claim never uses Journey.call_out except [FrontSeat]
 // The car is driven only by frames, so nothing can take it past a call's bubble.
 claim never uses Journey.drive except [stage.play]
 
-// The seed is kept in the address, so a road can be shared or driven again.
+// The address has the open day's seed, or else a link's whole day, after a #.
 view Page(seed: u32? = none) at "/" {
   var keys = shortcuts.Listener()
 
   task set_off {
-    restart on seed
+    restart on seed, router.fragment()
 
-    keeping.follow_address(seed)
+    keeping.follow_address(seed, router.fragment())
   }
 
   fn take_another_road() {

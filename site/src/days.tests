@@ -56,19 +56,15 @@ pub fn stories(tab: BrowserTab) -> List<Text> {
   var told = List<Text>()
   tab.press("end")
   tab.hover(css(".whereabouts"))
-  for key in ["up", "down"] {
-    told.clear()
-    if key == "down" { told.push(tab.texts(css(".caption"))[0]) }
-    loop {
-      tab.press(key)
-      story = tab.texts(css(".caption"))[0]
-      if told.last() == story { break }
-      told.push(story)
-    }
+  loop {
+    tab.press("up")
+    story = tab.texts(css(".caption"))[0]
+    if told.last() == story { break }
+    told.push(story)
   }
 
   tab.press("end")
-  told
+  told.reversed()
 }
 
 pub fn has_case_1s_stories(tab: BrowserTab) -> Bool {

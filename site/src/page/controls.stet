@@ -3,6 +3,7 @@ import icons { Icon }
 import widgets/shortcuts { Command }
 import ../rules/day
 import ./glovebox { Glovebox }
+import ./sending { CopyLink }
 import ./trip
 import ./viewpoint
 
@@ -47,7 +48,7 @@ pub view Dashboard(on.another_road) {
   <header>
     <h1>"My Turn by the Window"</h1>
     <p class="whereabouts">"{day.clock(trip.today.number())}, {whereabouts()}"</p>
-    <div class="keepsakes"><Glovebox/></div>
+    <div class="keepsakes"><Glovebox/><CopyLink/></div>
     <button
       class="ghost icon"
       aria-label="Pause"

@@ -15,7 +15,9 @@ pub var open_id: Text? = none
 var opened = Moment.epoch()
 var has_failed = false
 
-pub fn follow_address(seed: u32?) {
+pub fn follow_address(seed: u32?, code: Str) {
+  if code != "" { return open_link(code) }
+
   // The address follows the open day, too.
   if @open_id is not none and seed == trip.today.seed { return }
   if was_here_before() and kept_days.bookmark() is some(own) and seed == own.diary.seed {
@@ -30,6 +32,18 @@ fn was_here_before() -> Bool {
   window.performance
     .get_entries_by_type("navigation")
     .any(entry => entry.as<PerformanceNavigationTiming>()?.type is some(:reload | :back_forward))
+}
+
+// A day that can still be driven on is always a copy, so that the sender's is left as it was.
+fn open_link(code: Str) {
+  diary = Diary.from_code(code) else {
+    toasts.show("That link doesn't hold a day.", kind: :warning, duration: 0s)
+    return open_latest(none)
+  }
+
+  same = kept_days.all().first_where(kept => diary.is_finished() and kept.diary == diary)
+  open(same?.id else kept_days.new_id(), diary)
+  keep(even_at_nine: true)
 }
 
 fn open_latest(seed: u32?) {
@@ -71,9 +85,9 @@ task own_up {
   }
 }
 
-fn keep() {
+fn keep(even_at_nine: Bool = false) {
   var day = Kept { id: @open_id else return, diary: trip.diary, opened: @opened }
-  if day.diary.words.size > 1 {
+  if day.diary.words.size > 1 or even_at_nine {
     id = kept_days.keep(day)
     @has_failed = id is none
     day.id = id else day.id

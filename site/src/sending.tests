@@ -1,0 +1,92 @@
+// The page's tests of links.
+import test_tabs { BrowserTab, css, open_tab, wait }
+import ./days { listed, open_with, reload, stored_days, stories, whereabouts }
+import ./looking
+import ./rules/diary { after, busiest_day, monday, our_day }
+import ./rules/journey { Journey }
+
+with test_tabs
+
+const refusal = "That link doesn't hold a day."
+
+// The link that the page copies, without the site's name.
+fn link_from(tab: BrowserTab) -> Text {
+  tab.click("Copy a link")
+  expect tab.is_visible("Copied a link to the day so far.")
+  (site, some(code)) =
+    (tab.copied() else panic("nothing was copied")).cut('#') else panic("that's no link")
+  expect site.starts_with("http") and site.split('/').list().size == 4
+  "/#{code}"
+}
+
+fn open_elsewhere(link: Str) -> BrowserTab {
+  tab = looking.blank_tab(browser: "another")
+  tab.set_frame_rate(2)
+  tab.resize(500, 700)
+  tab.visit(link)
+  wait(500ms)
+  tab
+}
+
+test "the longest day's link opens it elsewhere, is kept once, and is refused if it's cut short" {
+  set_time_limit(20m)
+  sender = open_with([busiest_day(4_294_967_295)])
+  (link, told) = (link_from(sender), stories(sender))
+  expect link.size <= 500 and told.size == 48 * 3
+  sender.close()
+
+  tab = open_elsewhere(link)
+  tab.visit(link)
+  expect whereabouts(tab) == "8:45 pm, at Nan's, and all asleep" and not tab.is_visible(refusal)
+  expect stories(tab) == told
+  (rows, kept) = (listed(tab), stored_days(tab))
+  expect rows.size == 1 and rows[0].contains("Begun Feb 28, 2027")
+
+  tab.visit(link[..link.size - 1])
+  expect tab.is_visible(refusal) and tab.address() == "/?seed=4294967295"
+  expect listed(tab) == rows and stored_days(tab) == kept
+}
+
+test "a link opens at the start of its stretch, with its word waiting, and a reload goes on" {
+  set_time_limit(20m)
+  sender = open_with([after(our_day(10), [:call_out(:ferry)])])
+  wait(6s)
+  tab = open_elsewhere(link_from(sender))
+  sender.close()
+  expect tab.texts(css(".theo .bubble")) == ["Turbine!"] and tab.address() == "/?seed=7"
+  expect tab.is_visible("Nora will hear “Ferry!” after this picture.")
+  wait(8s)
+  reload(tab)
+  expect days.has_case_1s_stories(tab) and stored_days(tab).size == 1
+}
+
+test "driving on from a link leaves the sender's day as it was, even in the sender's browser" {
+  set_time_limit(20m)
+  tab = open_with([our_day(3)])
+  tab.visit(each("/", "/?seed=7") + link_from(tab)[1..])
+  wait(9s)
+  expect stored_days(tab).map(kept => kept.words.size).sorted() == [4, 5]
+  expect stored_days(tab).has(our_day(3).diary(monday - 24h))
+}
+
+test "a link from 9:00 is kept at once, whatever date it gives" {
+  tab = open_tab("/#" + Journey(7).diary(Moment.from_seconds(each(-1, 1) * 576_460_752_303)).code())
+  expect listed(tab).size == 1 and listed(tab)[0].starts_with("Road 7, 9:00 am Begun ")
+}
+
+test "a refused link opens as if there were no seed" {
+  tab = open_tab("/?seed=7#" + each("h", "%", "ewe%20z"))
+  expect tab.is_visible(refusal) and tab.address() == "/?seed=1" and stored_days(tab).is_empty()
+}
+
+test "a browser that can't save still gives a link that opens the day" {
+  set_time_limit(20m)
+  sender = looking.blank_tab()
+  sender.set_storage_full(true)
+  sender.visit("/?seed=7")
+  sender.click("Ferry!")
+  wait(17s)
+  expect sender.is_visible("This browser can't keep the day.")
+  tab = open_elsewhere(link_from(sender))
+  expect whereabouts(tab) == "9:30 am, in town" and stories(tab)[4].contains("and a fairy.")
+}
