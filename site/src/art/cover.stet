@@ -42,7 +42,7 @@ pub fn portrait(child: Child, mood: Mood) -> List<Stroke> {
   finished(hand.strokes)
 }
 
-fn finished(take strokes: List<Stroke>) -> List<Stroke> {
+pub fn finished(take strokes: List<Stroke>) -> List<Stroke> {
   stroke.schedule(edit strokes, 0, 0.5)
   strokes
 }

@@ -19,7 +19,7 @@ table script_of(child: Child) -> Script {
 
 pub fn width_of(text: Str, height: F32) -> F32 { F32(text.size) * height * cell.x / cell.y }
 
-// Fills the frame with the text, which may have only small letters and spaces.
+// Fills the frame with the text, which may have only small letters, digits, colons and spaces.
 pub fn write(edit hand: Hand, text: Str, frame: Rect, colour: Colour) {
   (script, height) = (script_of(hand.child), frame.size().y)
   scale = frame.size() / vec2(F32(text.size), 1) / cell

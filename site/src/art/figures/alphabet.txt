@@ -55,3 +55,31 @@ y
   sticks black 0 10 3 5  6 10 3 5  3 5 3 0
 z
   line black 0 10  6 10  0 0  6 0
+0
+  ring black 3 5 2.7 5
+1
+  line black 1 8  3.5 10  3.5 0
+2
+  curve black 0 8  3 10  6 7.5  3 3.5  0 0
+  line black 0 0  6 0
+3
+  curve black 0 9  3 10  5.5 8  2.5 5.5
+  curve black 2.5 5.5  6 3  3 0  0 1
+4
+  line black 4.5 0  4.5 10  0 3  6.5 3
+5
+  line black 6 10  1 10  0.5 5.5
+  curve black 0.5 5.5  4 6  6 3  3 0  0 1
+6
+  curve black 5 10  1 7  0 2.5  3 0  6 3  3 6  0.3 4
+7
+  line black 0 10  6 10  2 0
+8
+  ring black 3 7.7 2.4 2.3
+  ring black 3 2.7 3 2.7
+9
+  ring black 3 7 3 3
+  curve black 6 7  5 3  2 0
+:
+  ring black 3 7 0.5 0.5
+  ring black 3 1.5 0.5 0.5
