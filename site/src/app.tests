@@ -541,7 +541,16 @@ test "the controls and a petrol stop fit on a phone" {
   set_time_limit(20m)
   tab = first_stop()
   tab.resize(360, 700)
-  for target in ["The whole day", "More…", "Start again on another road", "Move Pip", "Drive on"] {
+  for target in [
+    "The whole day",
+    "More…",
+    "Start again on another road",
+    "Move Pip",
+    "Drive on",
+    "Glovebox",
+    "Copy a link",
+    "Save as a picture",
+  ] {
     box = tab.bounding_box(target)
     expect 0.0 <= box.x and box.x + box.width <= 360.0 and box.y + box.height <= 700.0
   }

@@ -29,8 +29,7 @@ pub fn open_with(days: [Journey], address: Str = "/") -> BrowserTab {
 }
 
 pub fn stored_days(tab: BrowserTab) -> List<Diary> {
-  tab
-    .stored_keys(:unsent)
+  tab.stored_keys(:unsent)
     .filter_map(key => (try json.try_decode<Kept>(try tab.stored(:unsent, key))).diary)
 }
 
@@ -69,6 +68,10 @@ pub fn stories(tab: BrowserTab) -> List<Text> {
 
 pub fn has_case_1s_stories(tab: BrowserTab) -> Bool {
   told = stories(tab)
-  told[4].starts_with("9:15 am: Pip heard “Crane!” and “Ferry!” and drew a gigantic bird and a fairy.")
-    and told[34].starts_with("11:45 am: Nora heard “Castle!” and “Ferry!” and drew a parcel and a fairy.")
+  told[4].starts_with(
+    "9:15 am: Pip heard “Crane!” and “Ferry!” and drew a gigantic bird and a fairy."
+  )
+    and told[34].starts_with(
+      "11:45 am: Nora heard “Castle!” and “Ferry!” and drew a parcel and a fairy."
+    )
 }

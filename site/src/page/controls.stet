@@ -3,6 +3,7 @@ import icons { Icon }
 import widgets/shortcuts { Command }
 import ../rules/day
 import ./glovebox { Glovebox }
+import ./printing { SavePicture }
 import ./sending { CopyLink }
 import ./trip
 import ./viewpoint
@@ -48,7 +49,7 @@ pub view Dashboard(on.another_road) {
   <header>
     <h1>"My Turn by the Window"</h1>
     <p class="whereabouts">"{day.clock(trip.today.number())}, {whereabouts()}"</p>
-    <div class="keepsakes"><Glovebox/><CopyLink/></div>
+    <div class="keepsakes"><Glovebox/><CopyLink/><SavePicture/></div>
     <button
       class="ghost icon"
       aria-label="Pause"

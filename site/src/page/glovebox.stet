@@ -50,7 +50,9 @@ view Days() {
         <Icon name={icons.x}/>
       </button>
     </div>
-    if @days.is_empty() { <p class="empty">"Nothing yet. A day is kept from 9:15 am."</p> }
+    if @days.is_empty() {
+      <p class="empty">"Nothing yet. A day is kept from 9:15 am."</p>
+    }
     <ul class="list" tabindex="-1">
       for kept in @days {
         <li>

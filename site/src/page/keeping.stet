@@ -29,8 +29,7 @@ pub fn follow_address(seed: u32?, code: Str) {
 
 // Whether the page was reloaded, or reached by Back or Forward.
 fn was_here_before() -> Bool {
-  window.performance
-    .get_entries_by_type("navigation")
+  window.performance.get_entries_by_type("navigation")
     .any(entry => entry.as<PerformanceNavigationTiming>()?.type is some(:reload | :back_forward))
 }
 
@@ -41,8 +40,12 @@ fn open_link(code: Str) {
     return open_latest(none)
   }
 
-  same = kept_days.all().first_where(kept => diary.is_finished() and kept.diary == diary)
-  open(same?.id else kept_days.new_id(), diary)
+  if diary.is_finished()
+      and kept_days.all().first_where(kept => kept.diary == diary) is some(same) {
+    return open(same.id, diary)
+  }
+
+  open(kept_days.new_id(), diary)
   keep(even_at_nine: true)
 }
 

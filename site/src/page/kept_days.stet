@@ -1,5 +1,5 @@
-// The days that the browser keeps. Each has a key of its own, so that a tab writes only its own day,
-// and one that can't be read spoils no other.
+// The days that the browser keeps. Each has a key of its own, so that a tab writes only its own
+// day, and one that can't be read spoils no other.
 import json { Json }
 import page
 import ../rules/diary { Diary }
@@ -15,8 +15,7 @@ pub fn new_id() -> Text { page.uuid() }
 
 // The days that can be read, last opened first.
 pub fn all() -> List<Kept> {
-  Storage
-    .keys(area)
+  Storage.keys(area)
     .filter_map(name => read(try name.strip_prefix(prefix), try Storage.get(area, name)))
     .sorted_by(kept => kept.opened)
     .reversed()

@@ -16,7 +16,12 @@ pub view CopyLink() {
     }
   }
 
-  <button class="small ghost" aria-label="Copy a link" data-tip="Copy a link" on.click={copy_link()}>
+  <button
+    class="small ghost"
+    aria-label="Copy a link"
+    data-tip="Copy a link"
+    on.click={copy_link()}
+  >
     <Icon name={icons.link}/>
     <span class="if-room">"Copy a link"</span>
   </button>

@@ -15,7 +15,7 @@ import ./voices { Voices }
 const longest_frame_ms = 500
 
 var screen: HTMLCanvasElement? = none
-var has_gpu: Bool? = none
+pub var has_gpu: Bool? = none
 
 // A browser may take its GPU away, as after a long sleep, and then have none for a while.
 task find_gpu {
