@@ -42,3 +42,10 @@ main > footer { display: flex; flex-wrap: wrap; align-items: center; gap: 0.25re
 /* The look's pale grey buttons would be lost on these bars. */
 .light > footer button:not(.primary, .ghost, [aria-pressed="true"]) { background: var(--paper); box-shadow: 0 0 0 1px #d9c9ab inset; }
 .light button[aria-pressed="true"] { color: var(--ink); background: #e9c39a; }
+
+/* The glovebox's neighbours lose their words where the bar is crowded, and their icons on a phone. */
+@media (48rem < width < 56rem) { .if-room { display: none; } }
+@media (max-width: 24rem) { .keepsakes > button svg { display: none; } }
+
+/* In their usual corner, notices would cover the controls. */
+.toasts { --toasts-inset: 5rem auto auto 1rem; }

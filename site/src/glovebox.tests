@@ -1,7 +1,9 @@
 // The page's tests of the glovebox.
-import test_tabs { BrowserTab, css, open_tab, wait }
+import test_tabs { BrowserTab, TestColor, css, open_tab, wait }
 import ./days { listed, open_with, reload, stored_days, whereabouts }
-import ./rules/diary { any_day, busiest_day, our_day }
+import ./looking
+import ./rules/diary { after, any_day, busiest_day, our_day }
+import ./rules/journey { Journey }
 
 with test_tabs
 
@@ -48,7 +50,8 @@ test "the glovebox works by keyboard, and fits a phone" {
     expect 0.0 <= box.x and box.x + box.width <= 360.0 and box.y + box.height <= 700.0
   }
 
-  expect not tab.overflows_horizontally(css(".glovebox"))
+  expect not tab.overflows_horizontally(css(".glovebox, .kept-day > *"))
+  expect tab.is_visible(css(".glovebox [aria-label=Close] svg"))
   for key in ["tab", "tab", "enter"] { tab.press(key) }
   tab.press_in("Throw it away", "enter")
   expect listed(tab)[1..] == [ours]
@@ -84,4 +87,31 @@ test "the list keeps up with another tab, whose open day is kept again if it's t
   expect listed(one).size == 1
   wait(8s)
   expect whereabouts(other) == "10:00 am, in town" and listed(one)[0].starts_with("Road 7, 10:00")
+}
+
+// Pixels from the middle picture at 9:15, while the car is at the start of 9:30.
+fn crane_picture(tab: BrowserTab) -> List<TestColor> {
+  [-270.0, -240.0, -210.0, -180.0].flat_map(x => looking.colours_near(tab, x, 150.0))
+}
+
+// Takes one step of the page, and pauses before the car has moved.
+fn open_and_look(tab: BrowserTab, step: fn()) -> List<TestColor> {
+  step()
+  tab.click("Pause")
+  wait(500ms)
+  crane_picture(tab)
+}
+
+test "the paper shows the day that was opened, pixel for pixel, by glovebox or by reload" {
+  set_time_limit(20m)
+  tab = open_with([after(Journey(7), [:drive(8000), :drive(8000)]), our_day(2)])
+  with_fairy = open_and_look(tab, () => {
+    tab.set_gpu_drawing(true)
+    tab.reload()
+  })
+
+  open_the_other = ["Glovebox", "Open Road 7, 9:30 am"]
+  without = open_and_look(tab, () => for button in open_the_other { tab.click(button) })
+  again = open_and_look(tab, () => for button in open_the_other { tab.click(button) })
+  expect without != with_fairy and again == with_fairy
 }

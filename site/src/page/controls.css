@@ -5,6 +5,5 @@ h1 { margin: 0 0.75rem 0 0; font: 700 1.1rem var(--handwriting); white-space: no
 .timeline { display: flex; flex: 1 1 18rem; align-items: center; gap: 0.6rem; min-width: 0; }
 .timeline input { flex: 1; width: 0; }
 
-@media (48rem < width < 66rem) { .if-room { display: none; } }
-@media (max-width: 48rem) { .keepsakes { order: 1; flex: 0 0 100%; justify-content: end; } }
+@media (max-width: 48rem) { .keepsakes { order: 1; flex: 0 0 100%; justify-content: space-between; } }
 @media (max-width: 40rem) { h1 { display: none; } }
