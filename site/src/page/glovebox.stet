@@ -19,6 +19,18 @@ pub view Glovebox() {
   if @is_showing { <Days/> }
 }
 
+pub fn ask_to_throw_away(kept: Kept) {
+  if await dialog.confirm(
+    "Throw this day away?",
+    detail: "{name_of(kept.diary)}. Its painting will be gone for good.",
+    accept: "Throw it away",
+    decline: "Keep it",
+    is_destructive: true,
+  ) {
+    keeping.throw_away(kept.id)
+  }
+}
+
 view Days() {
   var days = kept_days.all()
   live other_tabs = storage.watch(kept_days.prefix, on.outside_change: @days = kept_days.all())
@@ -26,21 +38,6 @@ view Days() {
   fn open(kept: Kept) {
     keeping.open(kept.id, kept.diary)
     @is_showing = false
-  }
-
-  action ask_to_throw_away(kept: Kept) {
-    skip if running
-
-    if await dialog.confirm(
-      "Throw this day away?",
-      detail: "{name_of(kept.diary)}. Its painting will be gone for good.",
-      accept: "Throw it away",
-      decline: "Keep it",
-      is_destructive: true,
-    ) {
-      keeping.throw_away(kept.id)
-      @days = kept_days.all()
-    }
   }
 
   <Dialog class="glovebox" aria-label="Kept days" on.close={@is_showing = false}>
@@ -72,7 +69,10 @@ view Days() {
             <button
               class="small ghost"
               aria-label="Throw away {name_of(kept.diary)}"
-              on.click={ask_to_throw_away(kept)}
+              on.click={
+                await ask_to_throw_away(kept)
+                @days = kept_days.all()
+              }
             >
               "Throw away"
             </button>

@@ -67,6 +67,8 @@ pub fn open(id: Str, diary: Diary) {
 }
 
 pub fn throw_away(id: Str) {
+  claim before kept_days.remove(removed) { removed == id and removed != old @open_id }
+
   if id == @open_id { return }
   kept_days.remove(id)
 

@@ -28,6 +28,22 @@ fn read(id: Str, text: Str) -> Kept? {
 
 // Returns the id that the day is now kept under, or none if the browser wouldn't save it.
 pub fn keep(day: Kept) -> Text? {
+  // Nothing is written over but a day whose whole painting is in what replaces it.
+  claim before Storage.set_if_unchanged(_, _, in_place_of, written) {
+    if in_place_of is some(text) {
+      json.try_decode<Kept>(text) is some(was)
+        and json.try_decode<Kept>(written) is some(now)
+        and now.diary.follows(was.diary)
+    }
+  }
+
+  // And whatever is written has the whole of this day's.
+  claim before Storage.set_if_unchanged(_, _, _, written) {
+    json.try_decode<Kept>(written) is some(now) and now.diary.follows(day.diary)
+  }
+
+  claim never uses Storage.set except [Storage.set_if_unchanged]
+
   text = Storage.get(area, prefix + day.id) else return write(day, none)
   if read(day.id, text) is some(kept) and further_of(day.diary, kept.diary) is some(diary) {
     return write(Kept { id: day.id, diary, opened: max(day.opened, kept.opened) }, text)

@@ -51,6 +51,9 @@ pub type Journey {
   claim every number in 1..@log.size {
     has_pumps(number - 1) or @log[number].seating == @log[number - 1].seating
   }
+  claim every number in 0..@log.size {
+    @log[number].seating == @log[number / stretches_per_leg * stretches_per_leg].seating
+  }
   // On the road, the children are in the seats that the log gives them.
   claim @is_at_pumps() or @seating == @log[@number()].seating
   // No stop inherits the hand that was taken at another.
@@ -73,13 +76,27 @@ pub fn Journey.new(seed: u32) -> Journey {
 
 // Takes a day up again, at its stop, or else at the start of its stretch.
 pub fn Journey.resume(diary: Diary) -> Journey {
-  claim result.diary(diary.begun) == diary
+  claim never panics
+  claim result.seed == diary.seed and result.log.size == diary.words.size
+  claim every number in 0..diary.words.size {
+    result.log[number].seating == diary.seatings[number / stretches_per_leg]
+      and result.prompts.get(number) == diary.words[number]
+  }
+
+  claim result.seating == diary.seating and result.prompt() == diary.waiting
+  claim result.is_in_hand == (diary.stage == :in_hand)
   claim result.elapsed == (if diary.stage == :driving { 0 } else { stretch_ms })
 
   var prompts = Map<Int, Word>()
-  for number, prompt in diary.words + [diary.waiting] {
+  for number, prompt in diary.words {
+    invariant every at: Int {
+      prompts.get(at) == (if 0 <= at < number { diary.words[at] } else { none })
+    }
+
     if prompt is some(word) { prompts[number] = word }
   }
+
+  if diary.waiting is some(word) { prompts[diary.words.size] = word }
 
   Journey {
     seed: diary.seed,
