@@ -1,6 +1,6 @@
 // The page's tests of keeping a day, and coming back to it.
 import json
-import test_tabs { BrowserTab, becomes_true, css, wait }
+import test_tabs { BrowserTab, css, wait }
 import ./days { open_with, order, reload, stored_days, whereabouts }
 import ./looking { hurry_to, open_at_breakfast }
 import ./page/kept_days { Kept }
@@ -153,4 +153,16 @@ test "a browser that can't save says so and drives on, and catches up once it ca
   tab.set_storage_full(false)
   if each(true, false) { tab.click("Try again") } else { wait(8s) }
   expect stored_days(tab).size == 1 and not tab.is_visible("This browser can't keep the day.")
+}
+
+test "a browser that can't save says so again for each new day" {
+  set_time_limit(20m)
+  tab = open_with([our_day(1)])
+  tab.set_storage_full(true)
+  for _ in 0..2 {
+    wait(9s)
+    expect tab.is_visible("This browser can't keep the day.")
+    tab.click("Dismiss")
+    tab.click("Start again on another road")
+  }
 }

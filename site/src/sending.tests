@@ -90,3 +90,11 @@ test "a browser that can't save still gives a link that opens the day" {
   tab = open_elsewhere(link_from(sender))
   expect whereabouts(tab) == "9:30 am, in town" and stories(tab)[4].contains("and a fairy.")
 }
+
+test "a day from 9:00 that's in the glovebox comes first as soon as it's opened" {
+  tab = open_tab("/#" + Journey(7).diary(monday).code())
+  tab.visit("/#" + our_day(48).diary(monday).code())
+  tab.click("Glovebox")
+  tab.click("Open Road 7, 9:00 am")
+  expect listed(tab)[0].starts_with("Road 7, 9:00 am")
+}

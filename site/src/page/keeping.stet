@@ -15,6 +15,9 @@ pub var open_id: Text? = none
 var opened = Moment.epoch()
 var has_failed = false
 
+// A day that came by link doesn't have to wait for 9:15.
+var is_kept_early = false
+
 pub fn follow_address(seed: u32?, code: Str) {
   if code != "" { return open_link(code) }
 
@@ -46,7 +49,7 @@ fn open_link(code: Str) {
   }
 
   open(kept_days.new_id(), diary)
-  keep(even_at_nine: true)
+  @is_kept_early = true
 }
 
 fn open_latest(seed: u32?) {
@@ -58,8 +61,11 @@ fn open_latest(seed: u32?) {
 pub fn begin(seed: u32) { open(kept_days.new_id(), Journey(seed).diary(Clock.now())) }
 
 pub fn open(id: Str, diary: Diary) {
+  days = kept_days.all()
+  (@is_kept_early, @has_failed) = (days.any(kept => kept.id == id), false)
+
   // The day comes first even if the clock has been put back.
-  @opened = max(Clock.now(), (kept_days.all().first()?.opened else Moment.epoch()) + 1ms)
+  @opened = max(Clock.now(), (days.first()?.opened else Moment.epoch()) + 1ms)
   @open_id = id
   trip.set_off(diary)
   viewpoint.follow_car()
@@ -84,15 +90,16 @@ task keep_as_it_goes {
 
 task own_up {
   run while @has_failed
+  restart on trip.departures
 
   while await toasts.show_with_button(cannot_keep, "Try again", kind: :warning, duration: 0s) {
     keep()
   }
 }
 
-fn keep(even_at_nine: Bool = false) {
+fn keep() {
   var day = Kept { id: @open_id else return, diary: trip.diary, opened: @opened }
-  if day.diary.words.size > 1 or even_at_nine {
+  if day.diary.words.size > 1 or @is_kept_early {
     id = kept_days.keep(day)
     @has_failed = id is none
     day.id = id else day.id
