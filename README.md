@@ -75,13 +75,15 @@ These hold for calls that return.
   The only writing in a picture is the word for one of its subjects.
 - **Every call of a child's is in their bubble** for the first 5.2 seconds of its stretch's 8. The
   car is driven only by frames, and none is long enough to skip that. That the page shows the bubble
-  is only tested, and it shows none while you look back.
+  is only tested, and it shows none while you look back. A day that comes back doesn't speak its
+  earlier calls again.
 - **A child calls out only when awake and at a window,** and only what that window shows. They always
   call out a landmark there, and while either is awake, one remarks on the land and the weather
   as each leg begins. Neither ever changes without a remark.
 - **The front seat says your words, once each, and nothing else.** A word is for the next stretch,
   in place of any that's waiting, and is taken unless the middle child will be asleep by the end of
-  that. Only the front seat's controls can call one. That they pass on your choice is only tested.
+  that. Only the front seat's controls can call a new one, and a kept day or a link brings those
+  that it had. That the controls pass on your choice is only tested.
 - **A window's picture is of its own stretch and side.** It has that land and that sky, and two
   different things that the window shows. Any landmark comes first, and one of the two is a
   building for Nora, a machine for Theo or an animal for Pip.
@@ -97,6 +99,17 @@ These hold for calls that return.
   children share a material.
 - **Nothing that's done to a journey alters its seed or its past,** so a picture has the same things
   in it when you scroll back.
+- **A day that's written down comes back with the same road, seats, calls and waiting word,** and so
+  with the same things in each picture. It's at the same stop, with any hand that was taken, or else
+  at the start of the same stretch. A link's code reads back as the day that was written. That the
+  page writes each change down, and opens the right day, is only tested.
+- **Whatever a link or a kept day holds,** it's either refused, or gives a journey that keeps all of
+  the rules above.
+- **Keeping a day never loses a painting.** It writes over only a day that can be read, whose whole
+  painting is in what replaces it, and what it writes has the whole of the open day's. Only the
+  glovebox's "Throw away" removes a day, and never this tab's open one. That it asks first is only
+  tested. A browser has no lock on its storage, so if two tabs part ways within a few milliseconds
+  of each other, one may be written over until its next change, when it's kept afresh.
 
 The proofs stop at which figures, words, backdrops and materials a picture's strokes may be made
 from. They don't say that anything is drawn, or what it looks like, or what reaches the screen. They
@@ -129,8 +142,15 @@ portrait or the title.
 - That the route visits all six kinds of country, and repeats no landmark but the petrol stations.
 - **The car's windows show the land and the weather of the stretch that it's on,** even while you
   scroll back. No two lands look alike, rain is grey and falls, and the evening darkens the view.
-- The page and the shaders. site/src/app.tests works the controls, reads the text, and looks at
-  pixels on a GPU that's drawn in software. It hasn't been run on a real one.
+- That a link is under 500 characters, and is refused wherever it's cut short. That a finished day's
+  link is kept once, and that any other opens a copy.
+- That an old link still opens, and that 101 seeds have the countryside and the stories that they
+  had when days were first kept.
+- The glovebox's list and its order, two tabs on one day, and a browser that can't save.
+- The saved picture's size, rows, headings and bare paper. That its captions can be read was judged
+  by eye. Giving up when the GPU is lost partway through one hasn't been tried.
+- The page and the shaders. The tests in site/src work the controls, read the text, and look at
+  pixels on a GPU that's drawn in software. They haven't been run on a real one.
 
 Whether you can tell the three hands apart at a glance was judged by eye, and so was whether you can
 name each land in the windows. The title at the start of the sheet was lettered before setting off,
@@ -140,18 +160,24 @@ and is no part of the middle picture.
 
 | In site/src | What's there |
 |-|-|
-| rules/ | The route, the seats, the talk and the journey. words.stet has the misunderstandings. |
+| rules/ | The route, the seats, the talk and the journey. words.stet has the misunderstandings, and diary.stet has what's kept or sent of a day. |
 | art/ | From a picture to its strokes. Each thing has a figure in [figures/](site/src/art/figures/README.md), and each child's hand draws it in its own way. |
-| screen/ | From strokes to pixels. pigment.stet is the shader for paint, ink and wax, and outlook.stet is the one for the windows. |
-| page/ | The page's state and its controls. |
+| screen/ | From strokes to pixels. pigment.stet is the shader for paint, ink and wax, and outlook.stet is the one for the windows. printer.stet makes the PNG. |
+| page/ | The page's state and its controls. keeping.stet chooses the open day, and kept_days.stet has the storage. |
 
-To add a misunderstanding, add its things to things.stet and to a sketchbook, its word to words.stet,
-and the word to a land in route.stet. If a figure has small creatures in it, give Pip her own in
-pips_own.txt, and list it in sketchbook.stet. New scenery for the middle goes in both a table and
-`comes_of_a_remark`, in scenery.stet. Then run `stet prove` and `stet test`.
+To add a misunderstanding, add its things to things.stet and to a sketchbook, and its word to
+words.stet. If a figure has small creatures in it, give Pip her own in pips_own.txt, and list it in
+sketchbook.stet. New scenery for the middle goes in both a table and `comes_of_a_remark`, in
+scenery.stet. Then run `stet accept`, `stet prove` and `stet test`.
 
-The page uses Stet's look, icons, sortable list, gestures, shortcuts with their palette, and
-tooltips. It does without three parts that might have fitted. extra/zoomable moves a finished
-element, and this sheet grows and is drawn a few panels at a time. A dialog is modal, and would stop
-you from scrolling back at a petrol stop. Toasts gather in a corner, and speech has to be beside its
-speaker.
+A kept day or a link has only a seed and your choices, and is painted afresh from those. So adding a
+word to a land in route.stet, or changing what an old word is taken for, would alter their past, and
+a test in diary.tests fails if you do. A change to the art restyles old days too, and no test stops
+that.
+
+The page uses Stet's look, icons, sortable list, gestures, shortcuts with their palette, tooltips,
+dialogs and toasts. It does without some parts where they might have fitted. extra/zoomable moves a
+finished element, and this sheet grows and is drawn a few panels at a time. A petrol stop isn't a
+dialog, which would stop you from scrolling back. Speech isn't in toasts, since it has to be beside
+its speaker. The glovebox is a list in one fixed order, with no columns to sort or filter, so it
+isn't an extra/data_table.
