@@ -4,6 +4,7 @@ import ./journey { Journey, stretch_ms }
 import ./route
 import ./seating { Seat }
 import ./story
+import ./words { Land }
 
 pub const pip_by_the_window = Seating { left: :pip, middle: :nora, right: :theo }
 pub const monday = Moment.from_seconds(1_803_891_600)
@@ -103,8 +104,8 @@ test "a day doesn't follow its future, another painting or another day" {
 // The longest diary there is, with a word on every stretch that takes one.
 pub fn busiest_day(seed: u32) -> Journey {
   var journey = Journey(seed)
-  for number in 0..stretch_count {
-    journey.call_out(Word.all[Word.all.size - 1 - number])
+  for word in Land.all.flat_map(land => route.landmarks(land)) {
+    journey.call_out(word)
     journey.drive(stretch_ms)
     journey.change_seats(pip_by_the_window)
     journey.leave_pumps()
@@ -220,7 +221,7 @@ test "each seed has the countryside and the pictures that it has always had" {
     }
   }
 
-  expect sum == 2_500_054_778
+  expect sum == 3_301_937_884
 }
 
 data Road is Bytes { stretch: route.Stretch }
