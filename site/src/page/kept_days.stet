@@ -62,12 +62,18 @@ fn write(day: Kept, in_place_of: Str?) -> Text? {
   if is_saved { day.id } else { none }
 }
 
-pub fn remove(id: Str) { _ = Storage.set(area, prefix + id, none) }
+pub fn remove(id: Str) {
+  claim before Storage.set(_, name, _) { name == "day/{id}" }
+
+  _ = Storage.set(area, prefix + id, none)
+}
 
 // Each tab has a bookmark of its own, since another may be further on in the same day.
 pub fn bookmark() -> Kept? { json.try_decode<Kept>(try Storage.get(:tab, "bookmark")) }
 
 pub fn move_bookmark(day: Kept) {
+  claim before Storage.set(place, _, _) { place == :tab }
+
   // An old bookmark would take a reload back in time.
   if not Storage.set(:tab, "bookmark", json.encode(day)) { _ = Storage.set(:tab, "bookmark", none) }
 }
