@@ -9,6 +9,10 @@ six minutes, not counting stops, and some 40,000 strokes.
 
     stet run    # serves it at http://127.0.0.1:8080, for a browser that has WebGPU
 
+**An open question for the owner:** should a day that was begun before Theo stayed up, and hasn't
+reached 7:30 pm, get his later bedtime? It doesn't, since the ticket speaks of days that you set off
+on. So with Nora in the middle, such a day still ends with nobody painting Nan's house.
+
 ## What you can do
 
 - **Settle the seats** at each of five petrol stops, by dragging the children into order, or let them
@@ -32,11 +36,25 @@ The car drives on while you look back at the open day, with no bubbles, since yo
 animal and what it sits on count as one subject, as Pip's panda does with its car, and her toad with
 its stool.
 
+## Bedtime
+
+Each child tires over five pictures, and drops off partway through the last. That's Pip's 8:00 pm
+picture, and Nora's and Theo's 8:45 pm one, wherever they sit. All three are asleep at Nan's.
+
+- **Every day that you set off on and finish has Nan's house** in a window's band. Nora and Theo
+  each call "Nanny!" and paint it if they have a window, and paint a goat if they have the middle.
+  These pictures trail off, but the house and the goat are far enough along to be named.
+- **A child who's asleep calls nothing and paints nothing.**
+- **A day keeps the bedtime that it set off with.** Theo used to drop off at 8:30 pm, and still does
+  in a day that was begun then, whether it's kept or comes by link, finished or not. "Drive the same
+  road again" is a new day, so there he stays up.
+
 ## Keeping, sending and printing
 
 **No kept day is lost or has its past altered,** unless you throw it away. A day comes back exactly
 as it was painted, by reload, glovebox or link. Whatever a link or a kept day holds, the middle
 picture comes only from that day's calls, and a seed has the countryside that it has always had.
+Only driving moves the open day on, and only the front seat adds a word to it.
 
 - **A day is kept as it goes,** from 9:15 am. It comes back at the start of the stretch that it was
   on, with any word still waiting. At a stop it comes back to the stop, with the seats as they
