@@ -200,13 +200,15 @@ test "a damaged code is refused, or else is a day that can be driven on" (at: u1
   expect after(Journey.resume(diary), [:drive_to_a_stop]).diary(diary.begun).follows(diary)
 }
 
+// Our day, as it was sent when links were first made.
+pub const sent_link = "h1USdxIHP8RAcujp7D32gwZVmm46_sArDcDwjsDmiMCsnR4ABAg-oWgGpgMGVZpuOv7AKw3A5ojA8I7A"
+  + "Kw3A8I7A5ojAKw3A8I7A5ojAKw3A8I7A5ojAKw3A8I7A5ojAKw3A8I7A5ojgB3gw4MDrx-Dg4ODg4ODg"
+  + "4MDrx-Dg4ODg4ODg4ODg4ODg4ODg4ODg4ODg4ODg4ODg4ODg4ODg4Az"
+
 // Kept days and sent links have only a seed and some choices. So a change to the route, the talk or
 // the misunderstandings would alter their past, and these would then fail.
 test "a link that has been sent still opens the same day" {
-  sent = "h1USdxIHP8RAcujp7D32gwZVmm46_sArDcDwjsDmiMCsnR4ABAg-oWgGpgMGVZpuOv7AKw3A5ojA8I7A"
-    + "Kw3A8I7A5ojAKw3A8I7A5ojAKw3A8I7A5ojAKw3A8I7A5ojAKw3A8I7A5ojgB3gw4MDrx-Dg4ODg4ODg"
-    + "4MDrx-Dg4ODg4ODg4ODg4ODg4ODg4ODg4ODg4ODg4ODg4ODg4ODg4Az"
-  expect Diary.from_code(sent) == our_day(48).diary(monday)
+  expect Diary.from_code(sent_link) == our_day(48).diary(monday)
 }
 
 test "each seed has the countryside and the pictures that it has always had" {

@@ -1,0 +1,106 @@
+// Days that were kept or sent while Theo still dropped off at 8:30 pm. They're written out as that
+// page wrote them, and the checksum is of what it painted.
+import crc
+import json
+import test_tabs { BrowserTab, css, wait }
+import ./art/painting
+import ./days { reload, stored_days, stories, whereabouts }
+import ./looking
+import ./page/kept_days { Kept }
+import ./rules/banter
+import ./rules/children { Child }
+import ./rules/diary { sent_link }
+import ./rules/journey { Journey }
+import ./rules/seating { Seat }
+import ./rules/story
+
+with test_tabs
+
+fn seats(order: Str) -> Text {
+  [left, middle, right] = order.split(' ').list() else panic("that's not three children")
+  json.fill(`{"left":?,"middle":?,"right":?}`, left, middle, right)
+}
+
+// A quiet day on road 7, with these seats for its last leg. It's at the start of this stretch.
+fn kept_text(order: Str, number: Int) -> Text {
+  seatings = List.filled(5, seats("nora pip theo")) + [seats(order)]
+  `{"id":"old","diary":{"begun":"2027-01-01T09:00:00.000Z","seed":7,"seatings":[`
+    + seatings.join(",")
+    + `],"words":[`
+    + List.filled(number + 1, "null").join(",")
+    + `],"seating":`
+    + seats(order)
+    + `,"stage":"driving"},"opened":"2027-01-01T09:00:00.000Z"}`
+}
+
+fn marks(journey: Journey, seat: Seat) -> Text {
+  painted = journey.picture(journey.number(), seat) else return ""
+  painting.strokes_of(painted)
+    .flat_map(mark => mark.points.map(point => "{mark.colour} {point.x.round()} {point.y.round()}"))
+    .join(" ")
+}
+
+test "an old day's evening has the strokes, the stories and the bubbles that it had" {
+  set_time_limit(2m)
+  var sum: u32 = 0
+  for order in [
+    "nora pip theo",
+    "nora theo pip",
+    "pip nora theo",
+    "pip theo nora",
+    "theo nora pip",
+    "theo pip nora",
+  ] {
+    var journey = Journey.resume(json.decode<Kept>(kept_text(order, 40)).diary)
+    for number in 40..48 {
+      for seat in Seat.all {
+        sum = crc.crc32(sum, marks(journey, seat) + story.tell(journey, number, seat))
+      }
+
+      for time in [6000, 2000] {
+        said = Child.all.map(child => banter.bubble(journey, child, false) else "")
+        sum = crc.crc32(sum, "{said.join("/")} {journey.is_hushed()}")
+        journey.drive(time)
+      }
+    }
+  }
+
+  expect sum == 3_925_096_216
+}
+
+fn open_old(address: Str) -> BrowserTab {
+  tab = looking.blank_tab()
+  tab.set_frame_rate(2)
+  tab.visit(address)
+  wait(500ms)
+  tab
+}
+
+// Pip, Nora and Theo have left Nan's house unpainted.
+fn has_the_old_ending(tab: BrowserTab) -> Bool {
+  told = stories(tab)
+  whereabouts(tab) == "8:45 pm, at Nan's, and all asleep"
+    and told[142].starts_with("8:45 pm: Nobody called anything out, so Nora had only")
+    and told[143] == "8:45 pm: Theo was asleep."
+}
+
+test "an old link has its old ending, and is kept once" {
+  set_time_limit(20m)
+  tab = open_old("/#" + sent_link)
+  reload(tab)
+  expect has_the_old_ending(tab)
+  tab.visit("/#" + sent_link)
+  expect stored_days(tab).size == 1
+}
+
+test "an old kept day that's driven on ends as it would have, and is still one day" {
+  set_time_limit(20m)
+  tab = open_old("/?seed=0")
+  tab.store(:unsent, "day/old", kept_text("pip nora theo", 46))
+  tab.visit("/")
+  wait(9s)
+  expect whereabouts(tab).starts_with("8:45 pm") and tab.texts(css(".theo .bubble")) == ["z z z"]
+  wait(8s)
+  reload(tab)
+  expect has_the_old_ending(tab) and tab.stored_keys(:unsent) == ["day/old"]
+}
