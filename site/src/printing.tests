@@ -82,10 +82,10 @@ test "a finished day has six rows, trails off, and has no evening on its paper" 
   picture = saved_picture(tab)
   expect picture.width == 3000 and picture.height == title_height + 6 * row_height
 
-  // Pip drops off at 8:00 and Theo at 8:30, and Nora's blue brush slides across her last picture.
+  // Pip drops off at 8:00 and Theo at 8:45, and Nora's blue brush slides across her last picture.
   expect marked(picture, 5, 10, 70) == List.filled_by(8, i => i < 5)
-  expect marked(picture, 5, 220, 70) == List.filled_by(8, i => i < 7)
-  expect percent(box(picture, 5, 1130, 180, 65, 25), :blue) >= 3
+  expect marked(picture, 5, 220, 70) == List.filled(8, true)
+  expect percent(box(picture, 5, 1060, 175, 45, 25), :blue) >= 3
   expect box(picture, 5, 1065, 0, 135, 100).all(colour => colour == bare_paper)
   expect box(picture, 0, 0, 316, 150, 10).all(colour => colour == bare_paper)
 }

@@ -125,6 +125,7 @@ fn by_pip(
   Picture {
     painter: :pip,
     number,
+    drowsiness: Child.pip.drowsiness(number, :late),
     source: if is_at_window { :window(0) } else { :hearsay },
     land,
     sky,

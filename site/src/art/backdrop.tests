@@ -4,7 +4,7 @@ import ./stroke { Stroke }
 
 fn painted(painter: Child, source: Source, land: Land?, sky: Sky?) -> List<Stroke> {
   var hand = Hand(painter, 0)
-  paint(edit hand, Picture { painter, number: 0, source, land, sky, subjects: [] })
+  paint(edit hand, Picture { painter, number: 0, drowsiness: 0, source, land, sky, subjects: [] })
   hand.strokes
 }
 
@@ -20,6 +20,7 @@ test "the hills at a window go by its terrain, and not by who paints them" {
   picture = Picture {
     painter: :nora,
     number: 3,
+    drowsiness: 0,
     source: :window(5),
     land: none,
     sky: none,

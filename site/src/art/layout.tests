@@ -3,7 +3,16 @@ import ../rules/things { Thing }
 
 fn frames(painter: Child, number: Int, things: [Thing]) -> List<Rect> {
   subjects = things.map(thing => Subject { thing })
-  picture = Picture { painter, number, source: :hearsay, land: none, sky: none, subjects }
+  picture = Picture {
+    painter,
+    number,
+    drowsiness: 0,
+    source: :hearsay,
+    land: none,
+    sky: none,
+    subjects,
+  }
+
   arrange(picture).map(placed => placed.frame)
 }
 

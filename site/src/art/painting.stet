@@ -47,7 +47,7 @@ pub fn strokes_of(picture: Picture) -> List<Stroke> {
 
   // The child in the middle has to wait to be told.
   stroke.schedule(edit strokes, if picture.source == :hearsay { 0.1 } else { 0.01 }, 0.98)
-  sleep.tire(edit strokes, picture.painter, picture.painter.drowsiness(picture.number))
+  sleep.tire(edit strokes, picture.painter, picture.drowsiness)
   strokes
 }
 

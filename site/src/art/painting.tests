@@ -1,3 +1,4 @@
+import ../rules/children { Bedtime }
 import ../rules/journey { Journey, stretch_ms, whole_day }
 import ../rules/picture { Subject, from_hearsay }
 import ../rules/route { Sight }
@@ -43,9 +44,10 @@ test "each child keeps to their own materials in every seat, all day" {
 test "a child's last picture is unfinished, and ends in a faint line that slides down the paper" {
   child = each(Child.all)
   seat = at_breakfast.seat_of(child)
-  picture =
-    whole_day(1, at_breakfast).picture(child.last_stretch, seat) else panic("asleep too soon")
-  (sleepy, fresh) = (strokes_of(picture), strokes_of(Picture { ..picture, number: 3 }))
+  picture = whole_day(1, at_breakfast).picture(child.last_stretch(:late), seat)
+    else panic("asleep too soon")
+  (sleepy, fresh) =
+    (strokes_of(picture), strokes_of(Picture { ..picture, number: 3, drowsiness: 0 }))
   expect sleepy.size < fresh.size * 3 / 4
   last = sleep.last_made(sleepy)
   expect last.pressure * (1 - last.fade) < 0.5
@@ -70,7 +72,7 @@ pub fn marks_of(picture: Picture, rank: Int) -> List<Stroke> {
 
 // A morning's picture of some subjects, with no land or sky.
 pub fn study(painter: Child, subjects: [Subject]) -> Picture {
-  Picture { painter, number: 0, source: :window(0), land: none, sky: none, subjects }
+  Picture { painter, number: 0, drowsiness: 0, source: :window(0), land: none, sky: none, subjects }
 }
 
 // Every part has a stroke nearby, even if that only keeps the paper white. Pip's hand strays by a
@@ -114,11 +116,11 @@ test "a subject's word is written under it, and a subject with none has a clear 
 
 test "until their last picture, a child gets to the second word however long the first takes" {
   set_time_limit(2m)
-  painter = each(Child.all)
+  (painter, bedtime) = (each(Child.all), each(Bedtime.all))
   for word in Word.all {
     said =
       [word, :car].map(one => Call { speaker: :front_seat, phrase: :sight(Sight { word: one }) })
-    heard = from_hearsay(painter, painter.last_stretch - 1, said, said)
+    heard = from_hearsay(painter, painter.last_stretch(bedtime) - 1, bedtime, said, said)
     expect not marks_of(Picture { ..heard, land: :town, sky: :dusk }, 1).is_empty()
   }
 }
@@ -146,7 +148,7 @@ test "every word that the front seat gets in is painted, up to the last of the e
     painted += 1
   }
 
-  expect painted == seating.middle.last_stretch - 41
+  expect painted == seating.middle.last_stretch(:late) - 41
 }
 
 test "the story of Pip's last picture doesn't speak of scenery that she never got to" {
@@ -204,4 +206,26 @@ test "a colour that's seen or called covers a quarter of its thing, whatever tha
   }
 
   expect hidden == []
+}
+
+// The strokes that outline a picture's first subject and colour it in.
+fn body_of_first(picture: Picture) -> Int {
+  marks_of(picture, 0).count(mark => mark.turn < Int(Stage.detail))
+}
+
+test "Nan's house and the goat are outlined and coloured in before their pictures trail off" (
+  seed: u32,
+  seating: Seating,
+) {
+  set_time_limit(2m)
+  trip = whole_day(seed, seating)
+  for child in [Child.nora, :theo] {
+    seat = seating.seat_of(child)
+    picture = trip.picture(47, seat) else panic("asleep too soon")
+    expect picture.subjects[0].thing == (if seat == :middle { :goat } else { :nans_house })
+    wakeful = Picture { ..picture, drowsiness: 0 }
+    expect body_of_first(picture) == body_of_first(wakeful) and body_of_first(picture) > 0
+    strokes = strokes_of(picture)
+    expect strokes.size < strokes_of(wakeful).size * 3 / 4 and sleep.last_made(strokes).fade > 0.5
+  }
 }

@@ -20,7 +20,7 @@ test "a leg has no row until the car has left the stop before it" {
 test "a finished day has six rows, with every picture stroke for stroke, and none cut off" {
   journey = our_day(48)
   rows = strips(journey)[1..]
-  expect rows.map(strip => pictures_in(strip).size) == [24, 24, 24, 24, 24, 20]
+  expect rows.map(strip => pictures_in(strip).size) == [24, 24, 24, 24, 24, 21]
   for strip in rows {
     for piece in pictures_in(strip) {
       (number, seat) = paper.panel_at(piece.corner)

@@ -71,7 +71,7 @@ pub fn words_of(child: Child) -> Text? { banter.bubble(@today, child, @is_squabb
 pub fn mood_of(child: Child) -> Mood {
   if @is_squabbling { return :furious }
   if banter.has_dropped_off(@today, child) { return :asleep }
-  if child.drowsiness(@today.number()) >= 3 { return :sleepy }
+  if child.drowsiness(@today.number(), @today.bedtime) >= 3 { return :sleepy }
   if banter.shout(@today, child) is not none { return :shouting }
   if banter.mutter(@today, child) is none { :content } else { :cross }
 }

@@ -47,7 +47,7 @@ pub fn shout(journey: Journey, child: Child) -> Text? {
   if own.is_empty() or journey.elapsed >= call_ms { return none }
   spec entry = journey.log[journey.number()]
   prove entry.calls.has(own[0]) and own[0].speaker == :child(child)
-  prove child != entry.seating.middle and journey.number() <= child.last_stretch
+  prove child != entry.seating.middle and journey.number() <= child.last_stretch(journey.bedtime)
   own.map(call => call.phrase.text()).join(" ")
 }
 
@@ -58,11 +58,11 @@ pub fn mutter(journey: Journey, child: Child) -> Str? {
   is_in_middle = journey.seating.middle == child
   if is_in_middle and day.ends_leg(number) { return demand(child) }
 
-  if child.drowsiness(number) == 2 { return "Are we nearly there yet?" }
-  if child.drowsiness(number) == 4 { return "I'm not even tired…" }
+  if child.drowsiness(number, journey.bedtime) == 2 { return "Are we nearly there yet?" }
+  if child.drowsiness(number, journey.bedtime) == 4 { return "I'm not even tired…" }
   if is_in_middle and number % 3 == 1 { grumbles(child)[number / 3 % 3] } else { none }
 }
 
 pub fn has_dropped_off(journey: Journey, child: Child) -> Bool {
-  (journey.number(), journey.elapsed) >= (child.last_stretch, call_ms)
+  (journey.number(), journey.elapsed) >= (child.last_stretch(journey.bedtime), call_ms)
 }

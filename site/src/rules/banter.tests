@@ -13,7 +13,7 @@ test "a shout dies away, and then the middle child grumbles" {
 }
 
 test "everyone is asleep by the time they reach Nan's" (seating: Seating, child: Child) {
-  expect mutter(whole_day(1, seating), child) == "z z z"
+  expect mutter(whole_day(1, seating, bedtime: each(:early, :late)), child) == "z z z"
 }
 
 test "a remark on the weather shares its bubble with a shout" {

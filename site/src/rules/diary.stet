@@ -2,6 +2,7 @@
 // were made. It has no countryside, calls or pictures, so those can only come from the rules.
 import bytes { Bytes }
 import codec
+import ./children { Bedtime }
 import ./day { stretch_count, stretches_per_leg }
 import ./seating { Seating, at_breakfast }
 import ./words { Word }
@@ -14,6 +15,7 @@ pub type Stage = driving | stopped | in_hand
 
 // `seatings` has the seats on each leg that has been begun, and `words` has the front seat's word
 // on each stretch. `seating` is how they sit now, and `waiting` is the word for the next stretch.
+// A diary that gives no `bedtime` was written before there was a late one.
 pub data Diary {
   begun: Moment,
   seed: u32,
@@ -22,15 +24,17 @@ pub data Diary {
   seating: Seating,
   waiting: Word?,
   stage: Stage,
+  bedtime: Bedtime = :early,
 }
   where 1 <= words.size <= stretch_count
     and seatings.size == (words.size - 1) / stretches_per_leg + 1
     and seatings[0] == at_breakfast
     and words[0] is none
     and (every number in 0..words.size {
-      words[number] is none or number < seatings[number / stretches_per_leg].middle.last_stretch
+      words[number] is none
+        or number < seatings[number / stretches_per_leg].middle.last_stretch(bedtime)
     })
-    and (waiting is none or words.size < seating.middle.last_stretch)
+    and (waiting is none or words.size < seating.middle.last_stretch(bedtime))
     and (stage == :driving or words.size % stretches_per_leg == 0)
     and (stage != :in_hand or words.size < stretch_count)
     and (stage != :driving and words.size < stretch_count or seating == seatings[seatings.size - 1])
@@ -55,7 +59,7 @@ pub fn Diary.is_finished(self) -> Bool { @words.size == stretch_count and @stage
 
 // Whether this is the same day as `earlier`, has all of its painting, and has got at least as far.
 pub fn Diary.follows(self, earlier: Diary) -> Bool {
-  (@begun, @seed) == (earlier.begun, earlier.seed)
+  (@begun, @seed, @bedtime) == (earlier.begun, earlier.seed, earlier.bedtime)
     and (earlier.words.size, earlier.stage != :driving) <= (@words.size, @stage != :driving)
     and @words[..earlier.words.size] == earlier.words
     and @seatings[..earlier.seatings.size] == earlier.seatings

@@ -1,6 +1,6 @@
 import crc
 import ./children { Child }
-import ./journey { Journey, stretch_ms }
+import ./journey { Journey, first_thing, stretch_ms }
 import ./route
 import ./seating { Seat }
 import ./story
@@ -47,8 +47,8 @@ pub fn after(take journey: Journey, steps: [Step]) -> Journey {
 }
 
 // Random steps seldom get far, so these come after some legs in the breakfast seats.
-pub fn any_day(seed: u32, legs: u8, steps: [Step]) -> Journey {
-  var journey = Journey(seed)
+pub fn any_day(seed: u32, legs: u8, steps: [Step], bedtime: Bedtime = :late) -> Journey {
+  var journey = first_thing(seed, bedtime)
   for _ in 0..legs % 7 { journey = after(journey, [:leave_pumps, :drive_to_a_stop]) }
   after(journey, steps)
 }
@@ -72,8 +72,9 @@ test "any day comes back story for story, and goes on as it would have" (
   seed: u32,
   legs: u8,
   steps: List<Step>,
+  bedtime: Bedtime,
 ) {
-  journey = any_day(seed, legs, steps)
+  journey = any_day(seed, legs, steps, bedtime: bedtime)
   back = Journey.resume(journey.diary(monday))
   expect stories(back) == stories(journey) and back.is_in_hand == journey.is_in_hand
   onward = [Step.drive_to_a_stop, :leave_pumps]
@@ -95,6 +96,7 @@ test "a day doesn't follow its future, another painting or another day" {
   expect not our_day(47).diary(monday).follows(our_day(48).diary(monday))
   expect not our_day(13).diary(monday + 1ms).follows(ours)
   expect not Diary { ..ours, seed: 8 }.follows(ours)
+  expect not Diary { ..ours, bedtime: :early }.follows(ours)
   expect not after(our_day(10), [:drive_to_a_stop]).diary(monday).follows(ours)
   expect not after(our_day(7), [:drive_to_a_stop, :leave_pumps])
     .diary(monday)
@@ -102,8 +104,8 @@ test "a day doesn't follow its future, another painting or another day" {
 }
 
 // The longest diary there is, with a word on every stretch that takes one.
-pub fn busiest_day(seed: u32) -> Journey {
-  var journey = Journey(seed)
+pub fn busiest_day(seed: u32, bedtime: Bedtime = :late) -> Journey {
+  var journey = first_thing(seed, bedtime)
   for word in Land.all.flat_map(land => route.landmarks(land)) {
     journey.call_out(word)
     journey.drive(stretch_ms)
@@ -143,6 +145,7 @@ data Forgery is Bytes {
   seating: Seats = breakfast,
   waiting: Word? = none,
   stage: Stage = :driving,
+  bedtime: Bedtime = :late,
 }
 
 data Seats { left: Child, middle: Child, right: Child }
@@ -157,6 +160,16 @@ fn quiet(stretches: Int) -> Forgery {
   }
 }
 
+fn theo_in_the_middle(stretches: Int) -> Forgery {
+  var forgery = Forgery {
+    ..quiet(stretches),
+    seating: Seats { left: :nora, middle: :theo, right: :pip },
+  }
+
+  forgery.seatings[5] = forgery.seating
+  forgery
+}
+
 fn with_word(take forgery: Forgery, number: Int) -> Forgery {
   forgery.words[number] = :ferry
   forgery
@@ -168,6 +181,8 @@ fn is_refused(forgery: Forgery) -> Bool {
 
 test "a day that the rules don't allow is refused, and its nearest neighbour isn't" {
   crowded = Seats { ..breakfast, left: :pip }
+  waiting_at_8_15 = Forgery { ..theo_in_the_middle(46), waiting: :ewe }
+  called_at_8_30 = with_word(theo_in_the_middle(48), 46)
   pairs = [
     (quiet(0), quiet(1)),
     (quiet(49), quiet(48)),
@@ -177,6 +192,10 @@ test "a day that the rules don't allow is refused, and its nearest neighbour isn
     (with_word(quiet(2), 0), with_word(quiet(2), 1)),
     (with_word(quiet(48), 44), with_word(quiet(48), 43)),
     (Forgery { ..quiet(44), waiting: :ewe }, Forgery { ..quiet(43), waiting: :ewe }),
+    (with_word(theo_in_the_middle(48), 47), called_at_8_30),
+    (Forgery { ..called_at_8_30, bedtime: :early }, called_at_8_30),
+    (Forgery { ..theo_in_the_middle(47), waiting: :ewe }, waiting_at_8_15),
+    (Forgery { ..waiting_at_8_15, bedtime: :early }, waiting_at_8_15),
     (Forgery { ..quiet(7), stage: :stopped }, Forgery { ..quiet(8), stage: :stopped }),
     (Forgery { ..quiet(48), stage: :in_hand }, Forgery { ..quiet(40), stage: :in_hand }),
     (Forgery { ..quiet(8), seating: swapped }, quiet(8)),
@@ -201,20 +220,21 @@ test "a damaged code is refused, or else is a day that can be driven on" (at: u1
 }
 
 // Our day, as it was sent when links were first made.
-pub const sent_link = "h1USdxIHP8RAcujp7D32gwZVmm46_sArDcDwjsDmiMCsnR4ABAg-oWgGpgMGVZpuOv7AKw3A5ojA8I7A"
-  + "Kw3A8I7A5ojAKw3A8I7A5ojAKw3A8I7A5ojAKw3A8I7A5ojAKw3A8I7A5ojgB3gw4MDrx-Dg4ODg4ODg"
-  + "4MDrx-Dg4ODg4ODg4ODg4ODg4ODg4ODg4ODg4ODg4ODg4ODg4ODg4Az"
+pub const sent_link =
+  "h1USdxIHP8RAcujp7D32gwZVmm46_sArDcDwjsDmiMCsnR4ABAg-oWgGpgMGVZpuOv7AKw3A5ojA8I7A"
+    + "Kw3A8I7A5ojAKw3A8I7A5ojAKw3A8I7A5ojAKw3A8I7A5ojAKw3A8I7A5ojgB3gw4MDrx-Dg4ODg4ODg"
+    + "4MDrx-Dg4ODg4ODg4ODg4ODg4ODg4ODg4ODg4ODg4ODg4ODg4ODg4Az"
 
 // Kept days and sent links have only a seed and some choices. So a change to the route, the talk or
 // the misunderstandings would alter their past, and these would then fail.
 test "a link that has been sent still opens the same day" {
-  expect Diary.from_code(sent_link) == our_day(48).diary(monday)
+  expect Diary.from_code(sent_link) == Diary { ..our_day(48).diary(monday), bedtime: :early }
 }
 
 test "each seed has the countryside and the pictures that it has always had" {
   var sum: u32 = 0
   for seed in List.filled_by(100, i => u32(i)) + [4_294_967_295] {
-    for journey in [busiest_day(seed), any_day(seed, 6, [])] {
+    for journey in [busiest_day(seed, bedtime: :early), any_day(seed, 6, [], bedtime: :early)] {
       for entry in journey.log {
         sum = crc.crc32(sum, bytes.encode(Road { stretch: entry.stretch }))
       }

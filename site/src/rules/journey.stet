@@ -1,4 +1,5 @@
 // The day so far: how far the car has come, and who sat where and said what along the way.
+import ./children { Bedtime }
 import ./day { StretchNumber, stretch_count, stretches_per_leg }
 import ./diary { Diary }
 import ./picture { Picture, from_hearsay, from_window, is_hearsay, is_seen }
@@ -19,6 +20,7 @@ pub data Entry { stretch: Stretch, seating: Seating, calls: List<Call> }
 // says that the viewer has taken a hand at this stop, so the children wait for as long as it takes.
 pub type Journey {
   pub readonly seed: u32,
+  pub readonly bedtime: Bedtime,
   pub readonly log: List<Entry>,
   pub readonly seating: Seating,
   pub readonly elapsed: Milliseconds = 0,
@@ -28,13 +30,19 @@ pub type Journey {
   claim 1 <= @log.size <= stretch_count
   // The countryside depends on the seed, and on nothing that anyone does in the car.
   claim every number in 0..@log.size { @log[number].stretch == route.stretch_at(@seed, number) }
-  claim every number in 0..@log.size { has_honest_calls(@log[number], number) }
+  claim every number in 0..@log.size { has_honest_calls(@log[number], number, @bedtime) }
   claim every number in 0..@log.size {
-    talk.leaves_nothing_out(@log[number].calls, @log[number].stretch, @log[number].seating, number)
+    talk.leaves_nothing_out(
+      @log[number].calls,
+      @log[number].stretch,
+      @log[number].seating,
+      number,
+      @bedtime,
+    )
   }
   // What was said can be worked out again from the road, the seats and the viewer's words.
   claim every number in 0..@log.size {
-    @log[number] == entry_for(@seed, number, @log[number].seating, @prompts.get(number))
+    @log[number] == entry_for(@seed, @bedtime, number, @log[number].seating, @prompts.get(number))
   }
   // The front seat says the viewer's words, once each, and nothing else.
   claim every number in 0..@log.size {
@@ -44,7 +52,9 @@ pub type Journey {
   claim every number, _ in @prompts {
     0 < number <= @log.size
       and number
-        < (if number < @log.size { @log[number].seating } else { @seating }).middle.last_stretch
+        < (if number < @log.size { @log[number].seating } else { @seating }).middle.last_stretch(
+          @bedtime
+        )
   }
   // They set off in the breakfast seats, and the bands change places only after a petrol stop.
   claim @log[0].seating == at_breakfast
@@ -60,6 +70,7 @@ pub type Journey {
   claim if @is_in_hand { @is_at_pumps() }
   // These hold of any method that's added later, too.
   claim every pub method { @seed == old @seed and keeps_the_past(old @log, @log) }
+  claim every pub method { @bedtime == old @bedtime }
   claim every pub method except [change_seats] { @seating == old @seating }
   claim every pub method except [call_out] { @prompts == old @prompts }
   claim every pub method except [take_hand, leave_pumps] { @is_in_hand == old @is_in_hand }
@@ -69,15 +80,22 @@ pub type Journey {
 
 pub fn Journey.new(seed: u32) -> Journey {
   claim result.seed == seed and result.time_driven() == 0 and not result.is_in_hand
-  claim result.prompts.size == 0
+  claim result.prompts.size == 0 and result.bedtime == :late
 
-  Journey { seed, log: [entry_for(seed, 0, at_breakfast, none)], seating: at_breakfast }
+  Journey {
+    seed,
+    bedtime: :late,
+    log: [entry_for(seed, :late, 0, at_breakfast, none)],
+    seating: at_breakfast,
+  }
 }
 
 // Takes a day up again, at its stop, or else at the start of its stretch.
 pub fn Journey.resume(diary: Diary) -> Journey {
   claim never panics
-  claim result.seed == diary.seed and result.log.size == diary.words.size
+  claim result.seed == diary.seed
+    and result.bedtime == diary.bedtime
+    and result.log.size == diary.words.size
   claim every number in 0..diary.words.size {
     result.log[number].seating == diary.seatings[number / stretches_per_leg]
       and result.prompts.get(number) == diary.words[number]
@@ -100,8 +118,15 @@ pub fn Journey.resume(diary: Diary) -> Journey {
 
   Journey {
     seed: diary.seed,
+    bedtime: diary.bedtime,
     log: List.filled_by(diary.words.size, number => {
-      entry_for(diary.seed, number, diary.seatings[number / stretches_per_leg], diary.words[number])
+      entry_for(
+        diary.seed,
+        diary.bedtime,
+        number,
+        diary.seatings[number / stretches_per_leg],
+        diary.words[number],
+      )
     }),
     seating: diary.seating,
     elapsed: if diary.stage == :driving { 0 } else { stretch_ms },
@@ -123,12 +148,19 @@ pub fn Journey.diary(self, begun: Moment) -> Diary {
     seating: @seating,
     waiting: @prompt(),
     stage: if @is_in_hand { :in_hand } else if is_stopped { :stopped } else { :driving },
+    bedtime: @bedtime,
   }
 }
 
-fn entry_for(seed: u32, number: StretchNumber, seating: Seating, prompt: Word?) -> Entry {
+fn entry_for(
+  seed: u32,
+  bedtime: Bedtime,
+  number: StretchNumber,
+  seating: Seating,
+  prompt: Word?,
+) -> Entry {
   stretch = route.stretch_at(seed, number)
-  Entry { stretch, seating, calls: talk.calls(stretch, seating, number, prompt) }
+  Entry { stretch, seating, calls: talk.calls(stretch, seating, number, bedtime, prompt) }
 }
 
 pub fn Journey.number(self) -> StretchNumber {
@@ -141,7 +173,7 @@ pub fn Journey.number(self) -> StretchNumber {
 pub fn Journey.prompt(self) -> Word? { @prompts.get(@log.size) }
 
 // A child may drop off before beginning on a word that comes in their last picture.
-pub fn Journey.is_hushed(self) -> Bool { @log.size >= @seating.middle.last_stretch }
+pub fn Journey.is_hushed(self) -> Bool { @log.size >= @seating.middle.last_stretch(@bedtime) }
 
 // How far the car has come, in stretches.
 pub fn Journey.distance(self) -> F32 { F32(@number()) + F32(@elapsed) / stretch_ms }
@@ -197,7 +229,8 @@ pub fn Journey.leave_pumps(edit self) {
 }
 
 pub fn Journey.call_out(edit self, word: Word) {
-  claim @prompt() == (if @log.size < @seating.middle.last_stretch { some(word) } else { none })
+  claim @prompt()
+    == (if @log.size < @seating.middle.last_stretch(@bedtime) { some(word) } else { none })
   claim every number in 0..@log.size { @prompts.get(number) == (old @prompts).get(number) }
 
   if not @is_hushed() { @prompts[@log.size] = word }
@@ -206,7 +239,7 @@ pub fn Journey.call_out(edit self, word: Word) {
 fn Journey.begin_stretch(edit self, elapsed: Milliseconds) {
   require @log.size < stretch_count
 
-  @log.push(entry_for(@seed, @log.size, @seating, @prompt()))
+  @log.push(entry_for(@seed, @bedtime, @log.size, @seating, @prompt()))
   (@elapsed, @is_in_hand) = (elapsed, false)
 }
 
@@ -215,8 +248,9 @@ pub fn Journey.picture(self, number: StretchNumber, seat: Seat) -> Picture? {
   require number < @log.size
 
   spec sitter = @log[number].seating.child_in(seat)
-  claim (result is none) == (number > sitter.last_stretch)
+  claim (result is none) == (number > sitter.last_stretch(@bedtime))
   claim if result is some(painted) { painted.painter == sitter and painted.number == number }
+  claim if result is some(painted) { painted.drowsiness == sitter.drowsiness(number, @bedtime) }
   claim if seat == :middle and result is some(painted) {
     is_hearsay(painted, @log[number].calls, @log[..=number].flat_map(entry => entry.calls))
   }
@@ -227,11 +261,11 @@ pub fn Journey.picture(self, number: StretchNumber, seat: Seat) -> Picture? {
 
   entry = @log[number]
   painter = entry.seating.child_in(seat)
-  if not painter.is_awake(number) { return none }
+  if not painter.is_awake(number, @bedtime) { return none }
   match seat {
-    :left => from_window(painter, number, entry.stretch, entry.stretch.left)
-    :middle => from_hearsay(painter, number, entry.calls, @said_up_to(number))
-    :right => from_window(painter, number, entry.stretch, entry.stretch.right)
+    :left => from_window(painter, number, @bedtime, entry.stretch, entry.stretch.left)
+    :middle => from_hearsay(painter, number, @bedtime, entry.calls, @said_up_to(number))
+    :right => from_window(painter, number, @bedtime, entry.stretch, entry.stretch.right)
   }
 }
 
@@ -293,7 +327,7 @@ pub proof fn pictures_last(then: Journey, now: Journey, number: StretchNumber, s
 // stories. It's at the same stop, or else at the start of the same stretch.
 pub proof fn comes_back(journey: Journey, begun: Moment) {
   spec back = Journey.resume(journey.diary(begun))
-  claim back.seed == journey.seed and back.log == journey.log
+  claim back.seed == journey.seed and back.bedtime == journey.bedtime and back.log == journey.log
   claim back.seating == journey.seating and back.prompt() == journey.prompt()
   claim back.is_in_hand == journey.is_in_hand
   claim back.elapsed
@@ -319,6 +353,8 @@ spec fn keeps_the_past(before: [Entry], after: [Entry]) -> Bool {
   before.size <= after.size and (every number in 0..before.size { after[number] == before[number] })
 }
 
-spec fn has_honest_calls(entry: Entry, number: Int) -> Bool {
-  every call in entry.calls { talk.is_honest(call, entry.stretch, entry.seating, number) }
+spec fn has_honest_calls(entry: Entry, number: Int, bedtime: Bedtime) -> Bool {
+  every call in entry.calls {
+    talk.is_honest(call, entry.stretch, entry.seating, number, bedtime)
+  }
 }

@@ -1,6 +1,12 @@
+// A day at 9:00. One with the early bedtime can only come from a diary.
+pub fn first_thing(seed: u32, bedtime: Bedtime) -> Journey {
+  if bedtime == :late { return Journey(seed) }
+  Journey.resume(Diary { ..Journey(seed).diary(Moment.epoch()), bedtime })
+}
+
 // Drives to Nan's, taking the same seats at every stop.
-pub fn whole_day(seed: u32, seating: Seating) -> Journey {
-  var journey = Journey(seed)
+pub fn whole_day(seed: u32, seating: Seating, bedtime: Bedtime = :late) -> Journey {
+  var journey = first_thing(seed, bedtime)
   for _ in 0..stretch_count {
     journey.drive(stretch_ms)
     journey.change_seats(seating)
@@ -87,4 +93,19 @@ test "Theo, who spoke of the rain and then lost his window, has to be told of it
   expect journey.picture(8, :middle)?.sky is some(:rain)
   said = journey.log[..9].flat_map(entry => entry.calls)
   expect said.any(call => call.phrase == :sky(:rain) and call.speaker != :child(:theo))
+}
+
+test "the later bedtime changes nothing before 7:30 pm, and none of the countryside" (
+  seed: u32,
+  seating: Seating,
+) {
+  (early, late) = (whole_day(seed, seating, bedtime: :early), whole_day(seed, seating))
+  expect early.log.map(entry => entry.stretch) == late.log.map(entry => entry.stretch)
+  for number in 0..42 {
+    expect early.log[number] == late.log[number]
+    expect Seat.all.all(seat => early.picture(number, seat) == late.picture(number, seat))
+  }
+
+  theos = seating.seat_of(:theo)
+  expect early.picture(42, theos) != late.picture(42, theos)
 }

@@ -1,5 +1,5 @@
 // What goes into one child's picture of one stretch. The strokes are made from this alone.
-import ./children { Child }
+import ./children { Bedtime, Child }
 import ./day { StretchNumber }
 import ./route { Sight, Stretch, View }
 import ./talk { Call }
@@ -15,6 +15,7 @@ pub type Source = window(terrain: Int) | hearsay
 pub data Picture {
   painter: Child,
   number: StretchNumber,
+  drowsiness: Int,
   source: Source,
   land: Land?,
   sky: Sky?,
@@ -24,6 +25,7 @@ pub data Picture {
 pub fn from_window(
   painter: Child,
   number: StretchNumber,
+  bedtime: Bedtime,
   stretch: Stretch,
   outside: View,
 ) -> Picture {
@@ -39,6 +41,7 @@ pub fn from_window(
   Picture {
     painter,
     number,
+    drowsiness: painter.drowsiness(number, bedtime),
     source: :window(outside.terrain),
     land: stretch.land,
     sky: stretch.sky,
@@ -48,10 +51,25 @@ pub fn from_window(
 
 // The middle child's picture, which is given no seed and no view. `now` is what was said on this
 // stretch, and `so_far` is all that's been said today.
-pub fn from_hearsay(painter: Child, number: StretchNumber, now: [Call], so_far: [Call]) -> Picture {
+pub fn from_hearsay(
+  painter: Child,
+  number: StretchNumber,
+  bedtime: Bedtime,
+  now: [Call],
+  so_far: [Call],
+) -> Picture {
   claim is_hearsay(result, now, so_far) and result.painter == painter and result.number == number
 
-  var picture = Picture { painter, number, source: :hearsay, land: none, sky: none, subjects: [] }
+  var picture = Picture {
+    painter,
+    number,
+    drowsiness: painter.drowsiness(number, bedtime),
+    source: :hearsay,
+    land: none,
+    sky: none,
+    subjects: [],
+  }
+
   for call in so_far {
     // Nobody mishears what they said themselves, before they lost their window.
     if call.speaker == :child(painter) { continue }

@@ -1,4 +1,5 @@
 // A sentence or two on how a picture came about.
+import ./children { drowsy_stretches }
 import ./day { StretchNumber }
 import ./journey { Journey }
 import ./picture { Picture }
@@ -27,7 +28,7 @@ fn tell_of_hearsay(painted: Picture, calls: [Call]) -> Text {
     .join(" and ")
 
   // A last picture may stop anywhere, so its story says only what it was meant to have.
-  (drew, came) = if painted.number == painted.painter.last_stretch {
+  (drew, came) = if painted.drowsiness == drowsy_stretches {
     ("dropped off before finishing a picture of", "was to come")
   } else {
     ("drew", "came")

@@ -9,7 +9,7 @@ test "the crane is explained from both sides" {
 }
 
 test "when both windows are asleep, the middle has nothing new to paint" {
-  trip = whole_day(1, Seating { left: :pip, middle: :nora, right: :theo })
+  trip = whole_day(1, Seating { left: :pip, middle: :nora, right: :theo }, bedtime: :early)
   expect tell(trip, 47, :left) == "Pip was asleep."
   expect tell(trip, 47, :middle).starts_with("Nobody called anything out, so Nora had only")
 }

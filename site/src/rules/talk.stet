@@ -1,5 +1,5 @@
 // What the children at the windows notice, and what they say about it.
-import ./children { Child }
+import ./children { Bedtime, Child }
 import ./day { StretchNumber, stretches_per_leg }
 import ./route { Sight, Stretch, View }
 import ./seating { Seating }
@@ -55,11 +55,12 @@ pub fn calls(
   stretch: Stretch,
   seating: Seating,
   number: StretchNumber,
+  bedtime: Bedtime,
   prompt: Word?,
 ) -> List<Call> {
-  claim every call in result { is_honest(call, stretch, seating, number) }
+  claim every call in result { is_honest(call, stretch, seating, number, bedtime) }
   claim has_prompt_alone(result, prompt)
-  claim leaves_nothing_out(result, stretch, seating, number)
+  claim leaves_nothing_out(result, stretch, seating, number, bedtime)
 
   // The middle band has room for two things.
   claim if stretch.left.landmark is none or stretch.right.landmark is none {
@@ -67,7 +68,7 @@ pub fn calls(
   }
 
   var said = List<Call>()
-  if remarker(seating, number) is some(child) {
+  if remarker(seating, number, bedtime) is some(child) {
     begins_leg = number % stretches_per_leg == 0
     if begins_leg {
       said.push(Call { speaker: :child(child), phrase: :land(stretch.land) })
@@ -80,9 +81,9 @@ pub fn calls(
   }
 
   // The middle band has room for two things, so small talk gives way to a grown-up.
-  is_chatty = prompt is none and not is_lull(seating, number)
-  left = call_from(seating.left, stretch.left, number, is_chatty)
-  right = call_from(seating.right, stretch.right, number, is_chatty)
+  is_chatty = prompt is none and not is_lull(seating, number, bedtime)
+  left = call_from(seating.left, stretch.left, number, bedtime, is_chatty)
+  right = call_from(seating.right, stretch.right, number, bedtime, is_chatty)
   (loudest, other) = if stretch.left.landmark is none { (right, left) } else { (left, right) }
   if loudest is some(call) { said.push(call) }
   if other is some(call) { said.push(call) }
@@ -95,27 +96,39 @@ pub fn calls(
 
 // Every third landmark, starting with the crane, gets the middle band to itself. That stops once a
 // window child is asleep, since there may be nobody to call the landmark out.
-fn is_lull(seating: Seating, number: StretchNumber) -> Bool {
+fn is_lull(seating: Seating, number: StretchNumber, bedtime: Bedtime) -> Bool {
   number % 3 == route.crane_stretch
-    and seating.left.is_awake(number)
-    and seating.right.is_awake(number)
+    and seating.left.is_awake(number, bedtime)
+    and seating.right.is_awake(number, bedtime)
 }
 
-fn call_from(child: Child, outside: View, number: StretchNumber, is_chatty: Bool) -> Call? {
-  if not child.is_awake(number) { return none }
+fn call_from(
+  child: Child,
+  outside: View,
+  number: StretchNumber,
+  bedtime: Bedtime,
+  is_chatty: Bool,
+) -> Call? {
+  if not child.is_awake(number, bedtime) { return none }
   if outside.landmark is none and not is_chatty { return none }
   Call { speaker: :child(child), phrase: :sight(first_noticed(child, outside)) }
 }
 
 // The two windows take turns to remark on the land and the weather, for as long as both are awake.
-fn remarker(seating: Seating, number: StretchNumber) -> Child? {
+fn remarker(seating: Seating, number: StretchNumber, bedtime: Bedtime) -> Child? {
   (first, second) = if number / 2 % 4 < 2 {
     (seating.left, seating.right)
   } else {
     (seating.right, seating.left)
   }
 
-  if first.is_awake(number) { first } else if second.is_awake(number) { second } else { none }
+  if first.is_awake(number, bedtime) {
+    first
+  } else if second.is_awake(number, bedtime) {
+    second
+  } else {
+    none
+  }
 }
 
 // A child who's awake calls out any landmark at their window. Someone remarks on each new land and
@@ -125,10 +138,12 @@ pub spec fn leaves_nothing_out(
   stretch: Stretch,
   seating: Seating,
   number: StretchNumber,
+  bedtime: Bedtime,
 ) -> Bool {
-  is_anyone_awake = number <= seating.left.last_stretch or number <= seating.right.last_stretch
-  has_landmark_of(said, seating.left, stretch.left, number)
-    and has_landmark_of(said, seating.right, stretch.right, number)
+  is_anyone_awake =
+    number <= seating.left.last_stretch(bedtime) or number <= seating.right.last_stretch(bedtime)
+  has_landmark_of(said, seating.left, stretch.left, number, bedtime)
+    and has_landmark_of(said, seating.right, stretch.right, number, bedtime)
     and (if is_anyone_awake and number % stretches_per_leg == 0 {
       said.any(call => call.phrase == :land(stretch.land))
         and said.any(call => call.phrase == :sky(stretch.sky))
@@ -138,8 +153,14 @@ pub spec fn leaves_nothing_out(
     })
 }
 
-spec fn has_landmark_of(said: [Call], child: Child, outside: View, number: Int) -> Bool {
-  if number <= child.last_stretch and outside.landmark is some(landmark) {
+spec fn has_landmark_of(
+  said: [Call],
+  child: Child,
+  outside: View,
+  number: Int,
+  bedtime: Bedtime,
+) -> Bool {
+  if number <= child.last_stretch(bedtime) and outside.landmark is some(landmark) {
     said.has(Call { speaker: :child(child), phrase: :sight(landmark) })
   }
 }
@@ -152,7 +173,13 @@ pub spec fn has_prompt_alone(said: [Call], prompt: Word?) -> Bool {
 
 // A child speaks only when awake and at a window, and only of what that window shows. The front
 // seat may make things up, and answers to `has_prompt_alone`.
-pub spec fn is_honest(call: Call, stretch: Stretch, seating: Seating, number: Int) -> Bool {
+pub spec fn is_honest(
+  call: Call,
+  stretch: Stretch,
+  seating: Seating,
+  number: Int,
+  bedtime: Bedtime,
+) -> Bool {
   :child(child) = call.speaker else return true
   outside = if child == seating.left { stretch.left } else { stretch.right }
   is_true = match call.phrase {
@@ -161,5 +188,5 @@ pub spec fn is_honest(call: Call, stretch: Stretch, seating: Seating, number: In
     :sky(sky) => sky == stretch.sky
   }
 
-  is_true and child != seating.middle and number <= child.last_stretch
+  is_true and child != seating.middle and number <= child.last_stretch(bedtime)
 }

@@ -2,7 +2,8 @@ import ./seating { at_breakfast }
 import ./words { Livery }
 
 fn said_at(seed: u32, seating: Seating, number: StretchNumber, prompt: Word? = none) -> List<Text> {
-  calls(route.stretch_at(seed, number), seating, number, prompt).map(call => call.phrase.text())
+  calls(route.stretch_at(seed, number), seating, number, :late, prompt)
+    .map(call => call.phrase.text())
 }
 
 test "someone shouts about the crane, whoever has the windows" (seed: u32, seating: Seating) {
