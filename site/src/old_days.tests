@@ -9,7 +9,7 @@ import ./looking
 import ./page/kept_days { Kept }
 import ./rules/banter
 import ./rules/children { Child }
-import ./rules/diary { sent_link }
+import ./rules/diary { monday, sent_link }
 import ./rules/journey { Journey }
 import ./rules/seating { Seat }
 import ./rules/story
@@ -103,4 +103,14 @@ test "an old kept day that's driven on ends as it would have, and is still one d
   wait(8s)
   reload(tab)
   expect has_the_old_ending(tab) and tab.stored_keys(:unsent) == ["day/old"]
+}
+
+// A kept day as the old page reads it, but with none of a diary's fields.
+data OldKept { id: Text }
+OldKept is json.Json { is_saved = true }
+
+test "a tab that still has the old page can't read a new day, and so can't drop its bedtime" {
+  written = json.encode(Kept { id: "new", diary: Journey(7).diary(monday), opened: monday })
+  expect json.try_decode<OldKept>(written) is none
+  expect json.try_decode<OldKept>(kept_text("pip nora theo", 46)) is not none
 }

@@ -9,7 +9,17 @@ const area = page.StorageArea.unsent
 pub const prefix = "day/"
 
 pub data Kept { key id: Text, diary: Diary, opened: Moment }
-pub Kept is Json { is_saved = true }
+
+// A tab that has been open since before days had a bedtime would skip that field, and save the day
+// again without it. It can't read this version, so it leaves the day alone.
+pub Kept is Json {
+  is_saved = true
+  version = 2
+  fn upgrade(take old: KeptV1) -> Kept { Kept { id: old.id, diary: old.diary, opened: old.opened } }
+}
+
+data KeptV1 { id: Text, diary: Diary, opened: Moment }
+pub KeptV1 is Json
 
 pub fn new_id() -> Text { page.uuid() }
 
