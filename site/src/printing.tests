@@ -1,9 +1,11 @@
 // The page's tests of the saved picture. Places are worked out from its measurements, written here.
 import test_tabs { BrowserTab, TestColor, becomes_true, open_tab, wait }
+import ./bedtime { evening }
 import ./days { open_with }
 import ./looking { Hue, hue_of }
 import ./png { Png }
 import ./rules/diary { our_day }
+import ./rules/seating { Seating }
 
 with test_tabs
 
@@ -11,14 +13,14 @@ const title_height = 252
 const row_height = 852
 const bare_paper = TestColor { r: 0xfd, g: 0xf9, b: 0xef }
 
-fn saved_picture(tab: BrowserTab) -> Png {
+fn saved_picture(tab: BrowserTab, seed: u32 = 7) -> Png {
   tab.set_frame_rate(1)
   tab.set_gpu_drawing(true)
   tab.click("Save as a picture")
   expect becomes_true(5s, () => not tab.downloads().is_empty())
   tab.set_gpu_drawing(false)
   files = tab.downloads()
-  expect files.size == 1 and files[0].name == "my-turn-by-the-window-road-7.png"
+  expect files.size == 1 and files[0].name == "my-turn-by-the-window-road-{seed}.png"
   Png(files[0].body)
 }
 
@@ -88,6 +90,19 @@ test "a finished day has six rows, trails off, and has no evening on its paper" 
   expect percent(box(picture, 5, 1060, 175, 45, 25), :blue) >= 3
   expect box(picture, 5, 1065, 0, 135, 100).all(colour => colour == bare_paper)
   expect box(picture, 0, 0, 316, 150, 10).all(colour => colour == bare_paper)
+}
+
+test "on the last road of all, the sixth row ends with Theo's house above Nora's goat" {
+  set_time_limit(20m)
+  tab = open_with([evening(4_294_967_295, Seating { left: :theo, middle: :nora, right: :pip }, 48)])
+  expect days.stories(tab)[47 * 3]
+    == "8:45 pm: Theo had the left window, and saw Nan's house and a tugboat."
+  tab.resize(360, 300)
+  picture = saved_picture(tab, seed: 4_294_967_295)
+  expect percent(box(picture, 5, 1075, 36, 40, 12), :red) > 60  // The roof
+  expect percent(box(picture, 5, 1104, 152, 11, 7), :yellow) > 60  // The patch on the goat's back
+  expect box(picture, 5, 1131, 114, 14, 12).any(colour => colour.g < 140)  // Its horn
+  expect box(picture, 5, 1050, 215, 150, 100).all(colour => colour == bare_paper)
 }
 
 test "a browser with no GPU doesn't offer a picture" {

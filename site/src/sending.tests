@@ -10,7 +10,7 @@ with test_tabs
 const refusal = "That link doesn't hold a day."
 
 // The link that the page copies, without the site's name.
-fn link_from(tab: BrowserTab) -> Text {
+pub fn link_from(tab: BrowserTab) -> Text {
   tab.click("Copy a link")
   expect tab.is_visible("Copied a link to the day so far.")
   (site, some(code)) =
@@ -19,7 +19,7 @@ fn link_from(tab: BrowserTab) -> Text {
   "/#{code}"
 }
 
-fn open_elsewhere(link: Str) -> BrowserTab {
+pub fn open_elsewhere(link: Str) -> BrowserTab {
   tab = looking.blank_tab(browser: "another")
   tab.set_frame_rate(2)
   tab.resize(500, 700)
