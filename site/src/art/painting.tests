@@ -120,7 +120,7 @@ test "until their last picture, a child gets to the second word however long the
   for word in Word.all {
     said =
       [word, :car].map(one => Call { speaker: :front_seat, phrase: :sight(Sight { word: one }) })
-    heard = from_hearsay(painter, painter.last_stretch(bedtime) - 1, bedtime, said, said)
+    heard = from_hearsay(painter, painter.last_stretch(bedtime) - 1, 4, said, said)
     expect not marks_of(Picture { ..heard, land: :town, sky: :dusk }, 1).is_empty()
   }
 }

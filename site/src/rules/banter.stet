@@ -64,5 +64,7 @@ pub fn mutter(journey: Journey, child: Child) -> Str? {
 }
 
 pub fn has_dropped_off(journey: Journey, child: Child) -> Bool {
+  claim if journey.has_arrived() { result }
+
   (journey.number(), journey.elapsed) >= (child.last_stretch(journey.bedtime), call_ms)
 }

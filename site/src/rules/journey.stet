@@ -1,5 +1,5 @@
 // The day so far: how far the car has come, and who sat where and said what along the way.
-import ./children { Bedtime }
+import ./children { Bedtime, Child }
 import ./day { StretchNumber, stretch_count, stretches_per_leg }
 import ./diary { Diary }
 import ./picture { Picture, from_hearsay, from_window, is_hearsay, is_seen }
@@ -262,10 +262,11 @@ pub fn Journey.picture(self, number: StretchNumber, seat: Seat) -> Picture? {
   entry = @log[number]
   painter = entry.seating.child_in(seat)
   if not painter.is_awake(number, @bedtime) { return none }
+  drowsiness = painter.drowsiness(number, @bedtime)
   match seat {
-    :left => from_window(painter, number, @bedtime, entry.stretch, entry.stretch.left)
-    :middle => from_hearsay(painter, number, @bedtime, entry.calls, @said_up_to(number))
-    :right => from_window(painter, number, @bedtime, entry.stretch, entry.stretch.right)
+    :left => from_window(painter, number, drowsiness, entry.stretch, entry.stretch.left)
+    :middle => from_hearsay(painter, number, drowsiness, entry.calls, @said_up_to(number))
+    :right => from_window(painter, number, drowsiness, entry.stretch, entry.stretch.right)
   }
 }
 
@@ -284,6 +285,7 @@ fn Journey.said_up_to(self, number: StretchNumber) -> List<Call> {
 pub proof fn words_decide_the_middle(one: Journey, other: Journey, number: StretchNumber) {
   require number < one.log.size, number < other.log.size
   require one.log[number].seating.middle == other.log[number].seating.middle
+  require tires_alike(one, other, one.log[number].seating.middle, number)
   require every earlier in 0..=number { one.log[earlier].calls == other.log[earlier].calls }
   claim one.picture(number, :middle) == other.picture(number, :middle)
 }
@@ -298,6 +300,7 @@ pub proof fn seed_decides_a_window(
 ) {
   require number < one.log.size, number < other.log.size, one.seed == other.seed, seat != :middle
   require one.log[number].seating.child_in(seat) == other.log[number].seating.child_in(seat)
+  require tires_alike(one, other, one.log[number].seating.child_in(seat), number)
   claim one.picture(number, seat) == other.picture(number, seat)
 }
 
@@ -317,9 +320,41 @@ pub proof fn changes_are_remarked_on(journey: Journey, number: StretchNumber) {
   }
 }
 
+// Whoever sits where, a day with the late bedtime has Nan's house in a window's band.
+pub proof fn nans_house_is_painted(journey: Journey) {
+  require journey.bedtime == :late, journey.has_arrived()
+  claim any seat: Seat {
+    seat != :middle
+      and journey.picture(47, seat) is some(painted)
+      and painted.subjects[0].thing == :nans_house
+  }
+}
+
+// Nora and Theo each call it out and paint it, if they have a window.
+pub proof fn nan_is_greeted(journey: Journey, seat: Seat) {
+  require journey.bedtime == :late, journey.log.size == 48, seat != :middle
+  require journey.log[47].seating.child_in(seat) != :pip
+
+  claim journey.log[47].calls.has(greeting_from(journey.log[47].seating.child_in(seat)))
+  claim journey.picture(47, seat) is some(painted) and painted.subjects[0].thing == :nans_house
+}
+
+// Whichever of them has the middle paints a goat, and no other subject.
+pub proof fn nanny_is_a_goat(journey: Journey) {
+  require journey.bedtime == :late, journey.log.size == 48, journey.log[47].seating.middle != :pip
+  claim journey.picture(47, :middle) is some(painted)
+    and painted.subjects.size == 1
+    and painted.subjects[0].thing == :goat
+
+  spec seating = journey.log[47].seating
+  spec caller = if seating.left == :pip { seating.right } else { seating.left }
+  prove journey.prompts.get(47) is none
+  prove journey.log[47].calls == [greeting_from(caller)]
+}
+
 // Scrolling back finds each picture as it was painted.
 pub proof fn pictures_last(then: Journey, now: Journey, number: StretchNumber, seat: Seat) {
-  require number < then.log.size, keeps_the_past(then.log, now.log)
+  require number < then.log.size, keeps_the_past(then.log, now.log), then.bedtime == now.bedtime
   claim now.picture(number, seat) == then.picture(number, seat)
 }
 
@@ -341,11 +376,21 @@ pub proof fn following_keeps_the_past(earlier: Diary, later: Diary) {
   spec then = Journey.resume(earlier)
   spec now = Journey.resume(later)
   claim keeps_the_past(then.log, now.log) and then.time_driven() <= now.time_driven()
+  claim then.bedtime == now.bedtime
 }
 
 // The stretches that end at a petrol station are written out, so that no slip in day.stet moves
 // one.
 spec fn has_pumps(number: Int) -> Bool { number is 7 | 15 | 23 | 31 | 39 }
+
+// The bedtimes differ only for Theo, and only from 7:30 pm.
+spec fn tires_alike(one: Journey, other: Journey, child: Child, number: Int) -> Bool {
+  one.bedtime == other.bedtime or child != :theo or number < 42
+}
+
+spec fn greeting_from(child: Child) -> Call {
+  Call { speaker: :child(child), phrase: :sight(route.Sight { word: :nanny }) }
+}
 
 spec fn Journey.time_driven(self) -> Int { (@log.size - 1) * stretch_ms + @elapsed }
 

@@ -1,5 +1,5 @@
 // What goes into one child's picture of one stretch. The strokes are made from this alone.
-import ./children { Bedtime, Child }
+import ./children { Child }
 import ./day { StretchNumber }
 import ./route { Sight, Stretch, View }
 import ./talk { Call }
@@ -25,7 +25,7 @@ pub data Picture {
 pub fn from_window(
   painter: Child,
   number: StretchNumber,
-  bedtime: Bedtime,
+  drowsiness: Int,
   stretch: Stretch,
   outside: View,
 ) -> Picture {
@@ -41,7 +41,7 @@ pub fn from_window(
   Picture {
     painter,
     number,
-    drowsiness: painter.drowsiness(number, bedtime),
+    drowsiness,
     source: :window(outside.terrain),
     land: stretch.land,
     sky: stretch.sky,
@@ -54,7 +54,7 @@ pub fn from_window(
 pub fn from_hearsay(
   painter: Child,
   number: StretchNumber,
-  bedtime: Bedtime,
+  drowsiness: Int,
   now: [Call],
   so_far: [Call],
 ) -> Picture {
@@ -63,7 +63,7 @@ pub fn from_hearsay(
   var picture = Picture {
     painter,
     number,
-    drowsiness: painter.drowsiness(number, bedtime),
+    drowsiness,
     source: :hearsay,
     land: none,
     sky: none,

@@ -67,6 +67,10 @@ table animals(land: Land) -> List<Word> {
 pub fn stretch_at(seed: u32, number: StretchNumber) -> Stretch {
   claim never panics
   claim terminates
+  claim if number == 47 {
+    result.left.landmark == Sight { word: :nanny }
+      and result.right.landmark == Sight { word: :nanny }
+  }
 
   (leg, step) = (number / stretches_per_leg, number % stretches_per_leg)
   land = land_of_leg(seed, leg)
