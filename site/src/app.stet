@@ -1,5 +1,4 @@
 // The page.
-import router
 import widgets/dialog { ConfirmDialog }
 import widgets/shortcuts
 import widgets/toasts { ToastList }
@@ -7,18 +6,47 @@ import widgets/tooltips { Tooltips }
 import ./page/caption { Caption }
 import ./page/controls { Dashboard, Timeline }
 import ./page/front_seat { FrontSeat }
-import ./page/glovebox
-import ./page/keeping
+import ./page/glovebox { Glovebox }
+import ./page/keeping { Address }
 import ./page/kept_days
+import ./page/pumps { Pumps }
+import ./page/sending { CopyLink }
 import ./page/stage { Stage }
 import ./page/trip
+import ./rules/diary { Diary }
 import ./rules/journey { Journey }
+import ./rules/talk
 
 // Only the viewer's own controls can put a new word in the front seat's mouth.
 claim never uses Journey.call_out except [FrontSeat]
 
 // The car is driven only by frames, so nothing can take it past a call's bubble.
 claim never uses Journey.drive except [stage.play]
+
+// It leaves a stop only by that stop's card, and no stretch is begun in any other way. Setting
+// off is listed because it stops a squabble.
+claim never uses Journey.leave_pumps except [Pumps, trip.set_off]
+claim never uses talk.calls except [Journey.new, Journey.resume, Journey.drive, Journey.leave_pumps]
+
+// A diary can hold any stretches and words, so taking one up would get round all of those. That's
+// done only for a new day, the address or the glovebox.
+claim never uses Journey.resume except [keeping.begin, keeping.follow_address, keeping.reopen]
+claim never uses keeping.follow_address except [Address]
+claim never uses keeping.reopen except [Glovebox]
+
+// The diary is a new day's, with the late bedtime, or else is just as a link or the storage had it.
+claim before Journey.resume(diary) {
+  (diary.words.size == 1 and diary.waiting is none and diary.bedtime == :late)
+    or (any Diary.from_code(_) returned sent { sent == diary })
+    or (any kept_days.find(_) returned kept { kept?.diary == diary })
+    or (any kept_days.bookmark() returned kept { kept?.diary == diary })
+    or (any kept_days.all() returned days { days.any(kept => kept.diary == diary) })
+}
+
+// Nor can a control leave a diary of its own making for those to find.
+claim never uses kept_days.keep except [keeping.keep]
+claim never uses kept_days.move_bookmark except [keeping.keep]
+claim never uses Diary.code except [CopyLink]
 
 // A day goes only by way of the glovebox's question, and nothing else writes to the browser's
 // storage.
@@ -29,12 +57,6 @@ claim never uses Storage.set except [kept_days.keep, kept_days.remove, kept_days
 view Page(seed: u32? = none) at "/" {
   var keys = shortcuts.Listener()
 
-  task set_off {
-    restart on seed, router.fragment()
-
-    keeping.follow_address(seed, router.fragment())
-  }
-
   fn take_another_road() {
     keeping.begin(u32((Int(trip.today.seed) + 1 + Random.below(9_999)) % 10_000))
   }
@@ -42,9 +64,10 @@ view Page(seed: u32? = none) at "/" {
   <main
     class={if trip.today.log[trip.today.number()].stretch.sky == :night { "dark" } else { "light" }}
     on.keydown={
-      if @keys.press(event, controls.commands) is some(chosen) { controls.perform(chosen) }
+      if @keys.press(event, controls.commands()) is some(chosen) { controls.perform(chosen) }
     }
   >
+    <Address seed={seed}/>
     <Dashboard on.another_road={take_another_road()}/>
     <Stage on.another_road={take_another_road()}/>
     <footer>

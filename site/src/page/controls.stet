@@ -19,17 +19,20 @@ pub type Action =
   | story_before
   | story_after
 
-pub const commands: List<Command<Action>> = [
-  Command { id: Action.pause, label: "Pause", keys: "p" },
-  Command { id: Action.hurry, label: "Drive faster", keys: "f" },
-  Command { id: Action.whole_day, label: "The whole day", keys: "d" },
-  Command { id: Action.earlier, label: "Scroll back", keys: "left" },
-  Command { id: Action.later, label: "Scroll on", keys: "right" },
-  Command { id: Action.breakfast, label: "Go to the start", keys: "home" },
-  Command { id: Action.now, label: "Back to the car", keys: "end" },
-  Command { id: Action.story_before, label: "The story before", keys: "up" },
-  Command { id: Action.story_after, label: "The story after", keys: "down" },
-]
+// As a constant, this would leave the page's claims to prove that each key is well spelled.
+pub fn commands() -> List<Command<Action>> {
+  [
+    Command { id: Action.pause, label: "Pause", keys: "p" },
+    Command { id: Action.hurry, label: "Drive faster", keys: "f" },
+    Command { id: Action.whole_day, label: "The whole day", keys: "d" },
+    Command { id: Action.earlier, label: "Scroll back", keys: "left" },
+    Command { id: Action.later, label: "Scroll on", keys: "right" },
+    Command { id: Action.breakfast, label: "Go to the start", keys: "home" },
+    Command { id: Action.now, label: "Back to the car", keys: "end" },
+    Command { id: Action.story_before, label: "The story before", keys: "up" },
+    Command { id: Action.story_after, label: "The story after", keys: "down" },
+  ]
+}
 
 pub fn perform(chosen: Action) {
   match chosen {

@@ -36,7 +36,7 @@ view Days() {
   live other_tabs = storage.watch(kept_days.prefix, on.outside_change: @days = kept_days.all())
 
   fn open(kept: Kept) {
-    keeping.open(kept.id, kept.diary)
+    keeping.reopen(kept.id)
     @is_showing = false
   }
 

@@ -18,7 +18,16 @@ var has_failed = false
 // A day that came by link doesn't have to wait for 9:15.
 var is_kept_early = false
 
-pub fn follow_address(seed: u32?, code: Str) {
+// This draws nothing. It's a view so that a claim can name it, and leave out every control.
+pub view Address(seed: u32?) {
+  task set_off {
+    restart on seed, router.fragment()
+
+    follow_address(seed, router.fragment())
+  }
+}
+
+fn follow_address(seed: u32?, code: Str) {
   if code != "" { return open_link(code) }
 
   // The address follows the open day, too.
@@ -60,7 +69,12 @@ fn open_latest(seed: u32?) {
 
 pub fn begin(seed: u32) { open(kept_days.new_id(), Journey(seed).diary(Clock.now())) }
 
-pub fn open(id: Str, diary: Diary) {
+// This does nothing if another tab has just thrown the day away.
+pub fn reopen(id: Str) {
+  if kept_days.find(id) is some(kept) { open(id, kept.diary) }
+}
+
+fn open(id: Str, diary: Diary) {
   days = kept_days.all()
   (@is_kept_early, @has_failed) = (days.any(kept => kept.id == id), false)
 
@@ -98,6 +112,11 @@ task own_up {
 }
 
 fn keep() {
+  claim before kept_days.keep(kept) { kept.diary == (old trip.today).diary(kept.diary.begun) }
+  claim before kept_days.move_bookmark(kept) {
+    kept.diary == (old trip.today).diary(kept.diary.begun)
+  }
+
   var day = Kept { id: @open_id else return, diary: trip.diary, opened: @opened }
   if day.diary.words.size > 1 or @is_kept_early {
     id = kept_days.keep(day)

@@ -31,6 +31,8 @@ pub fn all() -> List<Kept> {
     .reversed()
 }
 
+pub fn find(id: Str) -> Kept? { read(id, try Storage.get(area, prefix + id)) }
+
 fn read(id: Str, text: Str) -> Kept? {
   kept = try json.try_decode<Kept>(text)
   if kept.id == id { kept } else { none }

@@ -20,6 +20,8 @@ pub var is_hurrying = false
 pub live diary = @today.diary(@begun)
 
 pub fn set_off(from: Diary) {
+  claim @today == Journey.resume(from)
+
   squabble.stop()
   (@today, @begun) = (Journey.resume(from), from.begun)
   @departures += 1
@@ -35,8 +37,17 @@ pub fn pass_time(milliseconds: Int) {
   }
 }
 
-pub fn toggle_pause() { @is_paused = not @is_paused }
-pub fn toggle_hurry() { @is_hurrying = not @is_hurrying }
+pub fn toggle_pause() {
+  claim @today == old @today
+
+  @is_paused = not @is_paused
+}
+
+pub fn toggle_hurry() {
+  claim @today == old @today
+
+  @is_hurrying = not @is_hurrying
+}
 
 pub fn call_out(word: Word) { @today.call_out(word) }
 
