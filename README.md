@@ -44,7 +44,8 @@ picture, and Nora's and Theo's 8:45 pm one, wherever they sit. All three are asl
 - **Every day that you set off on and finish has Nan's house** in a window's band. Nora and Theo
   each call "Nanny!" and paint it if they have a window, and paint a goat if they have the middle.
   These pictures trail off, but the house and the goat are far enough along to be named.
-- **A child who's asleep calls nothing and paints nothing.**
+- **A child who's asleep calls nothing and paints nothing.** Their hand only finishes its slide down
+  the picture that they dropped off in.
 - **A day keeps the bedtime that it set off with.** Theo used to drop off at 8:30 pm, and still does
   in a day that was begun then, whether it's kept or comes by link, finished or not. "Drive the same
   road again" is a new day, so there he stays up.
@@ -69,6 +70,8 @@ Only driving moves the open day on, and only the front seat adds a word to it.
   a squabble, and a stop's count starts again. It asks before it throws a day away, and won't throw
   away the open one. A day that's open in another tab is kept again when that tab drives on or
   reloads. One that can't be read is left where it is, and isn't listed.
+- **A tab that still has the page from before Theo stayed up** can't read a day that this one has
+  kept or sent, and leaves it alone. It can once it's reloaded.
 - **If the browser can't save,** the page says so and drives on, and tries again at each change.
 - **A link** holds the whole day so far, and the date when it was begun, in at most 500 characters.
   Opening it puts a copy in the glovebox at once, so driving on never changes the sender's day. A
@@ -87,7 +90,8 @@ These hold for calls that return.
 - **The middle picture comes only from words that were spoken.** It has one misunderstanding of each
   thing that was called out on that stretch, and no other subject. Its land and its sky go by the
   latest remark on each that someone else made. On any two roads, the same child who has heard the
-  same calls has the same picture. No word's misunderstanding is the thing that was meant.
+  same calls has the same picture, but for Theo's from 7:30 pm if the two days' bedtimes differ. No
+  word's misunderstanding is the thing that was meant.
 - **So does its scenery.** Each piece is what the remark on its land or its sky sounds like, and none
   is scenery that a window could have. It gets the imagined backdrop, and a window gets the real one.
   The only writing in a picture is the word for one of its subjects.
@@ -102,6 +106,18 @@ These hold for calls that return.
   in place of any that's waiting, and is taken unless the middle child will be asleep by the end of
   that. Only the front seat's controls can call a new one, and a kept day or a link brings those
   that it had. That the controls pass on your choice is only tested.
+- **No other control moves the open day on, or adds a word to it.** Only a frame drives, and only a
+  stop's card, or the squabble that it starts, leaves that stop. A day that's written down is taken
+  up only by the address, the glovebox or a new day. It's then just as a link or the storage had it,
+  or else at 9:00 with no word. What's saved starts from the open day's own diary, and only "Copy a
+  link" makes a link's code. These claims go by which functions are called. So a new way to build a
+  `Journey` in journey.stet would need a claim of its own, and any link that keeps the rules opens,
+  whoever spelled it out.
+- **Every new day has the late bedtime, and no day's ever changes.** Theo then tires as he used to,
+  a stretch later, and Nora and Pip as they did. All three have dropped off at Nan's.
+- **A finished day with the late bedtime has Nan's house in a window's picture,** whoever sits where.
+  Nora and Theo each call "Nanny!" and have the house if they're at a window, and have a goat as
+  their one subject if they're in the middle. How much of each gets drawn is only tested.
 - **A window's picture is of its own stretch and side.** It has that land and that sky, and two
   different things that the window shows. Any landmark comes first, and one of the two is a
   building for Nora, a machine for Theo or an animal for Pip.
@@ -117,10 +133,10 @@ These hold for calls that return.
   children share a material.
 - **Nothing that's done to a journey alters its seed or its past,** so a picture has the same things
   in it when you scroll back.
-- **A day that's written down comes back with the same road, seats, calls and waiting word,** and so
-  with the same things in each picture. It's at the same stop, with any hand that was taken, or else
-  at the start of the same stretch. A link's code reads back as the day that was written. That the
-  page writes each change down, and opens the right day, is only tested.
+- **A day that's written down comes back with the same road, bedtime, seats, calls and waiting
+  word,** and so with the same things in each picture. It's at the same stop, with any hand that was
+  taken, or else at the start of the same stretch. A link's code reads back as the day that was
+  written. That the page writes each change down, and opens the right day, is only tested.
 - **Whatever a link or a kept day holds,** it's either refused, or gives a journey that keeps all of
   the rules above.
 - **Keeping a day never loses a painting.** It writes over only a day that can be read, whose whole
@@ -145,7 +161,8 @@ portrait or the title.
 - That the hands differ in more than their materials. Nora picks out bricks, Theo adds spokes and
   speed lines, Pip strays over the lines, and each gives more room to what they care about.
 - That strokes fade and wander as a child tires, and that their last picture trails off unfinished.
-  It's the only one in which a word may never be begun.
+  It's the only one in which a word may never be begun. Nan's house and the goat are outlined and
+  coloured in first, and that they can be named was judged by eye.
 - **Every animal that Pip draws is enormous,** in any seat and any weather. One that's a subject
   fills the band's height. Any other is at least two thirds of that along its longer side, and so is
   each one of a flock or a shoal. Rooks and mussels count, as do the king's catch and the horse in
@@ -163,7 +180,9 @@ portrait or the title.
 - That a link is under 500 characters, and is refused wherever it's cut short. That a finished day's
   link is kept once, and that any other opens a copy.
 - That an old link still opens, and that 101 seeds have the countryside and the stories that they
-  had when days were first kept.
+  had when days were first kept, on days with the early bedtime. That a link or a kept day from then
+  has that bedtime, and that road 7's evening has its old strokes and bubbles in any seating. That
+  the calls before 7:30 pm are the same with either bedtime.
 - The glovebox's list and its order, two tabs on one day, and a browser that can't save.
 - The saved picture's size, rows, headings and bare paper. That its captions can be read was judged
   by eye. Giving up when the GPU is lost partway through one hasn't been tried.
@@ -188,10 +207,11 @@ words.stet. If a figure has small creatures in it, give Pip her own in pips_own.
 sketchbook.stet. New scenery for the middle goes in both a table and `comes_of_a_remark`, in
 scenery.stet. Then run `stet accept`, `stet prove` and `stet test`.
 
-A kept day or a link has only a seed and your choices, and is painted afresh from those. So adding a
-word to a land in route.stet, or changing what an old word is taken for, would alter their past, and
-a test in diary.tests fails if you do. A change to the art restyles old days too, and no test stops
-that.
+A kept day or a link has only a seed, a bedtime and your choices, and is painted afresh from those.
+So adding a word to a land in route.stet, or changing what an old word is taken for, would alter
+their past, and a test in diary.tests fails if you do. To change a rule for new days alone, write it
+in the diary, as `Bedtime` is. A change to the art restyles old days too, and old_days.tests notices
+that only if it reaches road 7's evening.
 
 The page uses Stet's look, icons, sortable list, gestures, shortcuts with their palette, tooltips,
 dialogs and toasts. It does without some parts where they might have fitted. extra/zoomable moves a
