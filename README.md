@@ -85,74 +85,88 @@ Only driving moves the open day on, and only the front seat adds a word to it.
 
 ### Proved
 
-These hold for calls that return.
+The proofs are about the rules, and about what may go into a picture. They don't say that anything is
+drawn, or what it looks like. That the screen and the saved picture show the right pictures, in the
+right bands, is only tested. So is that the page shows each bubble, and passes on what you choose.
+
+**The pictures**
 
 - **The middle picture comes only from words that were spoken.** It has one misunderstanding of each
-  thing that was called out on that stretch, and no other subject. Its land and its sky go by the
-  latest remark on each that someone else made. On any two roads, the same child who has heard the
-  same calls has the same picture, but for Theo's from 7:30 pm if the two days' bedtimes differ. No
-  word's misunderstanding is the thing that was meant.
-- **So does its scenery.** Each piece is what the remark on its land or its sky sounds like, and none
-  is scenery that a window could have. It gets the imagined backdrop, and a window gets the real one.
-  The only writing in a picture is the word for one of its subjects.
-- **Every call of a child's is in their bubble** for the first 5.2 seconds of its stretch's 8. The
-  car is driven only by frames, and none is long enough to skip that. That the page shows the bubble
-  is only tested, and it shows none while you look back. A day that comes back doesn't speak its
-  earlier calls again.
-- **A child calls out only when awake and at a window,** and only what that window shows. They always
-  call out a landmark there, and while either is awake, one remarks on the land and the weather
-  as each leg begins. Neither ever changes without a remark.
-- **The front seat says your words, once each, and nothing else.** A word is for the next stretch,
-  in place of any that's waiting, and is taken unless the middle child will be asleep by the end of
-  that. Only the front seat's controls can call a new one, and a kept day or a link brings those
-  that it had. That the controls pass on your choice is only tested.
-- **No other control moves the open day on, or adds a word to it.** Only a frame drives, and only a
-  stop's card, or the squabble that it starts, leaves that stop. A day that's written down is taken
-  up only by the address, the glovebox or a new day. It's then just as a link or the storage had it,
-  or else at 9:00 with no word. What's saved starts from the open day's own diary, and only "Copy a
-  link" makes a link's code. These claims go by which functions are called. So a new way to build a
-  `Journey` in journey.stet would need a claim of its own, and any link that keeps the rules opens,
-  whoever spelled it out.
-- **Every new day has the late bedtime, and no day's ever changes.** Theo then tires as he used to,
-  a stretch later, and Nora and Pip as they did. All three have dropped off at Nan's.
-- **A finished day with the late bedtime has Nan's house in a window's picture,** whoever sits where.
-  Nora and Theo each call "Nanny!" and have the house if they're at a window, and have a goat as
-  their one subject if they're in the middle. How much of each gets drawn is only tested.
-- **A window's picture is of its own stretch and side.** It has that land and that sky, and two
+  thing that was called out on that stretch, and no other subject. A misunderstanding is never the
+  thing that was meant.
+- **So do its land, its sky and its scenery.** They're what someone else's latest remarks on the land
+  and the sky sound like, and never a window's scenery.
+- **The middle picture can't give the view away.** On any two roads, a child who has heard the same
+  calls at the same times paints the same picture. Only Theo's can differ, from 7:30 pm, if the two
+  days have different bedtimes.
+- **A window's picture is of its own stretch and side.** It has the real land and sky, and two
   different things that the window shows. Any landmark comes first, and one of the two is a
   building for Nora, a machine for Theo or an animal for Pip.
-- **The same seed gives the same countryside,** whoever sits where and whatever is called out, and
-  any seed gives a road.
-- **Every child has exactly one seat.** The seats and the bands change only at the five petrol
-  stops, which driving never passes. A squabble puts the middle child at a window before the car
-  moves on.
-- **The journey remembers that you've taken a hand** until the car leaves that stop, and no longer.
-  That the page notices your hand, and then stops counting down, is only tested.
+- **The only writing in a picture** is the word for one of its subjects.
 - **Each picture is by the child who had that seat,** and there's none once that child is asleep.
   Every stroke is in their own materials, as are their portrait and their line of the title. No two
   children share a material.
-- **Nothing that's done to a journey alters its seed or its past,** so a picture has the same things
-  in it when you scroll back.
-- **A day that's written down comes back with the same road, bedtime, seats, calls and waiting
-  word,** and so with the same things in each picture. It's at the same stop, with any hand that was
-  taken, or else at the start of the same stretch. A link's code reads back as the day that was
-  written. That the page writes each change down, and opens the right day, is only tested.
-- **Whatever a link or a kept day holds,** it's either refused, or gives a journey that keeps all of
-  the rules above.
-- **Keeping a day never loses a painting.** It writes over only a day that can be read, whose whole
-  painting is in what replaces it, and what it writes has the whole of the open day's. Only the
-  glovebox's "Throw away" removes a day, and never this tab's open one. That it asks first is only
-  tested. A browser has no lock on its storage, so if two tabs part ways within a few milliseconds
-  of each other, one may be written over until its next change, when it's kept afresh.
+- **The same seed gives the same countryside,** whoever sits where and whatever is called out. Any
+  seed gives a road.
+- **Driving on never alters a day's past,** and nor does a call or a change of seats. So a picture
+  has the same things in it when you scroll back.
 
-The proofs stop at which figures, words, backdrops and materials a picture's strokes may be made
-from. They don't say that anything is drawn, or what it looks like, or what reaches the screen. They
-take the tables on trust: the children, the things, the words and how a call is spelled out, the
-scenery at a window, and the shapes in the sketchbooks. The claims about a frame and a squabble rest
-on Stet's experimental model of a page.
+**The calls**
 
-A hand also checks each stroke's material as it runs. That's proved never to fail in a picture, a
-portrait or the title.
+- **A child calls out only when awake and at a window,** and only what that window shows. They always
+  call out a landmark there.
+- **The land and the weather never change without a remark.** Someone also remarks on both as each
+  leg begins.
+- **Every call of a child's is in their bubble** for the first 5.2 seconds of its stretch's 8. That
+  the car never goes fast enough to skip it is only tested. There are no bubbles while you look
+  back, and a day that comes back doesn't speak its earlier calls again.
+- **The front seat says your words, once each, and nothing else.** A word is said on the next stretch.
+  It's refused only if the middle child will be asleep by the end of that stretch.
+
+**The seats and the driving**
+
+- **Every child has exactly one seat.** The seats and the bands change only at the five petrol
+  stops, and the car never drives past one.
+- **A squabble puts the middle child at a window** before the car moves on.
+- **Once you've taken a hand at a stop,** that's remembered until the car leaves, and no longer. That
+  the page notices your hand, and then stops counting down, is only tested.
+- **Only driving moves the open day on, and only the front seat adds a word to it.** The car is
+  driven only as the page draws a frame, and leaves a stop only by that stop's card or a squabble.
+  How far it goes in a frame is only tested, and so is what "Pause" and "Drive faster" do to that.
+- **No other control can swap in a day that it has made up.** Only the address, the glovebox and
+  setting off afresh can open a day. It comes from a link or the browser's storage, or else begins at
+  9:00 with no word. Any link that keeps the rules opens, whoever spelled it out.
+
+**Bedtime**
+
+- **Every new day has the late bedtime, and a day's bedtime never changes.** With the late one, Theo
+  tires a stretch later than with the early one. Nora and Pip are the same with either. All three
+  have dropped off at Nan's.
+- **A finished day with the late bedtime has Nan's house in a window's picture,** whoever sits where.
+  At a window, Nora and Theo each call "Nanny!" and have the house. In the middle, either has a goat
+  as their one subject.
+
+**Kept days and links**
+
+- **A link brings back the day that it was made from,** with the same road, bedtime, seats, calls and
+  waiting word, and so with the same things in each picture. It's at the same stop, with any hand
+  that was taken, or else at the start of the same stretch.
+- **A kept day comes back in the same way.** Of that, it's proved only that what's saved holds the
+  whole painting. That the page saves each change, copies the right link, and opens the right day as
+  it was, is only tested.
+- **Whatever a link or a kept day holds,** it's either refused, or gives a day that keeps the rules
+  above.
+- **Keeping a day never loses a painting.** It writes over a day only if the new one has all of that
+  day's painting. Seats or a word that haven't been painted yet can be replaced by another tab's. And
+  if two tabs part ways within a few milliseconds, one may be written over until its next change.
+- **Only the glovebox's "Throw away" removes a day.** That it asks first, and removes just the day that
+  you chose and never the open one, is only tested.
+
+**What the proofs take on trust.** They hold for code that finishes without a panic. They trust the
+tables: the children and their bedtimes, the things, the words and how a call is spelled out, the
+backdrops, the scenery at a window, and the shapes in the sketchbooks. Those about the page's controls
+and its storage rest on Stet's experimental model of a page. They go by which functions are called, so
+a new way to build a `Journey` in journey.stet would need a claim of its own.
 
 ### Only tested
 
@@ -185,7 +199,7 @@ portrait or the title.
   the calls before 7:30 pm are the same with either bedtime.
 - The glovebox's list and its order, two tabs on one day, and a browser that can't save.
 - The saved picture's size, rows, headings and bare paper. That its captions can be read was judged
-  by eye. Giving up when the GPU is lost partway through one hasn't been tried.
+  by eye. Giving up when the GPU is lost partway through one has only been tried by hand.
 - The page and the shaders. The tests in site/src work the controls, read the text, and look at
   pixels on a GPU that's drawn in software. They haven't been run on a real one.
 
