@@ -59,3 +59,69 @@ test "in a small window, Pip can be moved, and either button leaves the stop" {
     expect order(tab)[1] != "Nora"
   }
 }
+
+// The two least windows, the ticket's, each side of the page's breakpoints, and some extremes.
+const windows: List<(Int, Int)> = [
+  (320, 568),
+  (320, 600),
+  (320, 1000),
+  (375, 580),
+  (390, 664),
+  (390, 780),
+  (575, 568),
+  (640, 360),
+  (640, 568),
+  (641, 360),
+  (667, 375),
+  (768, 360),
+  (768, 1024),
+  (844, 390),
+  (844, 447),
+  (844, 448),
+  (900, 560),
+  (1280, 400),
+  (1366, 700),
+  (2400, 360),
+]
+
+// Runs `check` in each of those windows, with a finger or with a mouse.
+fn in_any_window(journey: Journey, has_touch: Bool, check: fn(BrowserTab)) {
+  tab = open_on(Device { width: 320, height: 568, has_touch }, journey)
+  tab.click("Pause")
+  tab.set_frame_rate(1)
+  for (width, height) in windows {
+    tab.resize(width, height)
+    check(tab)
+  }
+}
+
+// This allows for the browser's rounding.
+fn holds(outer: BoundingBox, inner: BoundingBox) -> Bool {
+  outer.x - 1.0 <= inner.x
+    and outer.y - 1.0 <= inner.y
+    and inner.x + inner.width <= outer.x + outer.width + 1.0
+    and inner.y + inner.height <= outer.y + outer.height + 1.0
+}
+
+// Each part of the card has room of its own, and scrolling brings all of it into view.
+fn expect_all_within_reach(tab: BrowserTab) {
+  parts = css(".roadside :is(h2, p, li, .muted), .roadside button:not(li *)")
+  (frame, boxes) = (tab.bounding_box(card), tab.bounding_boxes(parts))
+  expect holds(tab.bounding_box(css(".stage")), frame)
+  expect not tab.overflows_horizontally(css(".roadside, .roadside button, .sitter"))
+  expect boxes.all(box => boxes.count(other => other.overlaps(box)) == 1)
+  expect boxes.all(box => box.height <= frame.height)
+
+  tab.scroll_by(card, 0.0, -1000.0)
+  expect tab.bounding_boxes(parts).all(box => box.y >= frame.y)
+  tab.scroll_by(card, 0.0, 1000.0)
+  expect tab.bounding_boxes(parts).all(box => box.y + box.height <= frame.y + frame.height)
+
+  // Pointing fails if anything else is in the way.
+  for label in tab.texts(css(".roadside button:not(li *)")) { tab.hover(label) }
+}
+
+test "in any window, every row and both buttons of a stop's card can be read and pressed" {
+  set_time_limit(20m)
+  in_any_window(first_stop(), each(true, false), tab => expect_all_within_reach(tab))
+}
