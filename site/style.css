@@ -32,10 +32,14 @@ main > footer { display: flex; flex-wrap: wrap; align-items: center; gap: 0.25re
 /* When the car stops, a card lies on the blank paper beside the roll. */
 .roadside {
   --gap: 0.6rem;
-  position: absolute; inset: max(0px, 50% - 10rem) min(31cqh, 25cqw) auto auto;
-  width: min(17rem, 73cqw); max-height: 100%; padding: 0.9rem; overflow: auto;
+  position: absolute; inset: max(0px, 50% - 10rem) clamp(0px, 100cqw - 17rem, min(31cqh, 25cqw)) auto auto;
+  width: min(17rem, 100cqw); max-height: min(100%, 50% + 10rem); padding: 0.9rem; overflow: auto;
   box-shadow: 0 6px 24px #0004;
 }
+
+/* A card that's short of room scrolls. A part that shrank would spill over the next. */
+.roadside > * { flex: none; }
+@container (height < 21rem) { .roadside { --gap: 0.35rem; padding: 0.4rem 0.6rem; } }
 
 .roadside h2 { display: flex; gap: 0.4em; align-items: center; margin: 0; font: 700 1.15rem var(--handwriting); }
 
