@@ -125,3 +125,34 @@ test "in any window, every row and both buttons of a stop's card can be read and
   set_time_limit(20m)
   in_any_window(first_stop(), each(true, false), tab => expect_all_within_reach(tab))
 }
+
+fn expect_to_stay(tab: BrowserTab) {
+  expect tab.is_visible("Drag them into order.")
+  wait(1m)
+  expect whereabouts(tab) == "10:45 am, stopped for petrol"
+  expect order(tab) == ["Nora", "Pip", "Theo"]
+}
+
+test "a tap on the heading stops the count, and so does a finger that rests on Pip" {
+  set_time_limit(20m)
+  tab = open_on(phone(390, 664), first_stop())
+  tab.set_frame_rate(1)
+  expect tab.is_visible("Drag them into order, or they'll squabble in 20 s.")
+  if each(true, false) {
+    tab.tap(css(".roadside h2"))
+  } else {
+    tab.finger_down(css(".sitter.pip"), 20.0, 10.0)
+  }
+
+  expect_to_stay(tab)
+}
+
+test "on a touch screen that's left alone, they squabble after 20 seconds" {
+  set_time_limit(20m)
+  tab = open_on(phone(390, 664), first_stop())
+  tab.set_frame_rate(1)
+  wait(19s)
+  expect tab.is_visible("Drag them into order, or they'll squabble in 1 s.")
+  wait(1s)
+  expect tab.is_visible("NOT FAIR!")
+}
