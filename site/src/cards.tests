@@ -156,3 +156,19 @@ test "on a touch screen that's left alone, they squabble after 20 seconds" {
   wait(1s)
   expect tab.is_visible("NOT FAIR!")
 }
+
+// Each touch is cut short, so that it's the press that counts, and not a click or a focus.
+test "a press on any part of a stop's card is taking a hand" {
+  set_time_limit(20m)
+  tab = open_on(phone(390, 664), first_stop())
+  parts = tab.bounding_boxes(css(".roadside, .roadside :is(h2, li, .sitter, button, .muted)"))
+  for part in parts {
+    expect tab.is_visible("Drag them into order, or they'll squabble in 20 s.")
+    frame = tab.bounding_box(card)
+    tab.finger_down(card, part.x - frame.x + 4.0, part.y - frame.y + part.height / 2.0)
+    expect tab.is_visible("Drag them into order.")
+    tab.cancel_touch()
+    tab.visit("/#" + first_stop().diary(monday).code())
+    wait(500ms)
+  }
+}
