@@ -1,4 +1,5 @@
 // A petrol stop, where the viewer settles who sits where, or lets the children fight it out.
+import browser
 import icons { Icon }
 import tab
 import extra/sortable { Move, Sortable }
@@ -35,6 +36,7 @@ pub view Pumps() {
   <section
     class="card stack roadside"
     aria-label="Petrol stop"
+    on.mount={hear_presses(element)}
     on.pointermove={trip.take_hand()}
     on.focusin={trip.take_hand()}
   >
@@ -67,6 +69,9 @@ pub view Pumps() {
     </small>
   </section>
 }
+
+// A row keeps its presses to itself, so the card has to hear them on their way in.
+fn hear_presses(card: HTMLElement) { card.on_pointerdown(_ => trip.take_hand(), capture: true) }
 
 fn reseat(move: Move<Child>) {
   var order = trip.today.seating.order()
