@@ -10,7 +10,7 @@ import ./sending { link_from, open_elsewhere }
 with test_tabs
 
 const nora_in_the_middle = Seating { left: :pip, middle: :nora, right: :theo }
-const theo_in_the_middle = Seating { left: :nora, middle: :theo, right: :pip }
+pub const theo_in_the_middle = Seating { left: :nora, middle: :theo, right: :pip }
 const pip_in_the_middle = Seating { left: :nora, middle: :pip, right: :theo }
 
 const goat = "heard “Nanny!” and dropped off before finishing a picture of a young goat."

@@ -1,5 +1,6 @@
 // The page's tests of the two cards, at a petrol stop and at Nan's, in small windows and by touch.
 import test_tabs { BoundingBox, BrowserTab, css, wait }
+import ./bedtime { evening, theo_in_the_middle }
 import ./days { order, whereabouts }
 import ./looking
 import ./rules/diary { any_day, monday }
@@ -171,4 +172,46 @@ test "a press on any part of a stop's card is taking a hand" {
     tab.visit("/#" + first_stop().diary(monday).code())
     wait(500ms)
   }
+}
+
+// The pictures of 8:45 pm end 150 units left of the roll, and the roll and the seat take 97. The
+// canvas holds at least 397 units by 327.
+fn last_pictures(tab: BrowserTab) -> BoundingBox {
+  canvas = tab.bounding_box(css("canvas"))
+  unit = min(canvas.width / 397.0, canvas.height / 327.0)
+  BoundingBox {
+    x: canvas.x + canvas.width - 397.0 * unit,
+    y: canvas.y + (canvas.height - 315.0 * unit) / 2.0,
+    width: 150.0 * unit,
+    height: 315.0 * unit,
+  }
+}
+
+fn expect_the_last_joke_in_view(tab: BrowserTab) {
+  pictures = last_pictures(tab)
+  expect holds(tab.bounding_box(css("canvas")), pictures)
+  expect not tab.bounding_box(card).overlaps(pictures)
+}
+
+test "Nan's house and the goat are in view, as a day arrives or its link opens" {
+  set_time_limit(20m)
+  device =
+    each(phone(390, 664), phone(390, 780), phone(844, 390), laptop(900, 560), laptop(1366, 700))
+  tab = open_on(device, evening(7, theo_in_the_middle, 47))
+  tab.set_frame_rate(2)
+  wait(8s)
+  expect_the_last_joke_in_view(tab)
+  tab.visit("/#" + evening(7, theo_in_the_middle, 48).diary(monday).code())
+  wait(500ms)
+  expect_the_last_joke_in_view(tab)
+
+  device.press(tab, "Spread out the paper")
+  expect tab.attribute("The whole day", "aria-pressed") == "true"
+  device.press(tab, "The whole day")
+  device.press(tab, "Drive the same road again")
+  expect whereabouts(tab) == "9:00 am, in town" and tab.address() == "/?seed=7"
+  tab.visit("/?seed=7")
+  wait(500ms)
+  device.press(tab, "Try a different road")
+  expect whereabouts(tab) == "9:00 am, in town" and tab.address() != "/?seed=7"
 }
