@@ -215,3 +215,24 @@ test "Nan's house and the goat are in view, as a day arrives or its link opens" 
   device.press(tab, "Try a different road")
   expect whereabouts(tab) == "9:00 am, in town" and tab.address() != "/?seed=7"
 }
+
+// Pointing fails if anything lies over the picture.
+fn last_story(tab: BrowserTab, band: F64) -> Text {
+  (canvas, pictures) = (tab.bounding_box(css("canvas")), last_pictures(tab))
+  tab.point_at(
+    css("canvas"),
+    pictures.x - canvas.x + pictures.width / 2.0,
+    pictures.y - canvas.y + pictures.height * (band + 0.5) / 3.0,
+  )
+  tab.texts(css(".caption"))[0]
+}
+
+test "in any window, Nan's card covers none of the last pictures, and is all within reach" {
+  set_time_limit(20m)
+  in_any_window(evening(7, theo_in_the_middle, 48), each(true, false), tab => {
+    wait(1s)
+    expect_the_last_joke_in_view(tab)
+    expect last_story(tab, 0.0).contains("Nan's house") and last_story(tab, 1.0).contains("goat")
+    expect_all_within_reach(tab)
+  })
+}
