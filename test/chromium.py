@@ -1,0 +1,135 @@
+"""Drives the built site in a real Chromium, for what a page test can't do or see."""
+import contextlib
+import fcntl
+import functools
+import http.server
+import json
+import os
+import shutil
+import signal
+import subprocess
+import tempfile
+import threading
+import time
+
+FLAGS = """--headless --no-sandbox --remote-debugging-pipe --no-first-run --disable-dev-shm-usage
+  --disable-background-networking --disable-gpu-watchdog --enable-unsafe-webgpu
+  --use-angle=swiftshader --enable-features=Vulkan --use-vulkan=swiftshader
+  --use-webgpu-adapter=swiftshader""".split()
+
+# Drawing in software is slow, and these scripts look at no painting.
+DRAW_NOTHING = "GPURenderPassEncoder.prototype.draw = () => {}"
+PATIENCE_SECONDS = 240
+
+
+class QuietFiles(http.server.SimpleHTTPRequestHandler):
+    def log_message(self, *_):
+        pass
+
+
+@functools.cache
+def site():
+    files = functools.partial(QuietFiles, directory=os.environ["SITE"])
+    server = http.server.ThreadingHTTPServer(("127.0.0.1", 0), files)
+    threading.Thread(target=server.serve_forever, daemon=True).start()
+    return f"http://127.0.0.1:{server.server_port}"
+
+
+@contextlib.contextmanager
+def fresh_browser(*flags):
+    with tempfile.TemporaryDirectory(ignore_cleanup_errors=True) as profile:
+        browser = Browser(profile, flags)
+        try:
+            yield browser
+        finally:
+            browser.kill()
+
+
+class Browser:
+    """A browser with one tab, which is spoken to by the DevTools protocol."""
+
+    def __init__(self, profile, flags):
+        program = os.environ.get("CHROME_PATH") or shutil.which("chromium")
+        self.command = [program, "about:blank", f"--user-data-dir={profile}", *FLAGS, *flags]
+        self.start()
+
+    def start(self):
+        (their_input, our_output), (our_input, their_output) = os.pipe(), os.pipe()
+
+        # Chromium reads commands from descriptor 3, and answers on 4.
+        def connect():
+            ends = [fcntl.fcntl(end, fcntl.F_DUPFD, 5) for end in (their_input, their_output)]
+            os.dup2(ends[0], 3)
+            os.dup2(ends[1], 4)
+
+        self.process = subprocess.Popen(
+            self.command, preexec_fn=connect, close_fds=False, start_new_session=True,
+            stdout=subprocess.DEVNULL, stderr=subprocess.DEVNULL,
+        )
+        os.close(their_input)
+        os.close(their_output)
+        self.commands, self.replies = open(our_output, "wb", 0), open(our_input, "rb", 0)
+        self.unread, self.sent, self.session = b"", 0, {}
+        target = self.send("Target.createTarget", url="about:blank")
+        self.session = self.send("Target.attachToTarget", flatten=True, **target)
+        self.send("Page.enable")
+        self.send("Page.addScriptToEvaluateOnNewDocument", source=DRAW_NOTHING)
+        self.send(
+            "Emulation.setDeviceMetricsOverride",
+            width=320, height=568, deviceScaleFactor=1, mobile=False,
+        )
+
+    def kill(self):
+        with contextlib.suppress(ProcessLookupError):
+            os.killpg(self.process.pid, signal.SIGKILL)
+        self.process.wait()
+
+    def send(self, method, **params):
+        self.sent += 1
+        message = {"id": self.sent, "method": method, "params": params, **self.session}
+        self.commands.write(json.dumps(message).encode() + b"\0")
+        while True:
+            while b"\0" not in self.unread:
+                more = self.replies.read(1 << 16)
+                assert more, "Chromium has gone"
+                self.unread += more
+            text, self.unread = self.unread.split(b"\0", 1)
+            reply = json.loads(text)
+            if reply.get("id") == self.sent:
+                return reply.get("result", {})
+
+    def value(self, expression):
+        """The value of some JavaScript, or None if it throws or the page is on its way out."""
+        answer = self.send("Runtime.evaluate", expression=expression, returnByValue=True)
+        return None if "exceptionDetails" in answer else answer.get("result", {}).get("value")
+
+    def until(self, expression):
+        deadline = time.monotonic() + PATIENCE_SECONDS
+        while not self.value(expression):
+            assert time.monotonic() < deadline, f"never: {expression}"
+            time.sleep(0.05)
+
+    def leave_by(self, step):
+        """Runs some JavaScript that leaves the page, and waits for the next to show its day."""
+        left = self.value("performance.timeOrigin")
+        self.value(step)
+        self.until(f"performance.timeOrigin != {left} && location.search.startsWith('?seed=')")
+        self.until("!!document.querySelector('.seat')")
+
+    def visit(self, address):
+        self.leave_by(f"location.assign({json.dumps(site() + address)})")
+
+    def texts(self, selector):
+        return self.value(
+            f"[...document.querySelectorAll({json.dumps(selector)})].map(it => it.textContent)"
+        )
+
+    def click(self, label):
+        button = f"""[...document.querySelectorAll('button')]
+          .find(it => (it.ariaLabel ?? it.textContent) == {json.dumps(label)})"""
+        self.until(f"!!{button}")
+        self.value(f"{button}.click()")
+
+    def press(self, key):
+        for kind in ("keyDown", "keyUp"):
+            self.send("Input.dispatchKeyEvent", type=kind, key=key, code=key)
