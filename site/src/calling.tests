@@ -31,3 +31,59 @@ test "the down arrow, three times, marks Beetle alone, and Enter calls it" {
   tab.press("enter")
   expect will_call(tab, "Beetle!")
 }
+
+test "any word that's typed in full comes first, whatever its capitals, with or without its !" {
+  set_time_limit(20m)
+  tab = open_list()
+  shouts = tab.texts(css("[role=option]"))
+  expect shouts.size == 76
+  for shout in shouts {
+    word = shout.strip_suffix("!") else panic("every call is shouted")
+    for typed in [word.lower_ascii(), shout.upper_ascii(), "{word} "] {
+      tab.press_in(field, "ctrl+a")
+      tab.paste(field, typed)
+      expect tab.texts(css("[role=option]"))[0] == shout and tab.texts(marked) == [shout]
+    }
+  }
+}
+
+// All that can be done to the list, short of calling a word.
+type Browsing = type_letter | rub_out | up | down | point | scroll
+
+fn browse(tab: BrowserTab, step: Browsing) {
+  match step {
+    :type_letter => tab.press("o")
+    :rub_out => tab.press("backspace")
+    :up => tab.press("up")
+    :down => tab.press("down")
+    :point => tab.point_at(role(:option, "Houseboat!"), 20.0, 10.0)
+    :scroll => tab.scroll_by(css("[role=listbox]"), 0.0, 600.0)
+  }
+}
+
+// The marked row may have been scrolled away, so the word is named where it can always be seen.
+test "whatever is done to the list, Enter calls the one word that's marked and named" {
+  set_time_limit(20m)
+  tab = open_list()
+  tab.resize(640, 360)
+  for first in Browsing.all {
+    for second in Browsing.all.filter(step => step != first) {
+      for step in [first, second] { browse(tab, step) }
+      [shout] = tab.texts(marked) else panic("one word should be marked")
+      name = tab.bounding_box(css("dialog p", text: "Enter calls “{shout}”"))
+      expect 0.0 <= name.y and name.y + name.height <= 360.0
+      tab.press("enter")
+      expect will_call(tab, shout)
+      for button in ["Start again on another road", "More…"] { tab.click(button) }
+    }
+  }
+}
+
+test "Enter calls nothing when no word matches" {
+  tab = open_list()
+  tab.type(field, "unicorn")
+  tab.press("enter")
+  expect tab.count(marked) == 0 and not tab.has_text(css("dialog"), "Enter calls")
+  tab.press("escape")
+  expect tab.is_visible("More…")
+}
