@@ -44,7 +44,7 @@ main > footer { display: flex; flex-wrap: wrap; align-items: center; gap: 0.25re
 .roadside h2 { display: flex; gap: 0.4em; align-items: center; margin: 0; font: 700 1.15rem var(--handwriting); }
 
 /* The look's pale grey buttons would be lost on these bars. */
-.light > footer button:not(.primary, .ghost, [aria-pressed="true"]) { background: var(--paper); box-shadow: 0 0 0 1px #d9c9ab inset; }
+.light > footer button:not(.primary, .ghost, [aria-pressed="true"], dialog *) { background: var(--paper); box-shadow: 0 0 0 1px #d9c9ab inset; }
 .light button[aria-pressed="true"] { color: var(--ink); background: #e9c39a; }
 
 /* The glovebox's neighbours lose their words where the bar is crowded, and their icons on a phone. */

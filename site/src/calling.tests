@@ -48,7 +48,7 @@ test "any word that's typed in full comes first, whatever its capitals, with or 
 }
 
 // All that can be done to the list, short of calling a word.
-type Browsing = type_letter | rub_out | up | down | point | scroll
+type Browsing = type_letter | rub_out | up | down | point | scroll | click_beside
 
 fn browse(tab: BrowserTab, step: Browsing) {
   match step {
@@ -58,6 +58,7 @@ fn browse(tab: BrowserTab, step: Browsing) {
     :down => tab.press("down")
     :point => tab.point_at(role(:option, "Houseboat!"), 20.0, 10.0)
     :scroll => tab.scroll_by(css("[role=listbox]"), 0.0, 600.0)
+    :click_beside => tab.click(css("dialog p"))
   }
 }
 

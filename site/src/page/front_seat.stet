@@ -1,5 +1,7 @@
 // The viewer can call a word out too, whether or not the thing is there.
-import widgets/shortcuts { Command, Palette }
+import text_search
+import widgets/combobox { Listbox }
+import widgets/dialog { Dialog }
 import ../rules/route { Sight }
 import ../rules/talk { Phrase }
 import ../rules/words { Land, Word }
@@ -8,9 +10,7 @@ import ./viewpoint
 
 const suggestions = Land.all.flat_map(land => route.landmarks(land))
 
-const every_word = Word.all
-  .map(word => Command { id: word, label: shouted(word) })
-  .sorted_by(command => command.label[..])
+const every_word = Word.all.sorted_by(word => word.spelling)
 
 // The list of every word is modal, so nothing else can be reached while it's open.
 pub var is_choosing = false
@@ -41,8 +41,44 @@ pub view FrontSeat() {
       }
       <button class="small ghost" on.click={@is_choosing = true}>"More…"</button>
     }
-    if @is_choosing {
-      <Palette commands={every_word} on.run={call_out(value)} on.close={@is_choosing = false}/>
-    }
+    if @is_choosing { <WordList on.pick={call_out(value)}/> }
   </div>
+}
+
+// The words that have `typed` in them, with any that's typed in full first.
+fn matching(typed: Str) -> List<Word> {
+  wanted = text_search.fold(typed.trim())
+  every_word
+    .filter(word => text_search.contains(shouted(word), wanted))
+    .sorted_by(word => wanted != word.spelling and wanted != "{word.spelling}!")
+}
+
+view WordList(on.pick: Word) {
+  var typed = ""
+  live words = matching(@typed)
+  live list = combobox.choices(@words, mode: :always_open, on.pick: on.pick(value))
+
+  <Dialog class="word-list" aria-label="Call a word out" on.close={@is_choosing = false} on.keydown={_ = @list.press(event)}>
+    <input
+      role="combobox"
+      aria-label="Find a word"
+      placeholder="Find a word"
+      autocomplete="off"
+      autofocus
+      aria-autocomplete="list"
+      aria-expanded={@list.is_showing}
+      aria-controls={@list.id}
+      aria-activedescendant={@list.active_id}
+      value={@typed}
+      on.input={
+        @typed = value
+        @list.start_over()
+      }
+    />
+    // A call can't be taken back, and its row may have been scrolled out of sight.
+    if @list.active is some(index) { <p>"Enter calls “{shouted(@list.listed[index])}”"</p> }
+    <Listbox list={@list} no_options="No matches" popup_label="Words">
+      view row(word) { {shouted(word)} }
+    </Listbox>
+  </Dialog>
 }
