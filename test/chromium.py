@@ -36,8 +36,10 @@ def site():
 
 
 @contextlib.contextmanager
-def fresh_browser(*flags):
+def fresh_browser(*flags, copy_of=None):
     with tempfile.TemporaryDirectory(ignore_cleanup_errors=True) as profile:
+        if copy_of:
+            shutil.copytree(copy_of.profile, profile, symlinks=True, dirs_exist_ok=True)
         browser = Browser(profile, flags)
         try:
             yield browser
@@ -50,10 +52,8 @@ class Browser:
 
     def __init__(self, profile, flags):
         program = os.environ.get("CHROME_PATH") or shutil.which("chromium")
-        self.command = [program, "about:blank", f"--user-data-dir={profile}", *FLAGS, *flags]
-        self.start()
-
-    def start(self):
+        command = [program, "about:blank", f"--user-data-dir={profile}", *FLAGS, *flags]
+        self.profile = profile
         (their_input, our_output), (our_input, their_output) = os.pipe(), os.pipe()
 
         # Chromium reads commands from descriptor 3, and answers on 4.
@@ -63,7 +63,7 @@ class Browser:
             os.dup2(ends[1], 4)
 
         self.process = subprocess.Popen(
-            self.command, preexec_fn=connect, close_fds=False, start_new_session=True,
+            command, preexec_fn=connect, close_fds=False, start_new_session=True,
             stdout=subprocess.DEVNULL, stderr=subprocess.DEVNULL,
         )
         os.close(their_input)
@@ -133,3 +133,31 @@ class Browser:
     def press(self, key):
         for kind in ("keyDown", "keyUp"):
             self.send("Input.dispatchKeyEvent", type=kind, key=key, code=key)
+
+    def pause_at(self, clock):
+        """The page presses Pause itself, so that a slow machine can't miss the moment."""
+        self.value(f"""new MutationObserver((_, observer) => {{
+          if (!document.querySelector('.whereabouts').textContent.startsWith('{clock}')) return
+          document.querySelector('[aria-label=Pause]').click()
+          observer.disconnect()
+        }}).observe(document.body, {{ subtree: true, childList: true, characterData: true }})""")
+
+    def until_paused(self):
+        self.until("document.querySelector('[aria-label=Pause]').ariaPressed == 'true'")
+
+    def clock(self):
+        return self.texts(".whereabouts")[0].split(",")[0]
+
+    def story(self, beginning):
+        """The latest story that begins like this, as the keys find it."""
+        told = None
+        while not (story := self.texts(".caption")[0]).startswith(beginning):
+            assert story != told, f"no story begins {beginning}"
+            told = story
+            self.press("ArrowUp")
+        return story
+
+    def glovebox(self):
+        self.click("Glovebox")
+        self.until("!!document.querySelector('.glovebox')")
+        return self.texts(".kept-day strong")

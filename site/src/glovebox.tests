@@ -115,3 +115,20 @@ test "the paper shows the day that was opened, pixel for pixel, by glovebox or b
   again = open_and_look(tab, () => for button in open_the_other { tab.click(button) })
   expect without != with_fairy and again == with_fairy
 }
+
+test "a tab that's behind can open the rest of its day, but can't throw it away" {
+  set_time_limit(20m)
+  one = open_with([any_day(7, 1, [])])
+  one.click("Pause")
+  other = open_with([])
+  looking.hurry_to(other, "11:45 am")
+  other.close()
+  expect whereabouts(one) == "10:45 am, stopped for petrol"
+  expect listed(one).size == 1 and not one.is_visible("Open now")
+  expect not one.is_visible("Throw away Road 7, 11:45 am")
+
+  one.click("Open Road 7, 11:45 am")
+  expect whereabouts(one).starts_with("11:45 am")
+  expect listed(one).size == 1 and one.is_visible("Open now") and stored_days(one).size == 1
+  expect one.count(css(".glovebox li button")) == 0
+}
