@@ -132,3 +132,22 @@ test "a tab that's behind can open the rest of its day, but can't throw it away"
   expect listed(one).size == 1 and one.is_visible("Open now") and stored_days(one).size == 1
   expect one.count(css(".glovebox li button")) == 0
 }
+
+test "whatever the glovebox has of the open day that this tab doesn't show, its row can be opened" {
+  set_time_limit(20m)
+  one = open_with([our_day(7)])
+  one.click("Pause")
+  other = open_with([])
+
+  // The other tab gets ahead by a word, by reaching the stop, and by leaving it.
+  for button in ["Ferry!", "", "Drive on"] {
+    if button == "" { wait(9s) } else { other.click(button) }
+    expect listed(one).size == 1 and not one.is_visible("Open now")
+    expect one.texts(css(".glovebox li button")) == ["Open"]
+    one.click(css(".glovebox li button"))
+    one.click("Pause")
+    shown = css(".whereabouts, .front-seat [role=status]")
+    expect one.texts(shown) == other.texts(shown)
+    expect listed(one).size == 1 and one.is_visible("Open now")
+  }
+}
