@@ -30,8 +30,15 @@ claim never uses talk.calls except [Journey.new, Journey.resume, Journey.drive, 
 
 // A diary can hold any stretches and words, so taking one up would get round all of those. That's
 // done only for a new day, the address or the glovebox.
-claim never uses Journey.resume except [keeping.begin, keeping.follow_address, keeping.reopen]
+claim never uses Journey.resume except [
+  keeping.begin,
+  keeping.follow_address,
+  keeping.recover_from_a_crash,
+  keeping.reopen,
+]
+
 claim never uses keeping.follow_address except [Address]
+claim never uses keeping.recover_from_a_crash except [Address]
 claim never uses keeping.reopen except [Glovebox]
 
 // The diary is a new day's, with the late bedtime, or else is just as a link or the storage had it.

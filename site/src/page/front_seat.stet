@@ -58,7 +58,12 @@ view WordList(on.pick: Word) {
   live words = matching(@typed)
   live list = combobox.choices(@words, mode: :always_open, on.pick: on.pick(value))
 
-  <Dialog class="word-list" aria-label="Call a word out" on.close={@is_choosing = false} on.keydown={_ = @list.press(event)}>
+  <Dialog
+    class="word-list"
+    aria-label="Call a word out"
+    on.close={@is_choosing = false}
+    on.keydown={_ = @list.press(event)}
+  >
     <input
       role="combobox"
       aria-label="Find a word"

@@ -7,6 +7,7 @@ import ../rules/day
 import ../rules/diary { Diary }
 import ./keeping
 import ./kept_days { Kept }
+import ./trip
 
 // The list is modal, so the car and a stop's count wait for it.
 pub var is_showing = false
@@ -60,12 +61,15 @@ view Days() {
               "In the middle: {kept.diary.seatings.map(seats => seats.middle.title).join(", ")}"
             </small>
           </div>
-          if kept.id == keeping.open_id {
+          is_ours = kept.id == keeping.open_id
+          if is_ours and not kept.diary.has_more_than(trip.diary) {
             <span class="badge">"Open now"</span>
           } else {
             <button class="small" aria-label="Open {name_of(kept.diary)}" on.click={open(kept)}>
               "Open"
             </button>
+          }
+          if not is_ours {
             <button
               class="small ghost"
               aria-label="Throw away {name_of(kept.diary)}"

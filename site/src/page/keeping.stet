@@ -1,6 +1,7 @@
 // Which day is open. This chooses one to suit the address, and keeps it as it goes.
 import browser
 import router
+import storage
 import widgets/toasts
 import ../rules/diary { Diary }
 import ../rules/journey { Journey }
@@ -18,8 +19,17 @@ var has_failed = false
 // A day that came by link doesn't have to wait for 9:15.
 var is_kept_early = false
 
+// The address's search for the day last opened on a road, or of all. `opened` is when the day that
+// it chose had been opened before.
+data Search { seed: u32?, chosen: Text?, opened: Moment }
+
+var search: Search? = none
+var page_loaded = Clock.now()
+
 // This draws nothing. It's a view so that a claim can name it, and leave out every control.
 pub view Address(seed: u32?) {
+  live late_saves = storage.watch(kept_days.prefix, on.outside_change: recover_from_a_crash())
+
   task set_off {
     restart on seed, router.fragment()
 
@@ -62,10 +72,38 @@ fn open_link(code: Str) {
 }
 
 fn open_latest(seed: u32?) {
-  latest = kept_days.all().first_where(kept => seed is none or seed == kept.diary.seed)
-    else return begin(seed else first_road)
-  open(latest.id, latest.diary)
+  if days_on(seed).first() is some(latest) { return choose(latest, seed) }
+  begin(seed else first_road)
+  @search = Search { seed, chosen: @open_id, opened: Moment.epoch() }
 }
+
+fn days_on(seed: u32?) -> List<Kept> {
+  kept_days.all().filter(kept => seed is none or seed == kept.diary.seed)
+}
+
+fn choose(kept: Kept, seed: u32?) {
+  open(kept.id, kept.diary)
+  @search = Search { seed, chosen: kept.id, opened: kept.opened }
+}
+
+// The saves that a crash took may change which day the address should have opened, or how far on.
+// Another tab's saves are heard here too, and mustn't move this one.
+fn recover_from_a_crash() {
+  if @search is some(search)
+      and search.chosen == @open_id
+      and days_on(search.seed).first_where(was_saved_before_loading) is some(latest)
+      and latest.opened > search.opened {
+    return choose(latest, copy search.seed)
+  }
+
+  // Another tab would have left `opened` as this one wrote it, or made it later.
+  own = kept_days.find(@open_id else return) else return
+  if own.opened < @opened and own.diary != trip.diary and own.diary.follows(trip.diary) {
+    open(own.id, own.diary)
+  }
+}
+
+fn was_saved_before_loading(kept: Kept) -> Bool { kept.saved is some(at) and at < @page_loaded }
 
 pub fn begin(seed: u32) { open(kept_days.new_id(), Journey(seed).diary(Clock.now())) }
 
@@ -117,7 +155,13 @@ fn keep() {
     kept.diary == (old trip.today).diary(kept.diary.begun)
   }
 
-  var day = Kept { id: @open_id else return, diary: trip.diary, opened: @opened }
+  var day = Kept {
+    id: @open_id else return,
+    diary: trip.diary,
+    opened: @opened,
+    saved: Clock.now(),
+  }
+
   if day.diary.words.size > 1 or @is_kept_early {
     id = kept_days.keep(day)
     @has_failed = id is none

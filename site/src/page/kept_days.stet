@@ -4,11 +4,12 @@ import json { Json }
 import page
 import ../rules/diary { Diary }
 
-// This area outlasts a crash.
+// This area outlasts a crash, though its latest saves are put back only after the page has opened.
 const area = page.StorageArea.unsent
 pub const prefix = "day/"
 
-pub data Kept { key id: Text, diary: Diary, opened: Moment }
+// `saved` is when this was written, unless that was by an older page.
+pub data Kept { key id: Text, diary: Diary, opened: Moment, saved: Moment? = none }
 
 // A tab that has been open since before days had a bedtime would skip that field, and save the day
 // again without it. It can't read this version, so it leaves the day alone.
@@ -58,7 +59,7 @@ pub fn keep(day: Kept) -> Text? {
 
   text = Storage.get(area, prefix + day.id) else return write(day, none)
   if read(day.id, text) is some(kept) and further_of(day.diary, kept.diary) is some(diary) {
-    return write(Kept { id: day.id, diary, opened: max(day.opened, kept.opened) }, text)
+    return write(Kept { ..day, diary, opened: max(day.opened, kept.opened) }, text)
   }
 
   // Another tab has taken this day a different way, so what's there stays.

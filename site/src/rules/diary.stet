@@ -64,3 +64,9 @@ pub fn Diary.follows(self, earlier: Diary) -> Bool {
     and @words[..earlier.words.size] == earlier.words
     and @seatings[..earlier.seatings.size] == earlier.seatings
 }
+
+// Whether this has some painting that `other` lacks, or else a word waiting where that has none.
+pub fn Diary.has_more_than(self, other: Diary) -> Bool {
+  not other.follows(self)
+    or (@words.size == other.words.size and @waiting is not none and other.waiting is none)
+}
