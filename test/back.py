@@ -1,0 +1,33 @@
+#!/usr/bin/env python3
+"""After a link and Back, a reload has the tab's own day, whether or not the page was cached."""
+import sys
+
+sys.dont_write_bytecode = True
+from chromium import fresh_browser
+
+# Road 7, at Nan's, with Nora, Theo and Pip for the last leg.
+LINK = (
+    "/#iFUSdxIHP8RAF49y6OnsPfaDBlWabjr-wOaIwCsNwPCOwKydHgAECD6haAamAwZVmm46_sArDcDmiM"
+    "DwjsArDcDmiMDwjsArDcDmiMDwjsArDcDmiMDwjsArDcDmiMDwjsDmiMArDcDwjsD6z-AHeDDg4ODg4O"
+    "Dg4ODg4ODg4ODg4ODg4ODg4ODg4ODg4ODg4ODg4ODg4ODg4ODg4ODg4OAz"
+)
+
+for is_cached in (True, False):
+    with fresh_browser(*[] if is_cached else ["--disable-back-forward-cache"]) as browser:
+        browser.visit("/?seed=7")
+        browser.click("Ferry!")
+        browser.pause_at("9:30")
+        browser.click("Drive faster")
+        browser.until_paused()
+        browser.value("window.wasHere = true")
+        browser.visit(LINK)
+        assert browser.clock() == "8:45 pm"
+
+        browser.leave_by("history.back()")
+        assert bool(browser.value("window.wasHere")) == is_cached
+        assert browser.clock() == "9:30 am", f"Back shows {browser.clock()}"
+        browser.leave_by("location.reload()")
+        browser.click("Pause")
+        assert browser.clock() == "9:30 am", f"the reload shows {browser.clock()}"
+        assert "a fairy" in browser.story("9:15 am: Pip")
+        assert browser.glovebox() == ["Road 7, 9:30 am", "Road 7, 8:45 pm, at Nan's"]
