@@ -12,9 +12,13 @@ LINK = (
     "Dg4ODg4ODg4ODg4ODg4ODg4ODg4ODg4ODg4ODg4ODg4ODg4ODg4ODg4OAz"
 )
 
-for is_cached in (True, False):
+
+def go_back(is_cached=True, is_older_browser=False, has_old_bookmarks=False):
     with fresh_browser(*[] if is_cached else ["--disable-back-forward-cache"]) as browser:
+        if is_older_browser:
+            browser.send("Page.addScriptToEvaluateOnNewDocument", source="delete window.navigation")
         browser.visit("/?seed=7")
+        first_bookmarks = browser.value("JSON.stringify({ ...sessionStorage })")
         browser.click("Ferry!")
         browser.pause_at("9:30")
         browser.click("Drive faster")
@@ -22,6 +26,8 @@ for is_cached in (True, False):
         browser.value("window.wasHere = true")
         browser.visit(LINK)
         assert browser.clock() == "8:45 pm"
+        if has_old_bookmarks:
+            browser.value(f"Object.assign(sessionStorage, {first_bookmarks})")
 
         browser.leave_by("history.back()")
         assert bool(browser.value("window.wasHere")) == is_cached
@@ -31,3 +37,11 @@ for is_cached in (True, False):
         assert browser.clock() == "9:30 am", f"the reload shows {browser.clock()}"
         assert "a fairy" in browser.story("9:15 am: Pip")
         assert browser.glovebox() == ["Road 7, 9:30 am", "Road 7, 8:45 pm, at Nan's"]
+
+
+go_back()
+go_back(is_older_browser=True)
+go_back(is_cached=False)
+
+# This is how a browser restores its tabs after a crash.
+go_back(is_cached=False, has_old_bookmarks=True)

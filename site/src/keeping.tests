@@ -166,3 +166,26 @@ test "a browser that can't save says so again for each new day" {
     tab.click("Start again on another road")
   }
 }
+
+test "Back and Forward find the day that was left there, and a reload keeps it" {
+  set_time_limit(20m)
+
+  // The first day isn't kept yet, and only the last is on another road.
+  tab = open_with([], address: "/?seed=7")
+  var shown: List<Text> = [whereabouts(tab)]
+  for journey in [our_day(3), first_stop(), any_day(9, 2, [])] {
+    tab.visit("/#" + journey.diary(monday).code())
+    shown.push(whereabouts(tab))
+  }
+
+  var place = 3
+  for step in [-1, -1, 1, -1, -1, 1, 1, 1] {
+    if step < 0 { tab.back() } else { tab.forward() }
+    place += step
+    expect whereabouts(tab) == shown[place]
+    tab.reload()
+    expect whereabouts(tab) == shown[place]
+  }
+
+  expect stored_days(tab).size == 3
+}
