@@ -46,7 +46,7 @@ claim before Journey.resume(diary) {
   (diary.words.size == 1 and diary.waiting is none and diary.bedtime == :late)
     or (any Diary.from_code(_) returned sent { sent == diary })
     or (any kept_days.find(_) returned kept { kept?.diary == diary })
-    or (any kept_days.bookmark() returned kept { kept?.diary == diary })
+    or (any kept_days.bookmark(_) returned kept { kept?.diary == diary })
     or (any kept_days.all() returned days { days.any(kept => kept.diary == diary) })
 }
 

@@ -42,17 +42,24 @@ fn follow_address(seed: u32?, code: Str) {
 
   // The address follows the open day, too.
   if @open_id is not none and seed == trip.today.seed { return }
-  if was_here_before() and kept_days.bookmark() is some(own) and seed == own.diary.seed {
-    return open(own.id, own.diary)
-  }
-
+  if day_left_here() is some(own) and seed == own.diary.seed { return open(own.id, own.diary) }
   open_latest(seed)
 }
 
-// Whether the page was reloaded, or reached by Back or Forward.
-fn was_here_before() -> Bool {
+// This is none unless the page was reloaded, or reached by Back or Forward.
+fn day_left_here() -> Kept? {
+  if came_by(:reload) { return kept_days.bookmark(:tab) }
+  if not came_by(:back_forward) { return none }
+
+  // A tab that's restored after a crash comes this way too, and its bookmark may be out of date.
+  left = kept_days.bookmark(:entry) else try kept_days.bookmark(:tab)
+  kept = kept_days.find(left.id) else return left
+  if left.diary.has_more_than(kept.diary) { left } else { kept }
+}
+
+fn came_by(way: NavigationTimingType) -> Bool {
   window.performance.get_entries_by_type("navigation")
-    .any(entry => entry.as<PerformanceNavigationTiming>()?.type is some(:reload | :back_forward))
+    .any(entry => entry.as<PerformanceNavigationTiming>()?.type == way)
 }
 
 // A day that can still be driven on is always a copy, so that the sender's is left as it was.
@@ -115,13 +122,16 @@ pub fn reopen(id: Str) {
 fn open(id: Str, diary: Diary) {
   days = kept_days.all()
   (@is_kept_early, @has_failed) = (days.any(kept => kept.id == id), false)
-
-  // The day comes first even if the clock has been put back.
-  @opened = max(Clock.now(), (days.first()?.opened else Moment.epoch()) + 1ms)
+  put_before(days)
   @open_id = id
   trip.set_off(diary)
   viewpoint.follow_car()
   router.replace("/?seed={diary.seed}")
+}
+
+// The open day comes first even if the clock has been put back.
+fn put_before(days: [Kept]) {
+  @opened = max(Clock.now(), (days.first()?.opened else Moment.epoch()) + 1ms)
 }
 
 pub fn throw_away(id: Str) {
@@ -138,6 +148,16 @@ task keep_as_it_goes {
   restart on trip.diary, trip.departures
 
   keep()
+}
+
+// Back may bring this page out of the browser's cache, after another has moved the tab's bookmark.
+task come_out_of_the_cache {
+  loop {
+    if (await window.next_pageshow()).persisted {
+      put_before(kept_days.all())
+      keep()
+    }
+  }
 }
 
 task own_up {

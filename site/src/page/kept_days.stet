@@ -1,5 +1,6 @@
 // The days that the browser keeps. Each has a key of its own, so that a tab writes only its own
 // day, and one that can't be read spoils no other.
+import browser
 import json { Json }
 import page
 import ../rules/diary { Diary }
@@ -81,12 +82,29 @@ pub fn remove(id: Str) {
   _ = Storage.set(area, prefix + id, none)
 }
 
-// Each tab has a bookmark of its own, since another may be further on in the same day.
-pub fn bookmark() -> Kept? { json.try_decode<Kept>(try Storage.get(:tab, "bookmark")) }
+// Each tab has a bookmark of its own, since another may be further on in the same day. So does each
+// entry in its history, for Back and Forward.
+pub type Bookmark = tab | entry
+
+pub fn bookmark(which: Bookmark) -> Kept? {
+  json.try_decode<Kept>(try Storage.get(:tab, name_of(which)))
+}
 
 pub fn move_bookmark(day: Kept) {
   claim before Storage.set(place, _, _) { place == :tab }
 
   // An old bookmark would take a reload back in time.
-  if not Storage.set(:tab, "bookmark", json.encode(day)) { _ = Storage.set(:tab, "bookmark", none) }
+  for name in Bookmark.all.map(name_of) {
+    if not Storage.set(:tab, name, json.encode(day)) { _ = Storage.set(:tab, name, none) }
+  }
+}
+
+fn name_of(which: Bookmark) -> Text {
+  if which == :entry and entry_key() is some(key) { "bookmark/{key}" } else { "bookmark" }
+}
+
+// An older browser can't tell one entry from another.
+fn entry_key() -> Text? {
+  entry = window.navigation.current_entry catch _ { return none }
+  entry?.key
 }
