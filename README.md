@@ -9,20 +9,19 @@ six minutes, not counting stops, and some 40,000 strokes.
 
     stet run    # serves it at http://127.0.0.1:8080, for a browser that has WebGPU
 
-**An open question for the owner:** should a day that was begun before Theo stayed up, and hasn't
-reached 7:30 pm, get his later bedtime? It doesn't, since the ticket speaks of days that you set off
-on. So with Nora in the middle, such a day still ends with nobody painting Nan's house.
-
 ## What you can do
 
 - **Settle the seats** at each of five petrol stops, by dragging the children into order, or let them
   squabble. Leave them alone for 20 seconds and they squabble anyway. That count is held by a pause,
   and starts again when you come back from the paper, the list of words or another tab. Once you take
-  a hand, by dragging a child, or pointing at or tabbing to the card, they wait for "Drive on" or
-  "Let them squabble", wherever you look meanwhile. Each new stop, and each new day, has its 20
-  seconds afresh.
+  a hand, by tapping, pressing, pointing at or tabbing to any part of the card, they wait for "Drive
+  on" or "Let them squabble", wherever you look meanwhile. Each new stop, and each new day, has its
+  20 seconds afresh. A pause doesn't hold a squabble that has begun. The seats are settled, and the
+  car waits at the start of the next leg.
 - **Call a word out** from the front seat, and it goes into the middle child's next picture. You're
-  hushed once that would be their last, in which they may drop off before they get to it.
+  hushed once that would be their last, in which they may drop off before they get to it. "More…" lists
+  every word, and marks and names the one that Enter will call. A word that you've typed in full
+  comes first, whatever its capitals, and with or without its "!".
 - **Point at a picture** to read what was seen, or what was said. The up and down arrows point at
   each in turn.
 - **Scroll back** by dragging, or with the wheel, the slider, the left and right arrows, Home and
@@ -31,6 +30,9 @@ on. So with Nora in the middle, such a day still ends with nobody painting Nan's
 - **Take another road,** or the same one again. That begins a new day, and keeps the old.
 - **Open the glovebox,** to go back to a kept day or throw one away.
 - **Copy a link** to the day so far, or **save it as a picture.**
+
+The cards at a stop and at Nan's work in any window of at least 320 by 568, or 640 by 360, by touch
+or by mouse, and scroll if they're short of room. The one at Nan's keeps off the day's last pictures.
 
 The car drives on while you look back at the open day, with no bubbles, since you can pause it. An
 animal and what it sits on count as one subject, as Pip's panda does with its car, and her toad with
@@ -61,15 +63,24 @@ Only driving moves the open day on, and only the front seat adds a word to it.
   on, with any word still waiting. At a stop it comes back to the stop, with the seats as they
   stood, and with no countdown if you had taken a hand. A finished day comes back at Nan's. A pause
   isn't kept.
-- **A reload** comes back to that tab's own day, even before 9:15, and counts as opening it.
+- **A reload** comes back to the day that the tab was showing, even before 9:15, and counts as opening
+  it. If the browser allows no storage at all, a reload loses the day.
+- **Back and Forward** come back to the day that you left there, and count as opening it too. If the
+  page has to be loaded again, the day is as far on as it's kept. A browser without the Navigation
+  API then has only the tab's latest day to go by.
+- **After a crash,** a day comes back as far on as it was kept, though an earlier time may show for a
+  moment first. A crash can lose what was saved in its last second, which is at most one stretch, or
+  a word or seats that you'd just chosen. A tab that the browser restores may have the day that it
+  was showing up to a minute before, and then the later one is in the glovebox.
 - **An address** such as `/?seed=7` opens the day last opened on that road, or begins one. With no
   seed it opens the day last opened of all, or begins road 1. The address then shows the road.
 - **Two tabs share a day** for as long as they paint it alike, and the glovebox has whichever has got
   further. Once their paintings differ, each is a day of its own.
 - **The glovebox** lists the kept days, last opened first. While it shows, the car waits, even after
   a squabble, and a stop's count starts again. It asks before it throws a day away, and won't throw
-  away the open one. A day that's open in another tab is kept again when that tab drives on or
-  reloads. One that can't be read is left where it is, and isn't listed.
+  away the open one. If it has more of the open day than this tab shows, even just a waiting word,
+  that row can be opened. A day that's open in another tab is kept again when that tab drives on,
+  reloads or is gone Back to. One that can't be read is left where it is, and isn't listed.
 - **A tab that still has the page from before Theo stayed up** can't read a day that this one has
   kept or sent, and leaves it alone. It can once it's reloaded.
 - **If the browser can't save,** the page says so and drives on, and tries again at each change.
@@ -198,6 +209,14 @@ a new way to build a `Journey` in journey.stet would need a claim of its own.
   has that bedtime, and that road 7's evening has its old strokes and bubbles in any seating. That
   the calls before 7:30 pm are the same with either bedtime.
 - The glovebox's list and its order, two tabs on one day, and a browser that can't save.
+- That a day comes back whole after a crash, and that Back, Forward and a reload find the right one.
+  The scripts in test/ kill a real Chromium, and go Back with its cache and without. A tab that's
+  restored after a crash is only imitated. How much a crash can lose depends on the disk, and was
+  measured by hand: a word outlasted a kill that came a twentieth of a second after it.
+- That all of both cards can be reached in twenty windows, by touch and by mouse, that Nan's keeps
+  off the last pictures, and that a press anywhere on a stop's is taking a hand. Touch is emulated.
+- That each of the 76 words comes first when it's typed in full, and that Enter calls the one that's
+  marked.
 - The saved picture's size, rows, headings and bare paper. That its captions can be read was judged
   by eye. Giving up when the GPU is lost partway through one has only been tried by hand.
 - The page and the shaders. The tests in site/src work the controls, read the text, and look at
@@ -216,6 +235,8 @@ and is no part of the middle picture.
 | screen/ | From strokes to pixels. pigment.stet is the shader for paint, ink and wax, and outlook.stet is the one for the windows. printer.stet makes the PNG. |
 | page/ | The page's state and its controls. keeping.stet chooses the open day, and kept_days.stet has the storage. |
 
+The scripts in test/ need Python 3 and Chromium, and `stet test --scripts` runs them.
+
 To add a misunderstanding, add its things to things.stet and to a sketchbook, and its word to
 words.stet. If a figure has small creatures in it, give Pip her own in pips_own.txt, and list it in
 sketchbook.stet. New scenery for the middle goes in both a table and `comes_of_a_remark`, in
@@ -227,8 +248,9 @@ their past, and a test in diary.tests fails if you do. To change a rule for new 
 in the diary, as `Bedtime` is. A change to the art restyles old days too, and old_days.tests notices
 that only if it reaches road 7's evening.
 
-The page uses Stet's look, icons, sortable list, gestures, shortcuts with their palette, tooltips,
-dialogs and toasts. It does without some parts where they might have fitted. extra/zoomable moves a
+The page uses Stet's look, icons, sortable list, gestures, shortcuts, combobox, tooltips, dialogs and
+toasts. It does without some parts where they might have fitted. The list of words isn't the
+shortcuts' palette, which can't put a word that's typed in full first. extra/zoomable moves a
 finished element, and this sheet grows and is drawn a few panels at a time. A petrol stop isn't a
 dialog, which would stop you from scrolling back. Speech isn't in toasts, since it has to be beside
 its speaker. The glovebox is a list in one fixed order, with no columns to sort or filter, so it
