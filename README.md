@@ -226,6 +226,13 @@ Whether you can tell the three hands apart at a glance was judged by eye, and so
 name each land in the windows. The title at the start of the sheet was lettered before setting off,
 and is no part of the middle picture.
 
+## Known limits
+
+- In a window of 740 by 360 or 667 by 375, a long bubble loses the top of its first line.
+- In a window that's 320 wide, the longest story loses its last line.
+- A middle picture can have the same thing twice, as when "Jam!" and "Green car!" both give a jar.
+- A last picture's story can name a thing that was never begun.
+
 ## The code
 
 | In site/src | What's there |
