@@ -1,7 +1,9 @@
 import test_tabs { BrowserTab, TestColor, becomes_true, css, open_tab, wait }
-import ./looking { Hue, hue_near, hurry_to, open_at_breakfast, open_world, redraw, roughness }
+import ./helpers/days { whole_day }
+import ./helpers/looking {
+  Hue, hue_near, hurry_to, open_at_breakfast, open_world, redraw, roughness,
+}
 import ./rules/day
-import ./rules/journey
 import ./rules/seating
 import ./rules/story
 
@@ -383,7 +385,7 @@ test "the keys reach every picture's story in turn, on a phone or a wide screen,
   tab = open_at_breakfast()
   hurry_to(tab, "11:15 am")
   tab.resize(each(360, 1400), 600)
-  day_so_far = journey.whole_day(1, seating.at_breakfast)
+  day_so_far = whole_day(1, seating.at_breakfast)
   stories = List.filled_by(30, i => {
     "{day.clock(i / 3)}: {story.tell(day_so_far, i / 3, seating.Seat.all[i % 3])}"
   })

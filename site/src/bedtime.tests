@@ -1,26 +1,15 @@
 // The page's tests of the last leg, now that Theo stays up for Nan's.
 import test_tabs { BrowserTab, css, wait }
-import ./days { open_with, reload, stories, whereabouts }
-import ./looking { hurry_to }
-import ./rules/diary { after, any_day }
-import ./rules/journey { Journey, stretch_ms }
-import ./rules/seating { Seating }
+import ./helpers/days {
+  evening, nora_in_the_middle, pip_in_the_middle, theo_in_the_middle, whole_day,
+}
+import ./helpers/looking { hurry_to }
+import ./helpers/tabs { open_with, reload, stories, whereabouts }
 import ./sending { link_from, open_elsewhere }
 
 with test_tabs
 
-const nora_in_the_middle = Seating { left: :pip, middle: :nora, right: :theo }
-pub const theo_in_the_middle = Seating { left: :nora, middle: :theo, right: :pip }
-const pip_in_the_middle = Seating { left: :nora, middle: :pip, right: :theo }
-
 const goat = "heard “Nanny!” and dropped off before finishing a picture of a young goat."
-
-// A quiet day with these seats from the last stop, at the start of the stretch with this number.
-pub fn evening(seed: u32, seating: Seating, until: Int) -> Journey {
-  var journey = after(any_day(seed, 5, []), [:change_seats(seating), :leave_pumps])
-  for _ in 40..until { journey.drive(stretch_ms) }
-  journey
-}
 
 fn bubble(tab: BrowserTab, name: Str) -> List<Text> { tab.texts(css(".{name} .bubble")) }
 
@@ -33,7 +22,7 @@ test "on a day that's driven from 9:00, Theo calls out Nan's house, and Nora pai
   hurry_to(tab, "6:45 pm, stopped")
   tab.drag(css(".sitter.pip"), css(".sitter.nora"))
   hurry_to(tab, "8:45 pm")
-  expect days.order(tab) == ["Pip", "Nora", "Theo"] and bubble(tab, "theo") == ["Nanny!"]
+  expect tabs.order(tab) == ["Pip", "Nora", "Theo"] and bubble(tab, "theo") == ["Nanny!"]
   hurry_to(tab, "8:45 pm, at Nan's")
   told = last_stories(tab)
   expect told[8] == "8:45 pm: Theo had the right window, and saw Nan's house and a tractor."
@@ -112,9 +101,9 @@ test "Theo takes a word at 8:15 and none at 8:30, and a reload and a link bring 
 
 test "the same road again, after a day with the early bedtime, has the late one" {
   set_time_limit(20m)
-  tab = open_with([journey.whole_day(7, nora_in_the_middle, bedtime: :early)])
+  tab = open_with([whole_day(7, nora_in_the_middle, bedtime: :early)])
   tab.click("Drive the same road again")
   wait(9s)
-  expect days.stored_days(tab).sorted_by(kept => kept.begun).map(kept => kept.bedtime)
+  expect tabs.stored_days(tab).sorted_by(kept => kept.begun).map(kept => kept.bedtime)
     == [:early, :late]
 }

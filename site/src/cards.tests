@@ -1,9 +1,8 @@
 // The page's tests of the two cards, at a petrol stop and at Nan's, in small windows and by touch.
 import test_tabs { BoundingBox, BrowserTab, css, wait }
-import ./bedtime { evening, theo_in_the_middle }
-import ./days { order, whereabouts }
-import ./looking
-import ./rules/diary { any_day, monday }
+import ./helpers/days { evening, first_stop, link_to, theo_in_the_middle }
+import ./helpers/looking
+import ./helpers/tabs { order, whereabouts }
 import ./rules/journey { Journey }
 
 with test_tabs
@@ -19,12 +18,10 @@ fn open_on(device: Device, journey: Journey) -> BrowserTab {
   tab = looking.blank_tab()
   if device.has_touch { tab.add_touch_screen() }
   tab.resize(device.width, device.height)
-  tab.visit("/#" + journey.diary(monday).code())
+  tab.visit(link_to(journey))
   wait(500ms)
   tab
 }
-
-fn first_stop() -> Journey { any_day(7, 1, []) }
 
 fn Device.press(self, tab: BrowserTab, target: Str) {
   if @has_touch { tab.tap(target) } else { tab.click(target) }
@@ -169,7 +166,7 @@ test "a press on any part of a stop's card is taking a hand" {
     tab.finger_down(card, part.x - frame.x + 4.0, part.y - frame.y + part.height / 2.0)
     expect tab.is_visible("Drag them into order.")
     tab.cancel_touch()
-    tab.visit("/#" + first_stop().diary(monday).code())
+    tab.visit(link_to(first_stop()))
     wait(500ms)
   }
 }
@@ -201,7 +198,7 @@ test "Nan's house and the goat are in view, as a day arrives or its link opens" 
   tab.set_frame_rate(2)
   wait(8s)
   expect_the_last_joke_in_view(tab)
-  tab.visit("/#" + evening(7, theo_in_the_middle, 48).diary(monday).code())
+  tab.visit(link_to(evening(7, theo_in_the_middle, 48)))
   wait(500ms)
   expect_the_last_joke_in_view(tab)
 

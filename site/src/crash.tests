@@ -1,8 +1,8 @@
 // The page's tests of coming back after a crash. A browser that's killed loses its latest saves,
 // and they're put back a moment after the page opens. test/crash.py kills a real one.
 import test_tabs { BrowserTab, css, wait }
-import ./days { listed, open_with, order, stored_days, whereabouts }
-import ./rules/diary { any_day, monday, our_day }
+import ./helpers/days { any_day, first_stop, link_to, our_day }
+import ./helpers/tabs { listed, open_with, order, stored_days, whereabouts }
 
 with test_tabs
 
@@ -28,8 +28,8 @@ test "however much a crash took, the day last opened comes back with all that wa
   set_time_limit(20m)
   tab = open_with([])
   var history: List<Saves> = [saves(tab)]
-  for journey in [our_day(3), any_day(9, 1, []), any_day(7, 1, [])] {
-    tab.visit("/#" + journey.diary(monday).code())
+  for journey in [our_day(3), any_day(9, 1, []), first_stop()] {
+    tab.visit(link_to(journey))
     wait(500ms)
     history.push(saves(tab))
   }
@@ -56,9 +56,9 @@ test "what a crash took of other days doesn't take the place of the one that was
   set_time_limit(20m)
   tab = open_with([any_day(9, 1, [])])
   left = saves(tab)
-  tab.visit("/#" + our_day(3).diary(monday).code())
+  tab.visit(link_to(our_day(3)))
   wait(500ms)
-  address = each("/?seed=9", "/#" + any_day(7, 1, []).diary(monday).code())
+  address = each("/?seed=9", link_to(first_stop()))
   come_back(tab, address, left, saves(tab))
   expect whereabouts(tab) == "10:45 am, stopped for petrol"
 }
@@ -75,7 +75,7 @@ test "nothing that another tab saves is taken for what a crash put back" {
   other.click("Open Road 7, 10:45 am")
   other.drag(css(".sitter.pip"), css(".sitter.nora"))
   other.click("Drive on")
-  other.visit("/#" + our_day(3).diary(monday).code())
+  other.visit(link_to(our_day(3)))
   wait(1s)
   expect stored_days(one).size == 3
   expect whereabouts(one) == "10:45 am, stopped for petrol"

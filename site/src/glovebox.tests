@@ -1,8 +1,8 @@
 // The page's tests of the glovebox.
 import test_tabs { BrowserTab, TestColor, css, open_tab, wait }
-import ./days { listed, open_with, reload, stored_days, whereabouts }
-import ./looking
-import ./rules/diary { after, any_day, busiest_day, our_day }
+import ./helpers/days { after, any_day, busiest_day, first_stop, our_day }
+import ./helpers/looking
+import ./helpers/tabs { listed, open_with, reload, stored_days, whereabouts }
 import ./rules/journey { Journey }
 
 with test_tabs
@@ -22,7 +22,7 @@ test "the glovebox lists the days, holds the car, opens one and throws one away"
 
   tab.click("Open Road 7, 11:45 am")
   expect whereabouts(tab).starts_with("11:45 am") and tab.address() == "/?seed=7"
-  expect days.has_case_1s_stories(tab) and listed(tab)[0] == ours
+  expect tabs.has_case_1s_stories(tab) and listed(tab)[0] == ours
   tab.click("Throw away {other}")
   tab.click("Keep it")
   expect listed(tab).size == 2 and stored_days(tab).size == 2
@@ -118,7 +118,7 @@ test "the paper shows the day that was opened, pixel for pixel, by glovebox or b
 
 test "a tab that's behind can open the rest of its day, but can't throw it away" {
   set_time_limit(20m)
-  one = open_with([any_day(7, 1, [])])
+  one = open_with([first_stop()])
   one.click("Pause")
   other = open_with([])
   looking.hurry_to(other, "11:45 am")

@@ -1,15 +1,13 @@
 // The page's tests of keeping a day, and coming back to it.
 import json
 import test_tabs { BrowserTab, css, wait }
-import ./days { open_with, order, reload, stored_days, whereabouts }
-import ./looking { hurry_to, open_at_breakfast }
+import ./helpers/days { after, any_day, first_stop, link_to, monday, our_day }
+import ./helpers/looking { hurry_to, open_at_breakfast }
+import ./helpers/tabs { open_with, order, reload, stored_days, whereabouts }
 import ./page/kept_days { Kept }
-import ./rules/diary { after, any_day, monday, our_day }
 import ./rules/journey { Journey }
 
 with test_tabs
-
-fn first_stop() -> Journey { any_day(7, 1, []) }
 
 test "a reload comes back to the start of 11:30, with its calls spoken and its word waiting" {
   set_time_limit(20m)
@@ -30,7 +28,7 @@ test "a reload comes back to the start of 11:30, with its calls spoken and its w
   expect tab.is_visible("Nora will hear “Ferry!” after this picture.")
   wait(8500ms)
   tab.click("Pause")
-  expect days.has_case_1s_stories(tab) and stored_days(tab).size == 1
+  expect tabs.has_case_1s_stories(tab) and stored_days(tab).size == 1
 }
 
 test "a reload at a stop keeps the seats and the hand that was taken" {
@@ -65,7 +63,7 @@ test "the same road again is a new day, and the finished one keeps its fairy" {
   wait(17s)
   reload(tab)
   expect whereabouts(tab) == "9:30 am, in town"
-  expect days.stories(tab)[4].starts_with("9:15 am: Pip heard “Crane!” and drew a gigantic bird.")
+  expect tabs.stories(tab)[4].starts_with("9:15 am: Pip heard “Crane!” and drew a gigantic bird.")
   expect stored_days(tab).map(kept => kept.seed) == [7, 7]
   expect stored_days(tab).has(our_day(48).diary(monday - 24h))
 }
@@ -174,7 +172,7 @@ test "Back and Forward find the day that was left there, and a reload keeps it" 
   tab = open_with([], address: "/?seed=7")
   var shown: List<Text> = [whereabouts(tab)]
   for journey in [our_day(3), first_stop(), any_day(9, 2, [])] {
-    tab.visit("/#" + journey.diary(monday).code())
+    tab.visit(link_to(journey))
     shown.push(whereabouts(tab))
   }
 

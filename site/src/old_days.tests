@@ -4,12 +4,12 @@ import crc
 import json
 import test_tabs { BrowserTab, css, wait }
 import ./art/painting
-import ./days { reload, stored_days, stories, whereabouts }
-import ./looking
+import ./helpers/days { monday, old_code }
+import ./helpers/looking
+import ./helpers/tabs { reload, stored_days, stories, whereabouts }
 import ./page/kept_days { Kept }
 import ./rules/banter
 import ./rules/children { Child }
-import ./rules/diary { monday, sent_link }
 import ./rules/journey { Journey }
 import ./rules/seating { Seat }
 import ./rules/story
@@ -86,10 +86,10 @@ fn has_the_old_ending(tab: BrowserTab) -> Bool {
 
 test "an old link has its old ending, and is kept once" {
   set_time_limit(20m)
-  tab = open_old("/#" + sent_link)
+  tab = open_old("/#" + old_code)
   reload(tab)
   expect has_the_old_ending(tab)
-  tab.visit("/#" + sent_link)
+  tab.visit("/#" + old_code)
   expect stored_days(tab).size == 1
 }
 

@@ -1,10 +1,9 @@
 // The page's tests of the saved picture. Places are worked out from its measurements, written here.
 import test_tabs { BrowserTab, TestColor, becomes_true, open_tab, wait }
-import ./bedtime { evening }
-import ./days { open_with }
-import ./looking { Hue, hue_of }
-import ./png { Png }
-import ./rules/diary { our_day }
+import ./helpers/days { evening, our_day }
+import ./helpers/looking { Hue, hue_of }
+import ./helpers/png { Png }
+import ./helpers/tabs { open_with }
 import ./rules/seating { Seating }
 
 with test_tabs
@@ -95,7 +94,7 @@ test "a finished day has six rows, trails off, and has no evening on its paper" 
 test "on the last road of all, the sixth row ends with Theo's house above Nora's goat" {
   set_time_limit(20m)
   tab = open_with([evening(4_294_967_295, Seating { left: :theo, middle: :nora, right: :pip }, 48)])
-  expect days.stories(tab)[47 * 3]
+  expect tabs.stories(tab)[47 * 3]
     == "8:45 pm: Theo had the left window, and saw Nan's house and a tugboat."
   tab.resize(360, 300)
   picture = saved_picture(tab, seed: 4_294_967_295)

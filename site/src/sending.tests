@@ -1,8 +1,8 @@
 // The page's tests of links.
 import test_tabs { BrowserTab, css, open_tab, wait }
-import ./days { listed, open_with, reload, stored_days, stories, whereabouts }
-import ./looking
-import ./rules/diary { after, busiest_day, monday, our_day }
+import ./helpers/days { after, busiest_day, link_to, monday, our_day }
+import ./helpers/looking
+import ./helpers/tabs { listed, open_with, reload, stored_days, stories, whereabouts }
 import ./rules/journey { Journey }
 
 with test_tabs
@@ -57,7 +57,7 @@ test "a link opens at the start of its stretch, with its word waiting, and a rel
   expect tab.is_visible("Nora will hear “Ferry!” after this picture.")
   wait(8s)
   reload(tab)
-  expect days.has_case_1s_stories(tab) and stored_days(tab).size == 1
+  expect tabs.has_case_1s_stories(tab) and stored_days(tab).size == 1
 }
 
 test "driving on from a link leaves the sender's day as it was, even in the sender's browser" {
@@ -70,7 +70,7 @@ test "driving on from a link leaves the sender's day as it was, even in the send
 }
 
 test "a link from 9:00 is kept at once, whatever date it gives" {
-  tab = open_tab("/#" + Journey(7).diary(Moment.from_seconds(each(-1, 1) * 576_460_752_303)).code())
+  tab = open_tab(link_to(Journey(7), begun: Moment.from_seconds(each(-1, 1) * 576_460_752_303)))
   expect listed(tab).size == 1 and listed(tab)[0].starts_with("Road 7, 9:00 am Begun ")
 }
 
@@ -92,8 +92,8 @@ test "a browser that can't save still gives a link that opens the day" {
 }
 
 test "a day from 9:00 that's in the glovebox comes first as soon as it's opened" {
-  tab = open_tab("/#" + Journey(7).diary(monday).code())
-  tab.visit("/#" + our_day(48).diary(monday).code())
+  tab = open_tab(link_to(Journey(7)))
+  tab.visit(link_to(our_day(48)))
   tab.click("Glovebox")
   tab.click("Open Road 7, 9:00 am")
   expect listed(tab)[0].starts_with("Road 7, 9:00 am")

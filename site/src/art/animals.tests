@@ -1,7 +1,7 @@
 // Pip makes every animal enormous.
-import shading { Vec2, vec2 }
+import shading { Vec2 }
+import ../helpers/days { nora_in_the_middle, whole_day }
 import ../rules/children { Child }
-import ../rules/journey { whole_day }
 import ../rules/picture { Picture, Subject }
 import ../rules/seating { Seating, at_breakfast }
 import ../rules/things { Thing }
@@ -15,8 +15,6 @@ import ./sketchbook
 
 // Her cows have always been this tall.
 const band: F32 = 84
-
-const pip_at_window = Seating { left: :pip, middle: :nora, right: :theo }
 
 fn picture_by(child: Child, seed: u32, seating: Seating, number: Int) -> Picture {
   whole_day(seed, seating).picture(number, seating.seat_of(child)) else panic("asleep too soon")
@@ -52,18 +50,19 @@ test "on seed 7, an enormous sheep stands by the crane" {
 }
 
 test "on seed 7, Pip sees enormous rooks from her window, and no small ones" {
-  rooks =
-    [18, 19, 20, 21].flat_map(at => scattered(picture_by(:pip, 7, pip_at_window, at), [:rooks]))
+  rooks = [18, 19, 20, 21].flat_map(at => scattered(picture_by(:pip, 7, nora_in_the_middle, at), [
+    :rooks,
+  ]))
   expect not rooks.is_empty() and rooks.all(size => size >= band * 2 / 3)
 }
 
 test "on seed 7, Nora's cats and dogs stay small" {
-  pets = scattered(picture_by(:nora, 7, pip_at_window, 12), [:cat, :dog])
+  pets = scattered(picture_by(:nora, 7, nora_in_the_middle, 12), [:cat, :dog])
   expect pets.map(size => size.to_fixed(1)) == ["18.0", "19.7", "23.2"]
 }
 
 test "on seed 4, Pip's mussels are as tall as the dog beside them" {
-  picture = picture_by(:pip, 4, pip_at_window, 12)
+  picture = picture_by(:pip, 4, nora_in_the_middle, 12)
   expect height_of(picture, :mussels) > band - 1 and height_of(picture, :dog) > band - 1
 }
 

@@ -1,5 +1,6 @@
+import ../helpers/days { whole_day }
 import ../rules/children { Bedtime }
-import ../rules/journey { Journey, stretch_ms, whole_day }
+import ../rules/journey { Journey, stretch_ms }
 import ../rules/picture { Subject, from_hearsay }
 import ../rules/route { Sight }
 import ../rules/seating { Seat, Seating, at_breakfast }

@@ -1,4 +1,4 @@
-import ../rules/diary { any_day, our_day }
+import ../helpers/days { any_day, first_stop, our_day }
 
 fn pictures_in(strip: Strip) -> List<Piece> {
   strip.pieces.filter(piece => piece.area == paper.panel_reach)
@@ -14,7 +14,7 @@ test "at 11:45 our day has the title, a row of eight stretches and a row of four
 }
 
 test "a leg has no row until the car has left the stop before it" {
-  expect strips(any_day(7, 1, [])).size == 2 and strips(any_day(7, 1, [:leave_pumps])).size == 3
+  expect strips(first_stop()).size == 2 and strips(any_day(7, 1, [:leave_pumps])).size == 3
 }
 
 test "a finished day has six rows, with every picture stroke for stroke, and none cut off" {

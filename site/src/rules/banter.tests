@@ -1,4 +1,5 @@
-import ./journey { stretch_ms, whole_day }
+import ../helpers/days { whole_day }
+import ./journey { stretch_ms }
 import ./picture { Picture }
 import ./seating { Seating }
 

@@ -1,57 +1,12 @@
 import crc
+import ../helpers/days {
+  Step, after, any_day, busiest_day, monday, nora_in_the_middle, old_code, our_day,
+}
 import ./children { Child }
-import ./journey { Journey, first_thing, stretch_ms }
+import ./journey { Journey, stretch_ms }
 import ./route
 import ./seating { Seat }
 import ./story
-import ./words { Land }
-
-pub const pip_by_the_window = Seating { left: :pip, middle: :nora, right: :theo }
-pub const monday = Moment.from_seconds(1_803_891_600)
-
-// Seed 7, with "Ferry!" called at 9:00 and at 11:30, and Nora in the middle from the first stop. It
-// ends at the start of the stretch with this number, or at Nan's.
-pub fn our_day(until: Int) -> Journey {
-  var journey = Journey(7)
-  for number in 0..until {
-    if number is 0 | 10 { journey.call_out(:ferry) }
-    journey.drive(stretch_ms)
-    journey.change_seats(pip_by_the_window)
-    journey.leave_pumps()
-  }
-
-  journey
-}
-
-pub type Step =
-  | drive(journey.Milliseconds)
-  | drive_to_a_stop
-  | call_out(Word)
-  | take_hand
-  | change_seats(Seating)
-  | leave_pumps
-
-pub fn after(take journey: Journey, steps: [Step]) -> Journey {
-  for step in steps {
-    match step {
-      :drive(time) => journey.drive(time)
-      :drive_to_a_stop => for _ in 0..stretches_per_leg { journey.drive(stretch_ms) }
-      :call_out(word) => journey.call_out(word)
-      :take_hand => journey.take_hand()
-      :change_seats(seating) => journey.change_seats(seating)
-      :leave_pumps => journey.leave_pumps()
-    }
-  }
-
-  journey
-}
-
-// Random steps seldom get far, so these come after some legs in the breakfast seats.
-pub fn any_day(seed: u32, legs: u8, steps: [Step], bedtime: Bedtime = :late) -> Journey {
-  var journey = first_thing(seed, bedtime)
-  for _ in 0..legs % 7 { journey = after(journey, [:leave_pumps, :drive_to_a_stop]) }
-  after(journey, steps)
-}
 
 fn stories(journey: Journey) -> List<Text> {
   List.filled_by(journey.log.size * 3, i => story.tell(journey, i / 3, Seat.all[i % 3]))
@@ -60,7 +15,7 @@ fn stories(journey: Journey) -> List<Text> {
 test "our day comes back at the start of 11:30, with its word still waiting" {
   diary = after(our_day(10), [:call_out(:ferry), :drive(6000)]).diary(monday)
   var back = Journey.resume(diary)
-  expect back.distance() == 10 and back.seating == pip_by_the_window and back.prompt() == :ferry
+  expect back.distance() == 10 and back.seating == nora_in_the_middle and back.prompt() == :ferry
   expect story.tell(back, 1, :middle)
     .starts_with("Pip heard “Crane!” and “Ferry!” and drew a gigantic bird and a fairy.")
   back.drive(stretch_ms)
@@ -101,19 +56,6 @@ test "a day doesn't follow its future, another painting or another day" {
   expect not after(our_day(7), [:drive_to_a_stop, :leave_pumps])
     .diary(monday)
     .follows(our_day(8).diary(monday))
-}
-
-// The longest diary there is, with a word on every stretch that takes one.
-pub fn busiest_day(seed: u32, bedtime: Bedtime = :late) -> Journey {
-  var journey = first_thing(seed, bedtime)
-  for word in Land.all.flat_map(land => route.landmarks(land)) {
-    journey.call_out(word)
-    journey.drive(stretch_ms)
-    journey.change_seats(pip_by_the_window)
-    journey.leave_pumps()
-  }
-
-  journey
 }
 
 test "the longest code is well within 500 characters, and no part of it is a day" {
@@ -219,16 +161,10 @@ test "a damaged code is refused, or else is a day that can be driven on" (at: u1
   expect after(Journey.resume(diary), [:drive_to_a_stop]).diary(diary.begun).follows(diary)
 }
 
-// Our day, as it was sent when links were first made.
-pub const sent_link =
-  "h1USdxIHP8RAcujp7D32gwZVmm46_sArDcDwjsDmiMCsnR4ABAg-oWgGpgMGVZpuOv7AKw3A5ojA8I7A"
-    + "Kw3A8I7A5ojAKw3A8I7A5ojAKw3A8I7A5ojAKw3A8I7A5ojAKw3A8I7A5ojgB3gw4MDrx-Dg4ODg4ODg"
-    + "4MDrx-Dg4ODg4ODg4ODg4ODg4ODg4ODg4ODg4ODg4ODg4ODg4ODg4Az"
-
 // Kept days and sent links have only a seed and some choices. So a change to the route, the talk or
 // the misunderstandings would alter their past, and these would then fail.
 test "a link that has been sent still opens the same day" {
-  expect Diary.from_code(sent_link) == Diary { ..our_day(48).diary(monday), bedtime: :early }
+  expect Diary.from_code(old_code) == Diary { ..our_day(48).diary(monday), bedtime: :early }
 }
 
 test "each seed has the countryside and the pictures that it has always had" {

@@ -1,20 +1,4 @@
-// A day at 9:00. One with the early bedtime can only come from a diary.
-pub fn first_thing(seed: u32, bedtime: Bedtime) -> Journey {
-  if bedtime == :late { return Journey(seed) }
-  Journey.resume(Diary { ..Journey(seed).diary(Moment.epoch()), bedtime })
-}
-
-// Drives to Nan's, taking the same seats at every stop.
-pub fn whole_day(seed: u32, seating: Seating, bedtime: Bedtime = :late) -> Journey {
-  var journey = first_thing(seed, bedtime)
-  for _ in 0..stretch_count {
-    journey.drive(stretch_ms)
-    journey.change_seats(seating)
-    journey.leave_pumps()
-  }
-
-  journey
-}
+import ../helpers/days { theo_in_the_middle, whole_day }
 
 test "the car stops for petrol five times, and then arrives" {
   var journey = Journey(1), stops = List<Int>()
@@ -88,7 +72,7 @@ test "the middle child's land and sky are never out of date" (seed: u32, seating
 }
 
 test "Theo, who spoke of the rain and then lost his window, has to be told of it by someone else" {
-  journey = whole_day(1, Seating { left: :nora, middle: :theo, right: :pip })
+  journey = whole_day(1, theo_in_the_middle)
   expect journey.log[6].calls.has(Call { speaker: :child(:theo), phrase: :sky(:rain) })
   expect journey.picture(8, :middle)?.sky is some(:rain)
   said = journey.log[..9].flat_map(entry => entry.calls)

@@ -1,5 +1,6 @@
-import ./journey { stretch_ms, whole_day }
-import ./seating { Seating, at_breakfast }
+import ../helpers/days { nora_in_the_middle, whole_day }
+import ./journey { stretch_ms }
+import ./seating { at_breakfast }
 
 test "the crane is explained from both sides" {
   trip = whole_day(1, at_breakfast)
@@ -9,7 +10,7 @@ test "the crane is explained from both sides" {
 }
 
 test "when both windows are asleep, the middle has nothing new to paint" {
-  trip = whole_day(1, Seating { left: :pip, middle: :nora, right: :theo }, bedtime: :early)
+  trip = whole_day(1, nora_in_the_middle, bedtime: :early)
   expect tell(trip, 47, :left) == "Pip was asleep."
   expect tell(trip, 47, :middle).starts_with("Nobody called anything out, so Nora had only")
 }

@@ -2,10 +2,11 @@
 // browser's storage, and go on from there.
 import json
 import test_tabs { BrowserTab, css, wait }
+import ../page/kept_days { Kept }
+import ../rules/diary { Diary }
+import ../rules/journey { Journey }
+import ./days { monday }
 import ./looking
-import ./page/kept_days { Kept }
-import ./rules/diary { Diary, monday }
-import ./rules/journey { Journey }
 
 // Later days count as opened later.
 fn store_days(tab: BrowserTab, days: [Journey]) {
