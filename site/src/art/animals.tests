@@ -1,8 +1,9 @@
 // Pip makes every animal enormous.
 import shading { Vec2 }
+import ../helpers/art { covers, scenery_of, study }
 import ../helpers/days { nora_in_the_middle, whole_day }
 import ../rules/children { Child }
-import ../rules/picture { Picture, Subject }
+import ../rules/picture { Picture, Source, Subject }
 import ../rules/seating { Seating, at_breakfast }
 import ../rules/things { Thing }
 import ../rules/words { Land, Sky }
@@ -10,7 +11,7 @@ import ./colours { Colour }
 import ./figure { Figure }
 import ./geometry { Rect }
 import ./layout { arrange }
-import ./painting { scenery_of }
+import ./painting
 import ./sketchbook
 
 // Her cows have always been this tall.
@@ -121,15 +122,9 @@ fn by_pip(
   is_at_window: Bool = false,
   land: Land = :town,
 ) -> Picture {
-  Picture {
-    painter: :pip,
-    number,
-    drowsiness: Child.pip.drowsiness(number, :late),
-    source: if is_at_window { :window(0) } else { :hearsay },
-    land,
-    sky,
-    subjects: things.map(thing => Subject { thing }),
-  }
+  source: Source = if is_at_window { :window(0) } else { :hearsay }
+  subjects = things.map(thing => Subject { thing })
+  study(:pip, subjects, number: number, source: source, land: land, sky: sky)
 }
 
 test "no figure has a creature in it that these tests don't know of" {
@@ -166,22 +161,6 @@ test "every creature in Pip's scenery is enormous, in any seat, land and weather
       expect small_creatures(by_pip(things, sky, number, is_at_window, land)) == []
     }
   }
-}
-
-pub fn covers(figure: Figure, point: Vec2) -> Bool {
-  figure.parts.any(part => {
-    var crossings = 0, from = part.points[part.points.size - 1]
-    for to in part.points {
-      is_level = (from.y <= point.y) != (to.y <= point.y)
-      if is_level and from.x + (to.x - from.x) * (point.y - from.y) / (to.y - from.y) < point.x {
-        crossings += 1
-      }
-
-      from = to
-    }
-
-    part.role != :line and crossings % 2 == 1
-  })
 }
 
 // Three quarters of the figure is on the panel, and clear of the others.

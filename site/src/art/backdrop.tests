@@ -1,10 +1,11 @@
+import ../helpers/art { study }
 import ../rules/children { Child }
 import ../rules/picture { Source }
 import ./stroke { Stroke }
 
 fn painted(painter: Child, source: Source, land: Land?, sky: Sky?) -> List<Stroke> {
   var hand = Hand(painter, 0)
-  paint(edit hand, Picture { painter, number: 0, drowsiness: 0, source, land, sky, subjects: [] })
+  paint(edit hand, study(painter, source: source, land: land, sky: sky))
   hand.strokes
 }
 
@@ -17,16 +18,7 @@ test "every land and every sky gets painted, and only once there's word of it" {
 }
 
 test "the hills at a window go by its terrain, and not by who paints them" {
-  picture = Picture {
-    painter: :nora,
-    number: 3,
-    drowsiness: 0,
-    source: :window(5),
-    land: none,
-    sky: none,
-    subjects: [],
-  }
-
+  picture = study(:nora, number: 3, source: :window(5))
   hills = ridge(picture, 64, 54)
   expect ridge(Picture { ..picture, painter: each(Child.all) }, 64, 54) == hills
   expect ridge(Picture { ..picture, source: :window(6) }, 64, 54) != hills

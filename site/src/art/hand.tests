@@ -1,10 +1,10 @@
 // What tells the three hands apart, besides their materials.
-import ../rules/picture { Picture, Subject }
+import ../helpers/art { marks_of, study }
+import ../rules/picture { Subject }
 import ../rules/things { Thing }
 import ./figure { Part, Role }
 import ./geometry { rect }
 import ./layout
-import ./painting { marks_of, study }
 
 const square = rect(10, 10, 40, 40)
 

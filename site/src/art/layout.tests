@@ -1,18 +1,10 @@
+import ../helpers/art { study }
 import ../rules/children { Child }
 import ../rules/things { Thing }
 
 fn frames(painter: Child, number: Int, things: [Thing]) -> List<Rect> {
   subjects = things.map(thing => Subject { thing })
-  picture = Picture {
-    painter,
-    number,
-    drowsiness: 0,
-    source: :hearsay,
-    land: none,
-    sky: none,
-    subjects,
-  }
-
+  picture = study(painter, subjects, number: number, source: :hearsay)
   arrange(picture).map(placed => placed.frame)
 }
 

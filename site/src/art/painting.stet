@@ -51,7 +51,7 @@ pub fn strokes_of(picture: Picture) -> List<Stroke> {
   strokes
 }
 
-fn draw_background(edit hand: Hand, picture: Picture, subjects: [Placed]) -> List<Scattered> {
+pub fn draw_background(edit hand: Hand, picture: Picture, subjects: [Placed]) -> List<Scattered> {
   backdrop.paint(edit hand, picture)
   scenery.scatter(edit hand, picture, subjects.map(placed => placed.frame))
 }

@@ -1,3 +1,4 @@
+import ../helpers/art { covers, marks_of, scenery_of, study }
 import ../helpers/days { whole_day }
 import ../rules/children { Bedtime }
 import ../rules/journey { Journey, stretch_ms }
@@ -8,16 +9,9 @@ import ../rules/story
 import ../rules/talk { Call }
 import ../rules/things { Thing }
 import ../rules/words { Livery, Word }
-import ./animals { covers }
 import ./figure { Figure }
 import ./hand { Stage }
 import ./stroke { Medium }
-
-// The scenery that `strokes_of` draws in a picture.
-pub fn scenery_of(picture: Picture) -> List<Scattered> {
-  var hand = Hand(picture.painter, picture.number)
-  draw_background(edit hand, picture, layout.arrange(picture))
-}
 
 table media_of(child: Child) -> List<Medium> {
   :nora => [:wash, :glaze, :brush, :pencil]
@@ -64,16 +58,6 @@ test "the scenery that's listed is the scenery that's drawn" {
       expect points.any(point => (point - corner).length() < 4)
     }
   }
-}
-
-// A subject's strokes take the three turns of its rank.
-pub fn marks_of(picture: Picture, rank: Int) -> List<Stroke> {
-  strokes_of(picture).filter(mark => mark.medium != :reserve and mark.turn / 3 == rank)
-}
-
-// A morning's picture of some subjects, with no land or sky.
-pub fn study(painter: Child, subjects: [Subject]) -> Picture {
-  Picture { painter, number: 0, drowsiness: 0, source: :window(0), land: none, sky: none, subjects }
 }
 
 // Every part has a stroke nearby, even if that only keeps the paper white. Pip's hand strays by a

@@ -1,19 +1,11 @@
+import ../helpers/art { scenery_of, study }
 import ../rules/children { Child }
 import ../rules/picture { Source }
-import ./painting { scenery_of }
 
 // All the scenery that a child draws in two pictures that have no subjects to get in the way.
 fn drawn(painter: Child, source: Source, land: Land?, sky: Sky?) -> Set<Thing> {
-  pictures = [0, 1].map(number => Picture {
-    painter,
-    number,
-    drowsiness: 0,
-    source,
-    land,
-    sky,
-    subjects: [],
-  })
-
+  pictures =
+    [0, 1].map(number => study(painter, number: number, source: source, land: land, sky: sky))
   Set.of(pictures.flat_map(picture => scenery_of(picture).map(item => item.thing)))
 }
 
