@@ -1,8 +1,9 @@
 import test_tabs { BrowserTab, TestColor, becomes_true, css, open_tab, wait }
 import ./helpers/days { whole_day }
 import ./helpers/looking {
-  Hue, hue_near, hurry_to, open_at_breakfast, open_world, redraw, roughness,
+  Hue, drive_to_the_crane, drive_to_the_pumps, hue_near, open_to_look, redraw, roughness,
 }
+import ./helpers/tabs { hurry_to }
 import ./rules/day
 import ./rules/seating
 import ./rules/story
@@ -12,7 +13,7 @@ with test_tabs
 // The paper moves 150 units in 8 seconds. So about 8 seconds into the second stretch, the first
 // panel begins 450 units left of the roll, and the second 300.
 fn first_two_panels() -> BrowserTab {
-  tab = open_world()
+  tab = drive_to_the_crane()
   wait(7s)
   redraw(tab)
   tab
@@ -39,7 +40,7 @@ fn shirts(tab: BrowserTab) -> List<Hue> { [84.0, 189.0, 294.0].map(y => hue_near
 
 test "the children sit on the back seat, and the middle one has no window" {
   set_time_limit(20m)
-  tab = open_world()
+  tab = drive_to_the_crane()
   redraw(tab)
   expect shirts(tab) == [:green, :yellow, :red]
   expect [14.0, 119.0, 224.0].map(y => hue_near(tab, 26.0, y)) == [:blue, :red, :blue]
@@ -47,7 +48,7 @@ test "the children sit on the back seat, and the middle one has no window" {
 
 test "strokes appear as time passes" {
   set_time_limit(20m)
-  tab = open_world()
+  tab = drive_to_the_crane()
   redraw(tab, frames: 1)
   expect hue_near(tab, -108.0, 140.0) == :blank
   tab.set_frame_rate(2)
@@ -57,7 +58,7 @@ test "strokes appear as time passes" {
 
 test "the words behind the first picture are in the bubbles, on opening and on another road" {
   set_time_limit(20m)
-  tab = open_at_breakfast()
+  tab = open_to_look()
   expect tab.texts(css(".bubble")) == ["Blocks and blocks! Rainbows! Tower!", "Flats!"]
   wait(6s)
   expect tab.count(css(".bubble")) == 0
@@ -67,7 +68,7 @@ test "the words behind the first picture are in the bubbles, on opening and on a
 
 test "a call shows in the bubble of the child who made it" {
   set_time_limit(20m)
-  tab = open_world()
+  tab = drive_to_the_crane()
   expect tab.texts(css(".name")) == ["Nora, 11", "Pip, 4", "Theo, 8"]
   expect tab.texts(css(".theo .bubble")) == ["Crane!"] and tab.count(css(".bubble")) == 1
   wait(6s)
@@ -76,7 +77,7 @@ test "a call shows in the bubble of the child who made it" {
 
 test "remarks on the weather and the land show in the bubbles too, even at speed" {
   set_time_limit(20m)
-  tab = open_world()
+  tab = drive_to_the_crane()
   tab.click("Drive faster")
   wait(3s)
   expect tab.texts(css(".bubble")) == ["A mackerel sky! House!", "Jam!"]
@@ -90,22 +91,16 @@ test "remarks on the weather and the land show in the bubbles too, even at speed
 
 test "Theo's mouth is open as he shouts, and his pen is over the duck that he's drawing" {
   set_time_limit(20m)
-  tab = open_world()
+  tab = drive_to_the_crane()
   wait(2s)
   redraw(tab)
   expect looking.colours_near(tab, 55.0, 268.0).count(colour => colour.g < 150) >= 6
   expect hue_near(tab, -63.5, 271.0) == :dark
 }
 
-fn first_stop() -> BrowserTab {
-  tab = open_world()
-  wait(56s)
-  tab
-}
-
 test "Pip's pumpkin has moved aside for a cat that's three quarters of its band high" {
   set_time_limit(20m)
-  tab = first_stop()
+  tab = drive_to_the_pumps()
   tab.click("Drive on")
   wait(2s)
   redraw(tab)
@@ -118,7 +113,7 @@ test "Pip's pumpkin has moved aside for a cat that's three quarters of its band 
 
 test "at a petrol stop the viewer moves Pip to a window, and the styles change places" {
   set_time_limit(20m)
-  tab = first_stop()
+  tab = drive_to_the_pumps()
   tab.drag(css(".sitter.pip"), css(".sitter.nora"))
   wait(30s)
   expect tab.texts(css(".sitter strong")) == ["Pip", "Nora", "Theo"]
@@ -135,7 +130,7 @@ test "at a petrol stop the viewer moves Pip to a window, and the styles change p
 
 test "the arrow keys move a child who has been picked up, and not the paper or the story" {
   set_time_limit(20m)
-  tab = open_at_breakfast()
+  tab = open_to_look()
   hurry_to(tab, "10:45 am, stopped")
   tab.focus("Move Theo")
   for key in ["space", "up", "up", "down", "space"] { tab.press(key) }
@@ -145,7 +140,7 @@ test "the arrow keys move a child who has been picked up, and not the paper or t
 
 test "at a petrol stop a squabble frees the middle child, whether it's allowed or just breaks out" {
   set_time_limit(20m)
-  tab = first_stop()
+  tab = drive_to_the_pumps()
   if each(true, false) { tab.click("Let them squabble") } else { wait(21s) }
   expect tab.is_visible("NOT FAIR!") and not tab.is_visible("Drive on")
   wait(4s)
@@ -158,7 +153,7 @@ fn is_counting_down(tab: BrowserTab) -> Bool {
 
 test "seats stay as the viewer left them after a look back, and the next stop counts down afresh" {
   set_time_limit(20m)
-  tab = first_stop()
+  tab = drive_to_the_pumps()
   tab.set_frame_rate(2)
   tab.drag(css(".sitter.pip"), css(".sitter.nora"))
   if each(true, false) {
@@ -228,7 +223,7 @@ fn divert(tab: BrowserTab, diversion: Diversion) {
 
 test "once the viewer has taken a hand, nothing but their say ends a stop" {
   set_time_limit(20m)
-  tab = first_stop()
+  tab = drive_to_the_pumps()
   tab.set_frame_rate(2)
   expect is_counting_down(tab)
   take_hand(tab, each(TakingHand.all))
@@ -266,7 +261,7 @@ fn stay_away(tab: BrowserTab, absence: Absence, time: Duration) {
 
 test "a stop waits for a viewer who can't get at its card, and then gives them 20 seconds afresh" {
   set_time_limit(20m)
-  tab = open_at_breakfast()
+  tab = open_to_look()
   hurry_to(tab, "10:45 am, stopped")
   tab.set_frame_rate(1)
   tab.click("Pause")
@@ -282,7 +277,7 @@ test "a stop waits for a viewer who can't get at its card, and then gives them 2
 
 test "the hand that was taken at one stop is forgotten after a squabble, and on a new day" {
   set_time_limit(20m)
-  tab = first_stop()
+  tab = drive_to_the_pumps()
   tab.set_frame_rate(2)
   take_hand(tab, :drag)
   tab.click(each("Let them squabble", "Start again on another road"))
@@ -293,7 +288,7 @@ test "the hand that was taken at one stop is forgotten after a squabble, and on 
 
 test "the slider, a drag and the wheel all scroll back to the morning's pictures" {
   set_time_limit(20m)
-  tab = first_stop()
+  tab = drive_to_the_pumps()
   tab.type("Scroll through the day", "0")
   redraw(tab)
   expect not tab.is_visible("Drive on")
@@ -321,7 +316,7 @@ test "the slider, a drag and the wheel all scroll back to the morning's pictures
 
 test "the keys pause the car, hurry it, and scroll" {
   set_time_limit(20m)
-  tab = open_world()
+  tab = drive_to_the_crane()
   tab.press("p")
   wait(9s)
   expect tab.texts(css(".whereabouts")) == ["9:15 am, in town"]
@@ -338,7 +333,7 @@ test "the keys pause the car, hurry it, and scroll" {
 
 test "the whole day is laid out leg by leg, and a tap goes to that part of it" {
   set_time_limit(20m)
-  tab = first_stop()
+  tab = drive_to_the_pumps()
   tab.click("The whole day")
   redraw(tab)
 
@@ -363,7 +358,7 @@ fn story_at(tab: BrowserTab, x: F64, y: F64) -> Text {
 
 test "pointing at a picture tells its story, and blank paper has none" {
   set_time_limit(20m)
-  tab = open_world()
+  tab = drive_to_the_crane()
   expect story_at(tab, -250.0, 50.0)
     == "9:00 am: Nora had the left window, and saw a clock tower and a cat."
   expect story_at(tab, -100.0, 150.0)
@@ -374,7 +369,7 @@ test "pointing at a picture tells its story, and blank paper has none" {
 
 test "the keys alone can get at a picture's story" {
   set_time_limit(20m)
-  tab = open_world()
+  tab = drive_to_the_crane()
   for _ in 0..2 { tab.press("down") }
   expect tab.texts(css(".caption"))[0].starts_with("9:15 am: Pip heard “Crane!”")
   expect tab.is_disabled("Back to the car")
@@ -382,7 +377,7 @@ test "the keys alone can get at a picture's story" {
 
 test "the keys reach every picture's story in turn, on a phone or a wide screen, in either view" {
   set_time_limit(20m)
-  tab = open_at_breakfast()
+  tab = open_to_look()
   hurry_to(tab, "11:15 am")
   tab.resize(each(360, 1400), 600)
   day_so_far = whole_day(1, seating.at_breakfast)
@@ -410,7 +405,7 @@ test "the keys reach every picture's story in turn, on a phone or a wide screen,
 
 test "words from the front seat end up in the middle band" {
   set_time_limit(20m)
-  tab = open_world()
+  tab = drive_to_the_crane()
   tab.click("Ferry!")
   expect tab.is_visible("Pip will hear “Ferry!” after this picture.")
   wait(8s)
@@ -423,7 +418,7 @@ test "words from the front seat end up in the middle band" {
 
 test "the seed in the address chooses the road" {
   set_time_limit(20m)
-  tab = open_world()
+  tab = drive_to_the_crane()
   usual = story_at(tab, -250.0, 150.0)
   redraw(tab)
   expect hue_near(tab, -275.0, 150.0) == :purple  // The bat's wing
@@ -436,12 +431,12 @@ test "the seed in the address chooses the road" {
   expect other != usual and hue_near(tab, -275.0, 150.0) != :purple
   address = tab.address()
   tab.close()
-  expect story_at(open_world(address, browser: "another"), -250.0, 150.0) == other
+  expect story_at(drive_to_the_crane(address, browser: "another"), -250.0, 150.0) == other
 }
 
 test "by the end of the road it's dark, and the children sleep over paper that they never filled" {
   set_time_limit(20m)
-  tab = open_world()
+  tab = drive_to_the_crane()
   tab.set_frame_rate(2)
   tab.click("Drive faster")
   for _ in 0..5 {
@@ -474,7 +469,7 @@ fn drive_to(tab: BrowserTab, clock: Str) {
 
 test "the front seat is hushed once the middle child's next picture is their last" {
   set_time_limit(20m)
-  tab = open_world()
+  tab = drive_to_the_crane()
   hurry_to(tab, "7:30 pm")
   expect tab.is_visible("More…") and not tab.is_visible("Hush. Let them sleep.")
   hurry_to(tab, "7:45 pm")
@@ -483,7 +478,7 @@ test "the front seat is hushed once the middle child's next picture is their las
 
 test "driving the same road again keeps the seed" {
   set_time_limit(20m)
-  tab = open_world("/?seed=7")
+  tab = drive_to_the_crane("/?seed=7")
   first = story_at(tab, -250.0, 50.0)
   expect first != "9:00 am: Nora had the left window, and saw a clock tower and a cat."  // Seed 1's
   hurry_to(tab, "8:45 pm, at Nan's")
@@ -513,7 +508,7 @@ const band_tops: List<F64> = [0.0, 210.0]
 
 test "on seed 7, both windows show mountains in grey rain at 12:15" {
   set_time_limit(20m)
-  tab = open_world("/?seed=7")
+  tab = drive_to_the_crane("/?seed=7")
   drive_to(tab, "12:15 pm")
   for top in band_tops {
     expect window_sky(tab, top).count(is_grey) > 32
@@ -525,7 +520,7 @@ test "on seed 7, both windows show mountains in grey rain at 12:15" {
 
 test "on seed 7, both windows show the sea and no rain at 2:15, and are dark at 8:30" {
   set_time_limit(20m)
-  tab = open_world("/?seed=7")
+  tab = drive_to_the_crane("/?seed=7")
   drive_to(tab, "2:15 pm")
   for top in band_tops {
     expect window_sky(tab, top).count(is_grey) == 0
@@ -541,7 +536,7 @@ test "on seed 7, both windows show the sea and no rain at 2:15, and are dark at 
 
 test "the controls and a petrol stop fit on a phone" {
   set_time_limit(20m)
-  tab = first_stop()
+  tab = drive_to_the_pumps()
   tab.resize(360, 700)
   for target in [
     "The whole day",

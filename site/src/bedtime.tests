@@ -3,9 +3,10 @@ import test_tabs { BrowserTab, css, wait }
 import ./helpers/days {
   evening, nora_in_the_middle, pip_in_the_middle, theo_in_the_middle, whole_day,
 }
-import ./helpers/looking { hurry_to }
-import ./helpers/tabs { open_with, reload, stories, whereabouts }
-import ./sending { link_from, open_elsewhere }
+import ./helpers/looking { open_to_look }
+import ./helpers/tabs {
+  another_browser, hurry_to, link_from, open_page, order, reload, stored_days, stories, whereabouts,
+}
 
 with test_tabs
 
@@ -18,11 +19,11 @@ fn last_stories(tab: BrowserTab) -> List<Text> { stories(tab)[45 * 3..] }
 
 test "on a day that's driven from 9:00, Theo calls out Nan's house, and Nora paints a goat" {
   set_time_limit(20m)
-  tab = looking.open_at_breakfast(address: "/?seed=7")
+  tab = open_to_look("/?seed=7")
   hurry_to(tab, "6:45 pm, stopped")
   tab.drag(css(".sitter.pip"), css(".sitter.nora"))
   hurry_to(tab, "8:45 pm")
-  expect tabs.order(tab) == ["Pip", "Nora", "Theo"] and bubble(tab, "theo") == ["Nanny!"]
+  expect order(tab) == ["Pip", "Nora", "Theo"] and bubble(tab, "theo") == ["Nanny!"]
   hurry_to(tab, "8:45 pm, at Nan's")
   told = last_stories(tab)
   expect told[8] == "8:45 pm: Theo had the right window, and saw Nan's house and a tractor."
@@ -32,7 +33,7 @@ test "on a day that's driven from 9:00, Theo calls out Nan's house, and Nora pai
 
 test "Theo, in the middle, draws a whale and then a goat, and Nora has Nan's house" {
   set_time_limit(20m)
-  told = last_stories(open_with([evening(7, theo_in_the_middle, 48)]))
+  told = last_stories(open_page(kept: [evening(7, theo_in_the_middle, 48)]))
   expect told[4].starts_with("8:30 pm: Theo heard “Sails!” and drew a whale.")
   expect told[7].starts_with("8:45 pm: Theo {goat}")
   expect told[6].starts_with("8:45 pm: Nora had the left window, and saw Nan's house")
@@ -40,7 +41,7 @@ test "Theo, in the middle, draws a whale and then a goat, and Nora has Nan's hou
 
 test "both windows call out Nan's house and paint it, over a bare middle band" {
   set_time_limit(20m)
-  tab = open_with([evening(7, pip_in_the_middle, 47)])
+  tab = open_page(kept: [evening(7, pip_in_the_middle, 47)])
   expect tab.texts(css(".bubble")) == ["Nanny!", "z z z", "Nanny!"]
   wait(8s)
   told = last_stories(tab)
@@ -56,7 +57,7 @@ test "both windows call out Nan's house and paint it, over a bare middle band" {
 
 test "Theo asks if they're nearly there at 8:00, isn't tired at 8:30, and is asleep at Nan's" {
   set_time_limit(20m)
-  tab = open_with([evening(7, pip_in_the_middle, 43)])
+  tab = open_page(kept: [evening(7, pip_in_the_middle, 43)])
   var said = List<Text>()
   wait(6s)
   for _ in 43..48 {
@@ -85,7 +86,7 @@ fn has_fairy_and_goat(tab: BrowserTab) -> Bool {
 
 test "Theo takes a word at 8:15 and none at 8:30, and a reload and a link bring that day back" {
   set_time_limit(20m)
-  tab = open_with([evening(7, theo_in_the_middle, 45)])
+  tab = open_page(kept: [evening(7, theo_in_the_middle, 45)])
   expect whereabouts(tab).starts_with("8:15 pm")
   tab.click("Ferry!")
   expect tab.is_visible("Theo will hear “Ferry!” after this picture.")
@@ -96,14 +97,13 @@ test "Theo takes a word at 8:15 and none at 8:30, and a reload and a link bring 
   reload(tab)
   expect has_fairy_and_goat(tab)
   tab.close()
-  expect has_fairy_and_goat(open_elsewhere(link))
+  expect has_fairy_and_goat(open_page(link, device: another_browser))
 }
 
 test "the same road again, after a day with the early bedtime, has the late one" {
   set_time_limit(20m)
-  tab = open_with([whole_day(7, nora_in_the_middle, bedtime: :early)])
+  tab = open_page(kept: [whole_day(7, nora_in_the_middle, bedtime: :early)])
   tab.click("Drive the same road again")
   wait(9s)
-  expect tabs.stored_days(tab).sorted_by(kept => kept.begun).map(kept => kept.bedtime)
-    == [:early, :late]
+  expect stored_days(tab).sorted_by(kept => kept.begun).map(kept => kept.bedtime) == [:early, :late]
 }

@@ -1,27 +1,12 @@
 // The page's tests of the two cards, at a petrol stop and at Nan's, in small windows and by touch.
 import test_tabs { BoundingBox, BrowserTab, css, wait }
 import ./helpers/days { evening, first_stop, link_to, theo_in_the_middle }
-import ./helpers/looking
-import ./helpers/tabs { order, whereabouts }
+import ./helpers/tabs { Device, laptop, open_page, order, phone, visit, whereabouts }
 import ./rules/journey { Journey }
 
 with test_tabs
 
 const card = css(".roadside")
-
-data Device { width: Int, height: Int, has_touch: Bool }
-
-fn phone(width: Int, height: Int) -> Device { Device { width, height, has_touch: true } }
-fn laptop(width: Int, height: Int) -> Device { Device { width, height, has_touch: false } }
-
-fn open_on(device: Device, journey: Journey) -> BrowserTab {
-  tab = looking.blank_tab()
-  if device.has_touch { tab.add_touch_screen() }
-  tab.resize(device.width, device.height)
-  tab.visit(link_to(journey))
-  wait(500ms)
-  tab
-}
 
 fn Device.press(self, tab: BrowserTab, target: Str) {
   if @has_touch { tab.tap(target) } else { tab.click(target) }
@@ -44,7 +29,7 @@ test "in a small window, Pip can be moved, and either button leaves the stop" {
   set_time_limit(20m)
   device =
     each(phone(844, 390), phone(320, 568), phone(640, 360), phone(667, 375), laptop(1280, 400))
-  tab = open_on(device, first_stop())
+  tab = open_page(link_to(first_stop()), device: device)
   device.drag(tab, css(".sitter.pip"), css(".sitter.nora"))
   expect order(tab) == ["Pip", "Nora", "Theo"]
   button = each("Drive on", "Let them squabble")
@@ -84,7 +69,7 @@ const windows: List<(Int, Int)> = [
 
 // Runs `check` in each of those windows, with a finger or with a mouse.
 fn in_any_window(journey: Journey, has_touch: Bool, check: fn(BrowserTab)) {
-  tab = open_on(Device { width: 320, height: 568, has_touch }, journey)
+  tab = open_page(link_to(journey), device: Device { width: 320, height: 568, has_touch })
   tab.click("Pause")
   tab.set_frame_rate(1)
   for (width, height) in windows {
@@ -133,7 +118,7 @@ fn expect_to_stay(tab: BrowserTab) {
 
 test "a tap on the heading stops the count, and so does a finger that rests on Pip" {
   set_time_limit(20m)
-  tab = open_on(phone(390, 664), first_stop())
+  tab = open_page(link_to(first_stop()), device: phone(390, 664))
   tab.set_frame_rate(1)
   expect tab.is_visible("Drag them into order, or they'll squabble in 20 s.")
   if each(true, false) {
@@ -147,7 +132,7 @@ test "a tap on the heading stops the count, and so does a finger that rests on P
 
 test "on a touch screen that's left alone, they squabble after 20 seconds" {
   set_time_limit(20m)
-  tab = open_on(phone(390, 664), first_stop())
+  tab = open_page(link_to(first_stop()), device: phone(390, 664))
   tab.set_frame_rate(1)
   wait(19s)
   expect tab.is_visible("Drag them into order, or they'll squabble in 1 s.")
@@ -158,7 +143,7 @@ test "on a touch screen that's left alone, they squabble after 20 seconds" {
 // Each touch is cut short, so that it's the press that counts, and not a click or a focus.
 test "a press on any part of a stop's card is taking a hand" {
   set_time_limit(20m)
-  tab = open_on(phone(390, 664), first_stop())
+  tab = open_page(link_to(first_stop()), device: phone(390, 664))
   parts = tab.bounding_boxes(css(".roadside, .roadside :is(h2, li, .sitter, button, .muted)"))
   for part in parts {
     expect tab.is_visible("Drag them into order, or they'll squabble in 20 s.")
@@ -166,8 +151,7 @@ test "a press on any part of a stop's card is taking a hand" {
     tab.finger_down(card, part.x - frame.x + 4.0, part.y - frame.y + part.height / 2.0)
     expect tab.is_visible("Drag them into order.")
     tab.cancel_touch()
-    tab.visit(link_to(first_stop()))
-    wait(500ms)
+    visit(tab, link_to(first_stop()))
   }
 }
 
@@ -194,12 +178,11 @@ test "Nan's house and the goat are in view, as a day arrives or its link opens" 
   set_time_limit(20m)
   device =
     each(phone(390, 664), phone(390, 780), phone(844, 390), laptop(900, 560), laptop(1366, 700))
-  tab = open_on(device, evening(7, theo_in_the_middle, 47))
+  tab = open_page(link_to(evening(7, theo_in_the_middle, 47)), device: device)
   tab.set_frame_rate(2)
   wait(8s)
   expect_the_last_joke_in_view(tab)
-  tab.visit(link_to(evening(7, theo_in_the_middle, 48)))
-  wait(500ms)
+  visit(tab, link_to(evening(7, theo_in_the_middle, 48)))
   expect_the_last_joke_in_view(tab)
 
   device.press(tab, "Spread out the paper")
@@ -207,8 +190,7 @@ test "Nan's house and the goat are in view, as a day arrives or its link opens" 
   device.press(tab, "The whole day")
   device.press(tab, "Drive the same road again")
   expect whereabouts(tab) == "9:00 am, in town" and tab.address() == "/?seed=7"
-  tab.visit("/?seed=7")
-  wait(500ms)
+  visit(tab, "/?seed=7")
   device.press(tab, "Try a different road")
   expect whereabouts(tab) == "9:00 am, in town" and tab.address() != "/?seed=7"
 }

@@ -2,7 +2,7 @@
 // and they're put back a moment after the page opens. test/crash.py kills a real one.
 import test_tabs { BrowserTab, css, wait }
 import ./helpers/days { any_day, first_stop, link_to, our_day }
-import ./helpers/tabs { listed, open_with, order, stored_days, whereabouts }
+import ./helpers/tabs { listed, open_page, order, stored_days, visit, whereabouts }
 
 with test_tabs
 
@@ -26,11 +26,10 @@ fn come_back(tab: BrowserTab, address: Str, left: Saves, kept: Saves) {
 
 test "however much a crash took, the day last opened comes back with all that was kept of it" {
   set_time_limit(20m)
-  tab = open_with([])
+  tab = open_page()
   var history: List<Saves> = [saves(tab)]
   for journey in [our_day(3), any_day(9, 1, []), first_stop()] {
-    tab.visit(link_to(journey))
-    wait(500ms)
+    visit(tab, link_to(journey))
     history.push(saves(tab))
   }
 
@@ -54,10 +53,9 @@ test "however much a crash took, the day last opened comes back with all that wa
 
 test "what a crash took of other days doesn't take the place of the one that was asked for" {
   set_time_limit(20m)
-  tab = open_with([any_day(9, 1, [])])
+  tab = open_page(kept: [any_day(9, 1, [])])
   left = saves(tab)
-  tab.visit(link_to(our_day(3)))
-  wait(500ms)
+  visit(tab, link_to(our_day(3)))
   address = each("/?seed=9", link_to(first_stop()))
   come_back(tab, address, left, saves(tab))
   expect whereabouts(tab) == "10:45 am, stopped for petrol"
@@ -67,9 +65,9 @@ test "nothing that another tab saves is taken for what a crash put back" {
   set_time_limit(20m)
 
   // The other tab keeps a day that it began earlier, drives on, and then opens a third.
-  other = open_with([any_day(7, 1, [:take_hand])])
+  other = open_page(kept: [any_day(7, 1, [:take_hand])])
   other.click("Start again on another road")
-  one = open_with([])
+  one = open_page()
   wait(9s)
   other.click("Glovebox")
   other.click("Open Road 7, 10:45 am")

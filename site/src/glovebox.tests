@@ -2,7 +2,9 @@
 import test_tabs { BrowserTab, TestColor, css, open_tab, wait }
 import ./helpers/days { after, any_day, busiest_day, first_stop, our_day }
 import ./helpers/looking
-import ./helpers/tabs { listed, open_with, reload, stored_days, whereabouts }
+import ./helpers/tabs {
+  has_both_fairies, hurry_to, listed, open_page, reload, stored_days, whereabouts,
+}
 import ./rules/journey { Journey }
 
 with test_tabs
@@ -11,7 +13,7 @@ const ours = "Road 7, 11:45 am Begun Feb 28, 2027 In the middle: Pip, Nora"
 
 test "the glovebox lists the days, holds the car, opens one and throws one away" {
   set_time_limit(20m)
-  tab = open_with([our_day(11)])
+  tab = open_page(kept: [our_day(11)])
   for _ in 0..2 { tab.click("Start again on another road") }
   wait(17s)
   other = "Road {tab.address().cut('=').1 else ""}, 9:30 am"
@@ -22,7 +24,7 @@ test "the glovebox lists the days, holds the car, opens one and throws one away"
 
   tab.click("Open Road 7, 11:45 am")
   expect whereabouts(tab).starts_with("11:45 am") and tab.address() == "/?seed=7"
-  expect tabs.has_case_1s_stories(tab) and listed(tab)[0] == ours
+  expect has_both_fairies(tab) and listed(tab)[0] == ours
   tab.click("Throw away {other}")
   tab.click("Keep it")
   expect listed(tab).size == 2 and stored_days(tab).size == 2
@@ -40,7 +42,7 @@ test "an empty glovebox says when a day will be kept" {
 
 test "the glovebox works by keyboard, and fits a phone" {
   set_time_limit(20m)
-  tab = open_with([our_day(11), busiest_day(4_294_967_295), our_day(2)])
+  tab = open_page(kept: [our_day(11), busiest_day(4_294_967_295), our_day(2)])
   tab.resize(360, 700)
   tab.press_in("Glovebox", "enter")
   expect listed(tab)[1]
@@ -64,7 +66,7 @@ test "the glovebox works by keyboard, and fits a phone" {
 
 test "the car doesn't leave after a squabble until the glovebox is shut" {
   set_time_limit(20m)
-  tab = open_with([our_day(15), any_day(9, 1, [])])
+  tab = open_page(kept: [our_day(15), any_day(9, 1, [])])
   tab.click("Let them squabble")
   tab.click("Glovebox")
   wait(10s)
@@ -78,9 +80,9 @@ test "the car doesn't leave after a squabble until the glovebox is shut" {
 
 test "the list keeps up with another tab, whose open day is kept again if it's thrown away" {
   set_time_limit(20m)
-  one = open_with([our_day(2), any_day(9, 1, [:take_hand])])
+  one = open_page(kept: [our_day(2), any_day(9, 1, [:take_hand])])
   expect listed(one)[1].starts_with("Road 7, 9:30 am")
-  other = open_with([], address: "/?seed=7")
+  other = open_page("/?seed=7")
   wait(8s)
   one.click("Throw away Road 7, 9:45 am")
   one.click("Throw it away")
@@ -104,7 +106,7 @@ fn open_and_look(tab: BrowserTab, step: fn()) -> List<TestColor> {
 
 test "the paper shows the day that was opened, pixel for pixel, by glovebox or by reload" {
   set_time_limit(20m)
-  tab = open_with([after(Journey(7), [:drive(8000), :drive(8000)]), our_day(2)])
+  tab = open_page(kept: [after(Journey(7), [:drive(8000), :drive(8000)]), our_day(2)])
   with_fairy = open_and_look(tab, () => {
     tab.set_gpu_drawing(true)
     tab.reload()
@@ -118,10 +120,10 @@ test "the paper shows the day that was opened, pixel for pixel, by glovebox or b
 
 test "a tab that's behind can open the rest of its day, but can't throw it away" {
   set_time_limit(20m)
-  one = open_with([first_stop()])
+  one = open_page(kept: [first_stop()])
   one.click("Pause")
-  other = open_with([])
-  looking.hurry_to(other, "11:45 am")
+  other = open_page()
+  hurry_to(other, "11:45 am")
   other.close()
   expect whereabouts(one) == "10:45 am, stopped for petrol"
   expect listed(one).size == 1 and not one.is_visible("Open now")
@@ -135,9 +137,9 @@ test "a tab that's behind can open the rest of its day, but can't throw it away"
 
 test "whatever the glovebox has of the open day that this tab doesn't show, its row can be opened" {
   set_time_limit(20m)
-  one = open_with([our_day(7)])
+  one = open_page(kept: [our_day(7)])
   one.click("Pause")
-  other = open_with([])
+  other = open_page()
 
   // The other tab gets ahead by a word, by reaching the stop, and by leaving it.
   for button in ["Ferry!", "", "Drive on"] {

@@ -2,8 +2,11 @@
 import json
 import test_tabs { BrowserTab, css, wait }
 import ./helpers/days { after, any_day, first_stop, link_to, monday, our_day }
-import ./helpers/looking { hurry_to, open_at_breakfast }
-import ./helpers/tabs { open_with, order, reload, stored_days, whereabouts }
+import ./helpers/looking { open_to_look }
+import ./helpers/tabs {
+  blank_tab, has_both_fairies, hurry_to, open_page, order, reload, stored_days, stories,
+  whereabouts,
+}
 import ./page/kept_days { Kept }
 import ./rules/journey { Journey }
 
@@ -11,7 +14,7 @@ with test_tabs
 
 test "a reload comes back to the start of 11:30, with its calls spoken and its word waiting" {
   set_time_limit(20m)
-  tab = open_at_breakfast(address: "/?seed=7")
+  tab = open_to_look("/?seed=7")
   tab.click("Ferry!")
   hurry_to(tab, "10:45 am, stopped")
   for button in ["Pause", "Drive faster"] { tab.click(button) }
@@ -28,12 +31,12 @@ test "a reload comes back to the start of 11:30, with its calls spoken and its w
   expect tab.is_visible("Nora will hear “Ferry!” after this picture.")
   wait(8500ms)
   tab.click("Pause")
-  expect tabs.has_case_1s_stories(tab) and stored_days(tab).size == 1
+  expect has_both_fairies(tab) and stored_days(tab).size == 1
 }
 
 test "a reload at a stop keeps the seats and the hand that was taken" {
   set_time_limit(20m)
-  tab = open_with([first_stop()])
+  tab = open_page(kept: [first_stop()])
   tab.drag(css(".sitter.pip"), css(".sitter.nora"))
   reload(tab)
   wait(1m)
@@ -44,7 +47,7 @@ test "a reload at a stop keeps the seats and the hand that was taken" {
 
 test "a reload at a stop that was left alone starts the count again" {
   set_time_limit(20m)
-  tab = open_with([first_stop()])
+  tab = open_page(kept: [first_stop()])
   wait(15s)
   expect tab.is_visible("Drag them into order, or they'll squabble in 5 s.")
   reload(tab)
@@ -53,7 +56,7 @@ test "a reload at a stop that was left alone starts the count again" {
 
 test "the same road again is a new day, and the finished one keeps its fairy" {
   set_time_limit(20m)
-  tab = open_with([our_day(47)])
+  tab = open_page(kept: [our_day(47)])
   wait(9s)
   reload(tab)
   expect whereabouts(tab) == "8:45 pm, at Nan's, and all asleep"
@@ -63,14 +66,15 @@ test "the same road again is a new day, and the finished one keeps its fairy" {
   wait(17s)
   reload(tab)
   expect whereabouts(tab) == "9:30 am, in town"
-  expect tabs.stories(tab)[4].starts_with("9:15 am: Pip heard “Crane!” and drew a gigantic bird.")
+  expect stories(tab)[4].starts_with("9:15 am: Pip heard “Crane!” and drew a gigantic bird.")
   expect stored_days(tab).map(kept => kept.seed) == [7, 7]
   expect stored_days(tab).has(our_day(48).diary(monday - 24h))
 }
 
 test "an address opens the day last opened on its road, or of all, or else begins one" {
   set_time_limit(20m)
-  tab = open_with([our_day(4), our_day(2), after(Journey(1), [:drive(8000)]), any_day(9, 1, [])])
+  road_1 = after(Journey(1), [:drive(8000)])
+  tab = open_page(kept: [our_day(4), our_day(2), road_1, any_day(9, 1, [])])
   expect tab.address() == "/?seed=9" and whereabouts(tab) == "10:45 am, stopped for petrol"
   for (address, shown, clock) in [
     ("/?seed=7", "/?seed=7", "9:30 am"),
@@ -92,8 +96,8 @@ fn middles(tab: BrowserTab) -> List<Text> {
 
 test "two tabs that take one day different ways each keep their own painting" {
   set_time_limit(20m)
-  one = open_with([after(first_stop(), [:take_hand])], address: "/?seed=7")
-  other = open_with([], address: "/?seed=7")
+  one = open_page("/?seed=7", kept: [after(first_stop(), [:take_hand])])
+  other = open_page("/?seed=7")
   expect whereabouts(other) == "10:45 am, stopped for petrol"
   one.drag(css(".sitter.pip"), css(".sitter.nora"))
   one.click("Drive on")
@@ -113,8 +117,8 @@ test "two tabs that take one day different ways each keep their own painting" {
 
 test "two tabs that drive at once share a day, until one of them calls a word" {
   set_time_limit(20m)
-  one = open_with([our_day(2)])
-  other = open_with([])
+  one = open_page(kept: [our_day(2)])
+  other = open_page()
   wait(9s)
   expect stored_days(one).map(kept => kept.words.size) == [4]
   other.click("Fork!")
@@ -124,7 +128,7 @@ test "two tabs that drive at once share a day, until one of them calls a word" {
 
 test "a kept day that can't be read spoils no other, and isn't written over" {
   set_time_limit(20m)
-  tab = open_with([our_day(3)])
+  tab = open_page(kept: [our_day(3)])
   whole = json.encode(Kept { id: "1", diary: our_day(9).diary(monday), opened: monday + 1h })
   against_the_rules = whole.replace("[null,", `["ewe",`)
   tab.store(:unsent, "day/1", against_the_rules)
@@ -142,7 +146,7 @@ test "a kept day that can't be read spoils no other, and isn't written over" {
 
 test "a browser that can't save says so and drives on, and catches up once it can" {
   set_time_limit(20m)
-  tab = looking.blank_tab()
+  tab = blank_tab()
   tab.set_storage_full(true)
   tab.visit("/?seed=7")
   wait(17s)
@@ -155,7 +159,7 @@ test "a browser that can't save says so and drives on, and catches up once it ca
 
 test "a browser that can't save says so again for each new day" {
   set_time_limit(20m)
-  tab = open_with([our_day(1)])
+  tab = open_page(kept: [our_day(1)])
   tab.set_storage_full(true)
   for _ in 0..2 {
     wait(9s)
@@ -169,7 +173,7 @@ test "Back and Forward find the day that was left there, and a reload keeps it" 
   set_time_limit(20m)
 
   // The first day isn't kept yet, and only the last is on another road.
-  tab = open_with([], address: "/?seed=7")
+  tab = open_page("/?seed=7")
   var shown: List<Text> = [whereabouts(tab)]
   for journey in [our_day(3), first_stop(), any_day(9, 2, [])] {
     tab.visit(link_to(journey))

@@ -5,8 +5,7 @@ import json
 import test_tabs { BrowserTab, css, wait }
 import ./art/painting
 import ./helpers/days { monday, old_code }
-import ./helpers/looking
-import ./helpers/tabs { reload, stored_days, stories, whereabouts }
+import ./helpers/tabs { open_page, reload, stored_days, stories, whereabouts }
 import ./page/kept_days { Kept }
 import ./rules/banter
 import ./rules/children { Child }
@@ -68,14 +67,6 @@ test "an old day's evening has the strokes, the stories and the bubbles that it 
   expect sum == 3_925_096_216
 }
 
-fn open_old(address: Str) -> BrowserTab {
-  tab = looking.blank_tab()
-  tab.set_frame_rate(2)
-  tab.visit(address)
-  wait(500ms)
-  tab
-}
-
 // Pip, Nora and Theo have left Nan's house unpainted.
 fn has_the_old_ending(tab: BrowserTab) -> Bool {
   told = stories(tab)
@@ -86,7 +77,7 @@ fn has_the_old_ending(tab: BrowserTab) -> Bool {
 
 test "an old link has its old ending, and is kept once" {
   set_time_limit(20m)
-  tab = open_old("/#" + old_code)
+  tab = open_page("/#" + old_code)
   reload(tab)
   expect has_the_old_ending(tab)
   tab.visit("/#" + old_code)
@@ -95,7 +86,7 @@ test "an old link has its old ending, and is kept once" {
 
 test "an old kept day that's driven on ends as it would have, and is still one day" {
   set_time_limit(20m)
-  tab = open_old("/?seed=0")
+  tab = open_page("/?seed=0")
   tab.store(:unsent, "day/old", kept_text("pip nora theo", 46))
   tab.visit("/")
   wait(9s)

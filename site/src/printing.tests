@@ -3,7 +3,7 @@ import test_tabs { BrowserTab, TestColor, becomes_true, open_tab, wait }
 import ./helpers/days { evening, our_day }
 import ./helpers/looking { Hue, hue_of }
 import ./helpers/png { Png }
-import ./helpers/tabs { open_with }
+import ./helpers/tabs { open_page, stories }
 import ./rules/seating { Seating }
 
 with test_tabs
@@ -47,7 +47,7 @@ fn marked(picture: Png, row: Int, y: Int, height: Int) -> List<Bool> {
 
 test "a phone that's paused a second into 11:45 saves two rows, with Nora's picture whole" {
   set_time_limit(20m)
-  tab = open_with([our_day(11)])
+  tab = open_page(kept: [our_day(11)])
   tab.resize(360, 700)
   wait(500ms)
   tab.click("Pause")
@@ -78,7 +78,7 @@ test "a phone that's paused a second into 11:45 saves two rows, with Nora's pict
 
 test "a finished day has six rows, trails off, and has no evening on its paper" {
   set_time_limit(20m)
-  tab = open_with([our_day(48)])
+  tab = open_page(kept: [our_day(48)])
   tab.resize(360, 300)
   picture = saved_picture(tab)
   expect picture.width == 3000 and picture.height == title_height + 6 * row_height
@@ -93,8 +93,9 @@ test "a finished day has six rows, trails off, and has no evening on its paper" 
 
 test "on the last road of all, the sixth row ends with Theo's house above Nora's goat" {
   set_time_limit(20m)
-  tab = open_with([evening(4_294_967_295, Seating { left: :theo, middle: :nora, right: :pip }, 48)])
-  expect tabs.stories(tab)[47 * 3]
+  seating = Seating { left: :theo, middle: :nora, right: :pip }
+  tab = open_page(kept: [evening(4_294_967_295, seating, 48)])
+  expect stories(tab)[47 * 3]
     == "8:45 pm: Theo had the left window, and saw Nan's house and a tugboat."
   tab.resize(360, 300)
   picture = saved_picture(tab, seed: 4_294_967_295)

@@ -1,41 +1,24 @@
 // The page's tests of links.
-import test_tabs { BrowserTab, css, open_tab, wait }
+import test_tabs { css, open_tab, wait }
 import ./helpers/days { after, busiest_day, link_to, monday, our_day }
-import ./helpers/looking
-import ./helpers/tabs { listed, open_with, reload, stored_days, stories, whereabouts }
+import ./helpers/tabs {
+  another_browser, blank_tab, has_both_fairies, link_from, listed, open_page, reload, stored_days,
+  stories, whereabouts,
+}
 import ./rules/journey { Journey }
 
 with test_tabs
 
 const refusal = "That link doesn't hold a day."
 
-// The link that the page copies, without the site's name.
-pub fn link_from(tab: BrowserTab) -> Text {
-  tab.click("Copy a link")
-  expect tab.is_visible("Copied a link to the day so far.")
-  (site, some(code)) =
-    (tab.copied() else panic("nothing was copied")).cut('#') else panic("that's no link")
-  expect site.starts_with("http") and site.split('/').list().size == 4
-  "/#{code}"
-}
-
-pub fn open_elsewhere(link: Str) -> BrowserTab {
-  tab = looking.blank_tab(browser: "another")
-  tab.set_frame_rate(2)
-  tab.resize(500, 700)
-  tab.visit(link)
-  wait(500ms)
-  tab
-}
-
 test "the longest day's link opens it elsewhere, is kept once, and is refused if it's cut short" {
   set_time_limit(20m)
-  sender = open_with([busiest_day(4_294_967_295)])
+  sender = open_page(kept: [busiest_day(4_294_967_295)])
   (link, told) = (link_from(sender), stories(sender))
   expect link.size <= 500 and told.size == 48 * 3
   sender.close()
 
-  tab = open_elsewhere(link)
+  tab = open_page(link, device: another_browser)
   tab.visit(link)
   expect whereabouts(tab) == "8:45 pm, at Nan's, and all asleep" and not tab.is_visible(refusal)
   expect stories(tab) == told
@@ -49,20 +32,20 @@ test "the longest day's link opens it elsewhere, is kept once, and is refused if
 
 test "a link opens at the start of its stretch, with its word waiting, and a reload goes on" {
   set_time_limit(20m)
-  sender = open_with([after(our_day(10), [:call_out(:ferry)])])
+  sender = open_page(kept: [after(our_day(10), [:call_out(:ferry)])])
   wait(6s)
-  tab = open_elsewhere(link_from(sender))
+  tab = open_page(link_from(sender), device: another_browser)
   sender.close()
   expect tab.texts(css(".theo .bubble")) == ["Turbine!"] and tab.address() == "/?seed=7"
   expect tab.is_visible("Nora will hear “Ferry!” after this picture.")
   wait(8s)
   reload(tab)
-  expect tabs.has_case_1s_stories(tab) and stored_days(tab).size == 1
+  expect has_both_fairies(tab) and stored_days(tab).size == 1
 }
 
 test "driving on from a link leaves the sender's day as it was, even in the sender's browser" {
   set_time_limit(20m)
-  tab = open_with([our_day(3)])
+  tab = open_page(kept: [our_day(3)])
   tab.visit(each("/", "/?seed=7") + link_from(tab)[1..])
   wait(9s)
   expect stored_days(tab).map(kept => kept.words.size).sorted() == [4, 5]
@@ -81,13 +64,13 @@ test "a refused link opens as if there were no seed" {
 
 test "a browser that can't save still gives a link that opens the day" {
   set_time_limit(20m)
-  sender = looking.blank_tab()
+  sender = blank_tab()
   sender.set_storage_full(true)
   sender.visit("/?seed=7")
   sender.click("Ferry!")
   wait(17s)
   expect sender.is_visible("This browser can't keep the day.")
-  tab = open_elsewhere(link_from(sender))
+  tab = open_page(link_from(sender), device: another_browser)
   expect whereabouts(tab) == "9:30 am, in town" and stories(tab)[4].contains("and a fairy.")
 }
 

@@ -1,43 +1,27 @@
 // Helpers for tests that look at the picture. They work out where things should be from the
 // paper's measurements, written out here, and not from the code that draws it.
-import test_tabs { BrowserTab, TestColor, css, open_blank_tab, wait }
+import test_tabs { BrowserTab, TestColor, css, wait }
+import ./tabs { Device, open_page, our_laptop }
 
-pub fn blank_tab(browser: Str = "tab") -> BrowserTab {
-  tab = open_blank_tab(browser: browser)
-  tab.add_gpu()
-  tab.resize(900, 400)
-  tab.set_frame_rate(4)
-  tab.set_gpu_drawing(false)
-  tab
-}
-
-pub fn open_at_breakfast(address: Str = "/", browser: Str = "tab") -> BrowserTab {
-  tab = blank_tab(browser: browser)
-  tab.visit(address)
+// Opens the page at 9:00, with its canvas at the size that the tests' places are chosen for.
+pub fn open_to_look(address: Str = "/", browser: Str = "tab") -> BrowserTab {
+  tab = open_page(address, device: Device { ..our_laptop, browser }, frame_rate: 4)
   size_canvas(tab)
-  wait(500ms)
   tab
 }
 
-// Opens the page, and drives to half a second into the second stretch, which is the crane's.
-pub fn open_world(address: Str = "/", browser: Str = "tab") -> BrowserTab {
-  tab = open_at_breakfast(address: address, browser: browser)
+// Drives to half a second into 9:15, which is the crane's stretch on every road.
+pub fn drive_to_the_crane(address: Str = "/", browser: Str = "tab") -> BrowserTab {
+  tab = open_to_look(address, browser: browser)
   wait(8s)
   tab
 }
 
-// Hurries through any stops without changing seats, and pauses at a time of day.
-pub fn hurry_to(tab: BrowserTab, clock: Str) {
-  tab.set_gpu_drawing(false)
-  tab.set_frame_rate(2)
-  if tab.attribute("Pause", "aria-pressed") == "true" { tab.click("Pause") }
-  if tab.attribute("Drive faster", "aria-pressed") == "false" { tab.click("Drive faster") }
-  while not tab.texts(css(".whereabouts"))[0].starts_with(clock) {
-    if tab.is_visible("Drive on") { tab.click("Drive on") }
-    wait(1s)
-  }
-
-  tab.click("Pause")
+// Drives road 1 to 10:45, where the stop's count has just begun.
+pub fn drive_to_the_pumps() -> BrowserTab {
+  tab = drive_to_the_crane()
+  wait(56s)
+  tab
 }
 
 // Enlarges a window that's 400 high, until its canvas is 900 by 520.
