@@ -1,9 +1,9 @@
-// The page's tests of the last leg, now that Theo stays up for Nan's.
+// The page's tests of the last leg, as the children drop off and the car reaches Nan's.
 import test_tabs { BrowserTab, css, wait }
 import ./helpers/days {
   evening, nora_in_the_middle, pip_in_the_middle, theo_in_the_middle, whole_day,
 }
-import ./helpers/looking { open_to_look }
+import ./helpers/looking { drive_to_the_crane, open_to_look, redraw, roughness }
 import ./helpers/tabs {
   another_browser, hurry_to, link_from, open_page, order, reload, stored_days, stories, whereabouts,
 }
@@ -106,4 +106,31 @@ test "the same road again, after a day with the early bedtime, has the late one"
   tab.click("Drive the same road again")
   wait(9s)
   expect stored_days(tab).sorted_by(kept => kept.begun).map(kept => kept.bedtime) == [:early, :late]
+}
+
+test "by the end of the road it's dark, and the children sleep over paper that they never filled" {
+  set_time_limit(20m)
+  tab = drive_to_the_crane()
+  tab.set_frame_rate(2)
+  tab.click("Drive faster")
+  for _ in 0..5 {
+    wait(23s)
+    tab.click("Drive on")
+  }
+
+  wait(23s)
+  tab.set_frame_rate(4)
+  redraw(tab, frames: 4)
+  expect tab.texts(css(".whereabouts")) == ["8:45 pm, at Nan's, and all asleep"]
+  expect tab.texts(css(".bubble")) == ["z z z", "z z z", "z z z"]
+  unused = [-420.0, -320.0, -220.0, -120.0].flat_map(x => looking.colours_near(tab, x, 150.0))
+  expect unused.all(colour => 110 < colour.g < 215) and roughness(tab, -400.0, 115.0) < 3
+
+  // Nora's blue brush has slid off Nan's roof, and across the lamplit paper.
+  expect looking.colours_near(tab, -192.0, 65.0).any(colour => colour.r < 160)
+  expect looking.colours_near(tab, -192.0, 45.0).all(colour => colour.r > 200)
+
+  tab.set_gpu_drawing(false)
+  tab.click("Drive the same road again")
+  expect tab.texts(css(".whereabouts")) == ["9:00 am, in town"]
 }

@@ -1,7 +1,64 @@
-// The page's tests of the list of words under "More…".
-import test_tabs { BrowserTab, css, open_tab, role }
+// The page's tests of calls: the children's bubbles, the front seat, and its list of words.
+import test_tabs { BrowserTab, css, open_tab, role, wait }
+import ./helpers/looking { drive_to_the_crane, open_to_look, story_at }
+import ./helpers/tabs { hurry_to }
 
 with test_tabs
+
+test "the words behind the first picture are in the bubbles, on opening and on another road" {
+  set_time_limit(20m)
+  tab = open_to_look()
+  expect tab.texts(css(".bubble")) == ["Blocks and blocks! Rainbows! Tower!", "Flats!"]
+  wait(6s)
+  expect tab.count(css(".bubble")) == 0
+  tab.click("Start again on another road")
+  expect tab.texts(css(".nora .bubble"))[0].starts_with("Blocks and blocks!")
+}
+
+test "a call shows in the bubble of the child who made it" {
+  set_time_limit(20m)
+  tab = drive_to_the_crane()
+  expect tab.texts(css(".name")) == ["Nora, 11", "Pip, 4", "Theo, 8"]
+  expect tab.texts(css(".theo .bubble")) == ["Crane!"] and tab.count(css(".bubble")) == 1
+  wait(6s)
+  expect tab.texts(css(".pip .bubble")) == ["Where? Where?"] and tab.count(css(".bubble")) == 1
+}
+
+test "remarks on the weather and the land show in the bubbles too, even at speed" {
+  set_time_limit(20m)
+  tab = drive_to_the_crane()
+  tab.click("Drive faster")
+  wait(3s)
+  expect tab.texts(css(".bubble")) == ["A mackerel sky! House!", "Jam!"]
+  wait(16s)
+  tab.drag(css(".sitter.pip"), css(".sitter.nora"))
+  tab.click("Drive on")
+  expect tab.texts(css(".pip .bubble"))
+    == ["It's all patchwork! It's raining cats and dogs! Horse!"]
+  expect tab.texts(css(".theo .bubble")) == ["Fork!"] and tab.count(css(".bubble")) == 2
+}
+
+test "words from the front seat end up in the middle band" {
+  set_time_limit(20m)
+  tab = drive_to_the_crane()
+  tab.click("Ferry!")
+  expect tab.is_visible("Pip will hear “Ferry!” after this picture.")
+  wait(8s)
+  expect story_at(tab, -100.0, 150.0).contains("drew a jar of jam and a fairy.")
+  tab.click("More…")
+  tab.click(css("[role=option]", text: "Ewe!"))
+  wait(8s)
+  expect story_at(tab, -100.0, 150.0).contains("and a self-portrait.")
+}
+
+test "the front seat is hushed once the middle child's next picture is their last" {
+  set_time_limit(20m)
+  tab = drive_to_the_crane()
+  hurry_to(tab, "7:30 pm")
+  expect tab.is_visible("More…") and not tab.is_visible("Hush. Let them sleep.")
+  hurry_to(tab, "7:45 pm")
+  expect tab.is_visible("Hush. Let them sleep.") and not tab.is_visible("More…")
+}
 
 const field = css("dialog input")
 const marked = css("[role=option][aria-selected=true]")

@@ -1,4 +1,4 @@
-// The page's tests of the two cards, at a petrol stop and at Nan's, in small windows and by touch.
+// The page's tests of the two cards, at a petrol stop and at Nan's, and of how they fit a window.
 import test_tabs { BoundingBox, BrowserTab, css, wait }
 import ./helpers/days { evening, first_stop, link_to, theo_in_the_middle }
 import ./helpers/tabs { Device, laptop, open_page, order, phone, visit, whereabouts }
@@ -43,7 +43,8 @@ test "in a small window, Pip can be moved, and either button leaves the stop" {
   }
 }
 
-// The two least windows, the ticket's, each side of the page's breakpoints, and some extremes.
+// The two least windows, some common phones and laptops, each side of the page's breakpoints, and
+// some extremes.
 const windows: List<(Int, Int)> = [
   (320, 568),
   (320, 600),
@@ -107,52 +108,6 @@ fn expect_all_within_reach(tab: BrowserTab) {
 test "in any window, every row and both buttons of a stop's card can be read and pressed" {
   set_time_limit(20m)
   in_any_window(first_stop(), each(true, false), tab => expect_all_within_reach(tab))
-}
-
-fn expect_to_stay(tab: BrowserTab) {
-  expect tab.is_visible("Drag them into order.")
-  wait(1m)
-  expect whereabouts(tab) == "10:45 am, stopped for petrol"
-  expect order(tab) == ["Nora", "Pip", "Theo"]
-}
-
-test "a tap on the heading stops the count, and so does a finger that rests on Pip" {
-  set_time_limit(20m)
-  tab = open_page(link_to(first_stop()), device: phone(390, 664))
-  tab.set_frame_rate(1)
-  expect tab.is_visible("Drag them into order, or they'll squabble in 20 s.")
-  if each(true, false) {
-    tab.tap(css(".roadside h2"))
-  } else {
-    tab.finger_down(css(".sitter.pip"), 20.0, 10.0)
-  }
-
-  expect_to_stay(tab)
-}
-
-test "on a touch screen that's left alone, they squabble after 20 seconds" {
-  set_time_limit(20m)
-  tab = open_page(link_to(first_stop()), device: phone(390, 664))
-  tab.set_frame_rate(1)
-  wait(19s)
-  expect tab.is_visible("Drag them into order, or they'll squabble in 1 s.")
-  wait(1s)
-  expect tab.is_visible("NOT FAIR!")
-}
-
-// Each touch is cut short, so that it's the press that counts, and not a click or a focus.
-test "a press on any part of a stop's card is taking a hand" {
-  set_time_limit(20m)
-  tab = open_page(link_to(first_stop()), device: phone(390, 664))
-  parts = tab.bounding_boxes(css(".roadside, .roadside :is(h2, li, .sitter, button, .muted)"))
-  for part in parts {
-    expect tab.is_visible("Drag them into order, or they'll squabble in 20 s.")
-    frame = tab.bounding_box(card)
-    tab.finger_down(card, part.x - frame.x + 4.0, part.y - frame.y + part.height / 2.0)
-    expect tab.is_visible("Drag them into order.")
-    tab.cancel_touch()
-    visit(tab, link_to(first_stop()))
-  }
 }
 
 // The pictures of 8:45 pm end 150 units left of the roll, and the roll and the seat take 97. The

@@ -1,5 +1,5 @@
-// Days that were kept or sent while Theo still dropped off at 8:30 pm. They're written out as that
-// page wrote them, and the checksum is of what it painted.
+// Days that an older page kept or sent, which still have to open as they were. They're written out
+// as that page wrote them, and the checksum is of what it painted.
 import crc
 import json
 import test_tabs { BrowserTab, css, wait }
@@ -20,7 +20,8 @@ fn seats(order: Str) -> Text {
   json.fill(`{"left":?,"middle":?,"right":?}`, left, middle, right)
 }
 
-// A quiet day on road 7, with these seats for its last leg. It's at the start of this stretch.
+// A quiet day on road 7, with these seats for its last leg. It's at the start of this stretch. It
+// gives no bedtime, so it has the early one.
 fn kept_text(order: Str, number: Int) -> Text {
   seatings = List.filled(5, seats("nora pip theo")) + [seats(order)]
   `{"id":"old","diary":{"begun":"2027-01-01T09:00:00.000Z","seed":7,"seatings":[`
@@ -96,7 +97,7 @@ test "an old kept day that's driven on ends as it would have, and is still one d
   expect has_the_old_ending(tab) and tab.stored_keys(:unsent) == ["day/old"]
 }
 
-// A kept day as the old page reads it, but with none of a diary's fields.
+// A kept day as a page that knows of no bedtimes reads it, but with none of a diary's fields.
 data OldKept { id: Text }
 OldKept is json.Json { is_saved = true }
 

@@ -83,3 +83,15 @@ pub fn roughness(tab: BrowserTab, x: F64, y: F64) -> Int {
   reds = List.filled_by(41, i => tab.color_at(css("canvas"), across + F64(i), down).r)
   List.filled_by(40, i => (reds[i + 1] - reds[i]).abs()).sorted()[20]
 }
+
+// Nora wears a green-blue cardigan, Pip a yellow shirt and Theo a red one.
+pub fn shirts(tab: BrowserTab) -> List<Hue> {
+  [84.0, 189.0, 294.0].map(y => hue_near(tab, 39.0, y))
+}
+
+// The line under the canvas, with the pointer at a place.
+pub fn story_at(tab: BrowserTab, x: F64, y: F64) -> Text {
+  (across, down) = pixel_at(tab, x, y)
+  tab.point_at(css("canvas"), across, down)
+  tab.texts(css(".caption"))[0]
+}
