@@ -1,7 +1,7 @@
 // The page's tests of calls: the children's bubbles, the front seat, and its list of words.
 import test_tabs { BrowserTab, css, open_tab, role, wait }
 import ./helpers/looking { drive_to_the_crane, open_to_look, story_at }
-import ./helpers/tabs { hurry_to }
+import ./helpers/tabs { hurry_to, open_page, reload, whereabouts }
 
 with test_tabs
 
@@ -51,6 +51,24 @@ test "words from the front seat end up in the middle band" {
   expect story_at(tab, -100.0, 150.0).contains("and a self-portrait.")
 }
 
+fn offered(tab: BrowserTab) -> List<Text> { tab.texts(css(".front-seat > button:not(.ghost)")) }
+
+test "the front seat offers three new words after each call, and the first three after a reload" {
+  set_time_limit(20m)
+  tab = open_page("/?seed=7")
+  expect offered(tab) == ["Fork!", "Ferry!", "Chairlift!"]
+  tab.click("Ferry!")
+  wait(8500ms)
+  expect whereabouts(tab) == "9:15 am, in town"
+  expect offered(tab) == ["Scarecrow!", "Mussels!", "Balloon!"]
+  tab.click("Scarecrow!")
+  wait(8s)
+  expect whereabouts(tab) == "9:30 am, in town"
+  expect offered(tab) == ["Dragonfly!", "Butterfly!", "School!"]
+  reload(tab)
+  expect offered(tab) == ["Fork!", "Ferry!", "Chairlift!"]
+}
+
 test "the front seat is hushed once the middle child's next picture is their last" {
   set_time_limit(20m)
   tab = drive_to_the_crane()
@@ -79,6 +97,16 @@ test "house, typed in full, calls House and not Greenhouse" {
   tab.type(field, each("house", "HOUSE", "House!"))
   tab.press("enter")
   expect will_call(tab, "House!")
+}
+
+test "the list finds what's typed inside a word, whatever its accents, and Escape calls nothing" {
+  tab = open_list()
+  tab.type(field, "car")
+  expect tab.texts(css("[role=option]")) == ["Car!", "Panda car!", "Scarecrow!"]
+  tab.type(field, "HÓUSE")
+  expect tab.texts(css("[role=option]")) == ["House!", "Greenhouse!", "Houseboat!", "Lighthouse!"]
+  tab.press("escape")
+  expect tab.count(field) == 0 and offered(tab) == ["Fork!", "Ferry!", "Chairlift!"]
 }
 
 test "the down arrow, three times, marks Beetle alone, and Enter calls it" {

@@ -4,8 +4,8 @@ import test_tabs { BrowserTab, css, wait }
 import ./helpers/days { after, any_day, first_stop, link_to, monday, our_day }
 import ./helpers/looking { open_to_look }
 import ./helpers/tabs {
-  blank_tab, has_both_fairies, hurry_to, open_page, order, reload, stored_days, stories,
-  whereabouts,
+  blank_tab, has_both_fairies, hurry_to, listed, open_page, order, reload, stored_days, stories,
+  visit, whereabouts,
 }
 import ./page/kept_days { Kept }
 import ./rules/journey { Journey }
@@ -167,6 +167,41 @@ test "a browser that can't save says so again for each new day" {
     tab.click("Dismiss")
     tab.click("Start again on another road")
   }
+}
+
+test "throwing a day away makes room for the one that couldn't be kept" {
+  set_time_limit(20m)
+  tab = open_page("/?seed=9")
+  wait(17s)
+  tab.set_storage_full(true)
+  visit(tab, "/?seed=7")
+  wait(17s)
+  tab.click("Pause")
+  expect whereabouts(tab) == "9:30 am, in town"
+  expect tab.is_visible("This browser can't keep the day.")
+  expect listed(tab).size == 1
+  tab.click("Throw away Road 9, 9:30 am")
+  tab.set_storage_full(false)
+  tab.click("Throw it away")
+  expect listed(tab).size == 1 and listed(tab)[0].starts_with("Road 7, 9:30 am")
+  expect tab.is_visible("Open now")
+  tab.click("Close")
+  expect not tab.is_visible("This browser can't keep the day.")
+}
+
+test "going Back to a day counts as opening it" {
+  set_time_limit(20m)
+  tab = open_page("/?seed=7")
+  wait(17s)
+  tab.click("Pause")
+  visit(tab, "/?seed=9")
+  wait(9s)
+  tab.back()
+  expect tab.address() == "/?seed=7" and whereabouts(tab) == "9:30 am, in town"
+  expect listed(tab).map(row => Text(row.cut_text(" Begun").0))
+    == ["Road 7, 9:30 am", "Road 9, 9:15 am"]
+  other = open_page()
+  expect other.address() == "/?seed=7" and whereabouts(other) == "9:30 am, in town"
 }
 
 test "Back and Forward find the day that was left there, and a reload keeps it" {

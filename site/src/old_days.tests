@@ -5,7 +5,7 @@ import json
 import test_tabs { BrowserTab, css, wait }
 import ./art/painting
 import ./helpers/days { monday, old_code }
-import ./helpers/tabs { open_page, reload, stored_days, stories, whereabouts }
+import ./helpers/tabs { listed, open_page, reload, stored_days, stories, visit, whereabouts }
 import ./page/kept_days { Kept }
 import ./rules/banter
 import ./rules/children { Child }
@@ -105,4 +105,21 @@ test "a tab that still has the old page can't read a new day, and so can't drop 
   written = json.encode(Kept { id: "new", diary: Journey(7).diary(monday), opened: monday })
   expect json.try_decode<OldKept>(written) is none
   expect json.try_decode<OldKept>(kept_text("pip nora theo", 46)) is not none
+}
+
+// This was copied from Chromium's storage, so that a change to how days are saved is noticed.
+const saved_at_9_30 = `{"stet_version":2,"id":"99b6eeb3-0ff2-4a87-b32d-715f416a9f5a","diary":{`
+  + `"begun":"2027-01-08T20:30:51.871Z","seed":7,`
+  + `"seatings":[{"left":"nora","middle":"pip","right":"theo"}],"words":[null,"ferry",null],`
+  + `"seating":{"left":"nora","middle":"pip","right":"theo"},`
+  + `"waiting":"ewe","stage":"driving","bedtime":"late"},`
+  + `"opened":"2027-01-08T20:30:51.871Z","saved":"2027-01-08T20:31:08.496Z"}`
+
+test "an old kept day comes back with its fairy and its waiting word, and is still one day" {
+  set_time_limit(20m)
+  tab = open_page("/?seed=0")
+  tab.store(:unsent, "day/99b6eeb3-0ff2-4a87-b32d-715f416a9f5a", saved_at_9_30)
+  visit(tab, "/")
+  expect whereabouts(tab) == "9:30 am, in town" and stories(tab)[4].contains("and a fairy.")
+  expect tab.is_visible("Pip will hear “Ewe!” after this picture.") and listed(tab).size == 1
 }

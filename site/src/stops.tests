@@ -52,6 +52,36 @@ test "on a touch screen that's left alone, they squabble after 20 seconds" {
   expect tab.is_visible("NOT FAIR!")
 }
 
+test "a pause holds a stop's count where it is" {
+  set_time_limit(20m)
+  tab = open_page(link_to(first_stop()))
+  tab.set_frame_rate(1)
+  wait(5s)
+  tab.click("Pause")
+  wait(1m)
+  expect tab.is_visible("Drag them into order, or they'll squabble in 15 s.")
+  tab.click("Pause")
+  wait(14s)
+  expect tab.is_visible("Drag them into order, or they'll squabble in 1 s.")
+  wait(1s)
+  expect tab.is_visible("NOT FAIR!")
+}
+
+test "a pause doesn't hold a squabble, and the car then waits at the start of the next leg" {
+  set_time_limit(20m)
+  tab = open_page(link_to(first_stop()))
+  for button in ["Let them squabble", "Pause"] { tab.click(button) }
+  expect ["nora", "theo", "pip"].flat_map(name => tab.texts(css(".{name} .bubble")))
+    == ["I'm the eldest!", "Get off! I was here first!", "NOT FAIR!"]
+  wait(1m)
+  expect whereabouts(tab) == "11:00 am, in the mountains" and order(tab)[1] != "Pip"
+  tab.click("Pause")
+  wait(7500ms)
+  expect whereabouts(tab) == "11:00 am, in the mountains"
+  wait(500ms)
+  expect whereabouts(tab) == "11:15 am, in the mountains"
+}
+
 fn is_counting_down(tab: BrowserTab) -> Bool {
   tab.has_text(css(".roadside"), "they'll squabble in")
 }

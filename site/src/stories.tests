@@ -2,7 +2,7 @@
 import test_tabs { css, wait }
 import ./helpers/days { whole_day }
 import ./helpers/looking { drive_to_the_crane, open_to_look, story_at }
-import ./helpers/tabs { hurry_to }
+import ./helpers/tabs { hurry_to, open_page, stories }
 import ./rules/day
 import ./rules/seating
 import ./rules/story
@@ -18,6 +18,20 @@ test "pointing at a picture tells its story, and blank paper has none" {
     .starts_with("9:15 am: Pip heard “Crane!” and drew a gigantic bird.")
   expect story_at(tab, -400.0, 50.0).starts_with("Whoever sits in the middle")
   expect story_at(tab, -1.0, 50.0).starts_with("Whoever sits in the middle")
+}
+
+test "on road 7, with a ferry called at 9:00, each band at 9:15 has its own story" {
+  set_time_limit(20m)
+  tab = open_page("/?seed=7")
+  tab.click("Ferry!")
+  wait(8500ms)
+  expect tab.texts(css(".nora .bubble")) == ["Crane!"]
+  told = stories(tab)
+  expect told[3] == "9:15 am: Nora had the left window, and saw a building site and a clock tower."
+  expect told[4].starts_with(
+    "9:15 am: Pip heard “Crane!” and “Ferry!” and drew a gigantic bird and a fairy."
+  )
+  expect told[5] == "9:15 am: Theo had the right window, and saw a camper van and a dog."
 }
 
 test "the keys alone can get at a picture's story" {
