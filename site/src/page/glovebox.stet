@@ -62,7 +62,7 @@ view Days() {
             </small>
           </div>
           is_ours = kept.id == keeping.open_id
-          if is_ours and not kept.diary.has_more_than(trip.diary) {
+          if is_ours and trip.diary.has_all_of(kept.diary) {
             <span class="badge">"Open now"</span>
           } else {
             <button class="small" aria-label="Open {name_of(kept.diary)}" on.click={open(kept)}>
@@ -88,6 +88,6 @@ view Days() {
 }
 
 fn name_of(diary: Diary) -> Text {
-  name = "Road {diary.seed}, {day.clock(diary.words.size - 1)}"
+  name = "Road {diary.seed}, {day.clock(diary.number())}"
   if diary.is_finished() { "{name}, at Nan's" } else { name }
 }

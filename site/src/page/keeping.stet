@@ -54,7 +54,7 @@ fn day_left_here() -> Kept? {
   // A tab that's restored after a crash comes this way too, and its bookmark may be out of date.
   left = kept_days.bookmark(:entry) else try kept_days.bookmark(:tab)
   kept = kept_days.find(left.id) else return left
-  if left.diary.has_more_than(kept.diary) { left } else { kept }
+  if kept.diary.has_all_of(left.diary) { kept } else { left }
 }
 
 fn came_by(way: NavigationTimingType) -> Bool {
@@ -182,7 +182,7 @@ fn keep() {
     saved: Clock.now(),
   }
 
-  if day.diary.words.size > 1 or @is_kept_early {
+  if day.diary.number() > 0 or @is_kept_early {
     id = kept_days.keep(day)
     @has_failed = id is none
     day.id = id else day.id

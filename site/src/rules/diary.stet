@@ -3,7 +3,7 @@
 import bytes { Bytes }
 import codec
 import ./children { Bedtime }
-import ./day { stretch_count, stretches_per_leg }
+import ./day { StretchNumber, stretch_count, stretches_per_leg }
 import ./seating { Seating, at_breakfast }
 import ./words { Word }
 
@@ -26,17 +26,27 @@ pub data Diary {
   stage: Stage,
   bedtime: Bedtime = :early,
 }
+  // It can't be from before 9:00, or run on past Nan's. `words.size` is how many stretches have
+  // been begun, and so it's also the number of the next.
   where 1 <= words.size <= stretch_count
+    // It can't lack the seats for a leg that has been begun, or have them for one that hasn't.
     and seatings.size == (words.size - 1) / stretches_per_leg + 1
+    // Nobody can have changed seats before the first stop.
     and seatings[0] == at_breakfast
+    // A word is called during the stretch before its own, so the first can't have one.
     and words[0] is none
+    // No word can have gone into the middle child's last picture, or have come after it.
     and (every number in 0..words.size {
       words[number] is none
         or number < seatings[number / stretches_per_leg].middle.last_stretch(bedtime)
     })
+    // Nor can the word that's waiting be too late in that way.
     and (waiting is none or words.size < seating.middle.last_stretch(bedtime))
+    // The car can't have stopped partway through a leg.
     and (stage == :driving or words.size % stretches_per_leg == 0)
+    // Nobody can have taken a hand at Nan's, where there are no seats to settle.
     and (stage != :in_hand or words.size < stretch_count)
+    // Anywhere but at the pumps, they can't be out of the seats that this leg began with.
     and (stage != :driving and words.size < stretch_count or seating == seatings[seatings.size - 1])
 
 pub Diary is Bytes
@@ -55,18 +65,25 @@ pub fn Diary.from_code(code: Str) -> Diary? {
   bytes.try_decode<Diary>(try codec.from_base64_exact(written, codec.base64_url_safe))
 }
 
-pub fn Diary.is_finished(self) -> Bool { @words.size == stretch_count and @stage == :stopped }
+// The stretch that the car is on, or has stopped at the end of.
+pub fn Diary.number(self) -> StretchNumber { @words.size - 1 }
+
+// How far the day has got. A car that has stopped is further on than one still on that stretch.
+fn Diary.progress(self) -> (Int, Bool) { (@number(), @stage != :driving) }
+
+pub fn Diary.is_finished(self) -> Bool { @number() == stretch_count - 1 and @stage == :stopped }
 
 // Whether this is the same day as `earlier`, has all of its painting, and has got at least as far.
 pub fn Diary.follows(self, earlier: Diary) -> Bool {
   (@begun, @seed, @bedtime) == (earlier.begun, earlier.seed, earlier.bedtime)
-    and (earlier.words.size, earlier.stage != :driving) <= (@words.size, @stage != :driving)
+    and earlier.progress() <= @progress()
     and @words[..earlier.words.size] == earlier.words
     and @seatings[..earlier.seatings.size] == earlier.seatings
 }
 
-// Whether this has some painting that `other` lacks, or else a word waiting where that has none.
-pub fn Diary.has_more_than(self, other: Diary) -> Bool {
-  not other.follows(self)
-    or (@words.size == other.words.size and @waiting is not none and other.waiting is none)
+// Whether this follows `other`, and doesn't lack a word that's waiting there either. Like
+// `follows`, it's false of an unrelated day.
+pub fn Diary.has_all_of(self, other: Diary) -> Bool {
+  lacks_a_word = @number() == other.number() and @waiting is none and other.waiting is not none
+  @follows(other) and not lacks_a_word
 }

@@ -58,6 +58,16 @@ test "a day doesn't follow its future, another painting or another day" {
     .follows(our_day(8).diary(monday))
 }
 
+test "a day has all of its own past, but not of a word that it lacks, or of another day" {
+  ours = our_day(3).diary(monday)
+  with_word = after(our_day(3), [:call_out(:ewe)]).diary(monday)
+  expect ours.number() == 3 and ours.has_all_of(ours) and ours.has_all_of(our_day(2).diary(monday))
+  expect with_word.has_all_of(ours) and not ours.has_all_of(with_word)
+  expect our_day(4).diary(monday).has_all_of(with_word)
+  expect not ours.has_all_of(our_day(4).diary(monday))
+  expect not ours.has_all_of(Diary { ..ours, seed: 8 })
+}
+
 test "the longest code is well within 500 characters, and no part of it is a day" {
   diary = busiest_day(4_294_967_295).diary(Moment.from_seconds(each(-1, 1) * 576_460_752_303))
   expect diary.words.count(word => word is not none) == 46
