@@ -69,7 +69,7 @@ view Page(seed: u32? = none) at "/" {
   }
 
   <main
-    class={if trip.today.log[trip.today.number()].stretch.sky == :night { "dark" } else { "light" }}
+    class={if trip.today.here().stretch.sky == :night { "dark" } else { "light" }}
     on.keydown={
       if @keys.press(event, controls.commands()) is some(chosen) { controls.perform(chosen) }
     }

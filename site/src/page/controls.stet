@@ -87,7 +87,7 @@ pub view Dashboard(on.another_road) {
 fn whereabouts() -> Text {
   if trip.today.has_arrived() { return "at Nan's, and all asleep" }
   if trip.today.is_at_pumps() { return "stopped for petrol" }
-  trip.today.log[trip.today.number()].stretch.land.whereabouts
+  trip.today.here().stretch.land.whereabouts
 }
 
 pub view Timeline() {

@@ -43,9 +43,9 @@ pub fn shout(journey: Journey, child: Child) -> Text? {
     child != journey.seating.middle and not has_dropped_off(journey, child)
   }
 
-  own = journey.log[journey.number()].calls.filter(call => call.speaker == :child(child))
+  own = journey.here().calls.filter(call => call.speaker == :child(child))
   if own.is_empty() or journey.elapsed >= call_ms { return none }
-  spec entry = journey.log[journey.number()]
+  spec entry = journey.here()
   prove entry.calls.has(own[0]) and own[0].speaker == :child(child)
   prove child != entry.seating.middle and journey.number() <= child.last_stretch(journey.bedtime)
   own.map(call => call.phrase.text()).join(" ")

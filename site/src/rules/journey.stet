@@ -169,6 +169,9 @@ pub fn Journey.number(self) -> StretchNumber {
   @log.size - 1
 }
 
+// The log's entry for the stretch that the car is on.
+pub fn Journey.here(self) -> read Entry { @log[@number()] }
+
 // The word that the front seat will call out as the next stretch begins.
 pub fn Journey.prompt(self) -> Word? { @prompts.get(@log.size) }
 

@@ -11,7 +11,7 @@ const raindrop = srgb(0xdcebfa)
 pub data Outlook { land: Land, sky: Sky, distance: F32, time: F32 }
 
 pub fn Outlook.of(journey: Journey, time: F32) -> Outlook {
-  stretch = journey.log[journey.number()].stretch
+  stretch = journey.here().stretch
   Outlook { land: stretch.land, sky: stretch.sky, distance: journey.distance(), time }
 }
 
