@@ -3,13 +3,16 @@ import widgets/dialog { ConfirmDialog }
 import widgets/shortcuts
 import widgets/toasts { ToastList }
 import widgets/tooltips { Tooltips }
+import ./page/address { Address }
 import ./page/caption { Caption }
 import ./page/controls { Dashboard, Timeline }
 import ./page/front_seat { FrontSeat }
 import ./page/glovebox { Glovebox }
-import ./page/keeping { Address }
+import ./page/keeping
 import ./page/kept_days
+import ./page/opening
 import ./page/pumps { Pumps }
+import ./page/recovery
 import ./page/sending { CopyLink }
 import ./page/stage { Stage }
 import ./page/trip
@@ -31,15 +34,19 @@ claim never uses talk.calls except [Journey.new, Journey.resume, Journey.drive, 
 // A diary can hold any stretches and words, so taking one up would get round all of those. That's
 // done only for a new day, the address or the glovebox.
 claim never uses Journey.resume except [
-  keeping.begin,
-  keeping.follow_address,
-  keeping.recover_from_a_crash,
-  keeping.reopen,
+  opening.open_new_day,
+  address.follow,
+  recovery.after_a_crash,
+  opening.open_from_glovebox,
 ]
 
-claim never uses keeping.follow_address except [Address]
-claim never uses keeping.recover_from_a_crash except [Address]
-claim never uses keeping.reopen except [Glovebox]
+claim never uses address.follow except [Address]
+claim never uses recovery.after_a_crash except [Address]
+claim never uses opening.open_from_glovebox except [Glovebox]
+
+// Only the address tells a rescue what it chose, and only opening a day changes which one is kept.
+claim never uses recovery.note_choice except [Address]
+claim never uses keeping.switch_to except [opening.set_off]
 
 // The diary is a new day's, with the late bedtime, or else is just as a link or the storage had it.
 claim before Journey.resume(diary) {
@@ -65,7 +72,7 @@ view Page(seed: u32? = none) at "/" {
   var keys = shortcuts.Listener()
 
   fn take_another_road() {
-    keeping.begin(u32((Int(trip.today.seed) + 1 + Random.below(9_999)) % 10_000))
+    opening.open_new_day(u32((Int(trip.today.seed) + 1 + Random.below(9_999)) % 10_000))
   }
 
   <main

@@ -1,6 +1,6 @@
 // The end of the road.
 import icons { Icon }
-import ./keeping
+import ./opening
 import ./trip
 import ./viewpoint
 
@@ -11,7 +11,7 @@ pub view Arrival(on.another_road) {
     <button class="primary small" on.click={viewpoint.toggle_whole_day()}>
       "Spread out the paper"
     </button>
-    <button class="small" on.click={keeping.begin(trip.today.seed)}>
+    <button class="small" on.click={opening.open_new_day(trip.today.seed)}>
       "Drive the same road again"
     </button>
     <button class="small" on.click={on.another_road()}>"Try a different road"</button>

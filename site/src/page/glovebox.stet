@@ -7,6 +7,7 @@ import ../rules/day
 import ../rules/diary { Diary }
 import ./keeping
 import ./kept_days { Kept }
+import ./opening
 import ./trip
 
 // The list is modal, so the car and a stop's count wait for it.
@@ -37,7 +38,7 @@ view Days() {
   live other_tabs = storage.watch(kept_days.prefix, on.outside_change: @days = kept_days.all())
 
   fn open(kept: Kept) {
-    keeping.reopen(kept.id)
+    opening.open_from_glovebox(kept.id)
     @is_showing = false
   }
 

@@ -9,7 +9,8 @@ import ../rules/diary { Diary }
 const area = page.StorageArea.unsent
 pub const prefix = "day/"
 
-// `saved` is when this was written, unless that was by an older page.
+// `opened` is when any tab last opened the day. `saved` is when this was written, unless that was
+// by an older page.
 pub data Kept { key id: Text, diary: Diary, opened: Moment, saved: Moment? = none }
 
 // A tab that has been open since before days had a bedtime would skip that field, and save the day
@@ -31,6 +32,11 @@ pub fn all() -> List<Kept> {
     .filter_map(name => read(try name.strip_prefix(prefix), try Storage.get(area, name)))
     .sorted_by(kept => kept.opened)
     .reversed()
+}
+
+// Those on one road, or all of them if there's no seed.
+pub fn on_road(seed: u32?) -> List<Kept> {
+  all().filter(kept => seed is none or seed == kept.diary.seed)
 }
 
 pub fn find(id: Str) -> Kept? { read(id, try Storage.get(area, prefix + id)) }
