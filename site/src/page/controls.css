@@ -7,3 +7,7 @@ h1 { margin: 0 0.75rem 0 0; font: 700 1.1rem var(--handwriting); white-space: no
 
 @media (max-width: 48rem) { .keepsakes { order: 1; flex: 0 0 100%; justify-content: space-between; } }
 @media (max-width: 40rem) { h1 { display: none; } }
+
+/* The glovebox's neighbours lose their words where the bar is crowded, and their icons on a phone. */
+@media (48rem < width < 56rem) { .keepsakes :global(.if-room) { display: none; } }
+@media (max-width: 24rem) { .keepsakes > :global(button svg) { display: none; } }

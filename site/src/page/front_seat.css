@@ -1,3 +1,6 @@
+.front-seat { display: flex; flex: 0 1 28rem; align-items: center; gap: 0.35rem; height: 2rem; overflow-x: auto; white-space: nowrap; }
+.front-seat > button { flex: none; border-radius: 1em; font-family: var(--handwriting); }
+
 /* Only the words scroll, and the field stays where it is as they dwindle. */
 .word-list[open] {
   display: flex; flex-direction: column; gap: 0.4rem;

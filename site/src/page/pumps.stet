@@ -7,6 +7,7 @@ import ../rules/children { Child }
 import ../rules/seating { Seating }
 import ./front_seat
 import ./glovebox
+import ./roadside { Roadside }
 import ./trip
 
 const patience_seconds = 20
@@ -33,8 +34,8 @@ pub view Pumps() {
     trip.squabble()
   }
 
-  <section
-    class="card stack roadside"
+  <Roadside
+    at={:pumps}
     aria-label="Petrol stop"
     on.mount={hear_presses(element)}
     on.pointermove={trip.take_hand()}
@@ -67,7 +68,7 @@ pub view Pumps() {
       if not trip.today.is_in_hand { ", or they'll squabble in {@seconds_left} s" }
       "."
     </small>
-  </section>
+  </Roadside>
 }
 
 // A row keeps its presses to itself, so the card has to hear them on their way in.

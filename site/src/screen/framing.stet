@@ -9,8 +9,12 @@ const car_width: F32 = 84
 pub const roll_width: F32 = 13
 const margin: F32 = 6
 
-// The panel that's being painted has to stay in view as it moves along by its own width.
-const least_width: F32 = 2 * panel_width + roll_width + car_width
+// The roll and the back seat take this much of the screen's right side.
+pub const roll_and_car_width: F32 = roll_width + car_width
+
+// The screen holds at least this much. The panel that's being painted has to stay in view as it
+// moves along by its own width. page/roadside.css places Nan's card by these measurements.
+pub const least_size = vec2(2 * panel_width + roll_and_car_width, sheet_height + 2 * margin)
 
 const leg_size = vec2(panel_width * stretches_per_leg, sheet_height)
 const leg_gap: F32 = 28
@@ -25,7 +29,7 @@ pub fn unrolled(distance: F32) -> F32 { (distance + 1) * panel_width }
 
 // The back seat is on the right, and `edge` is the place on the sheet that's just leaving the roll.
 pub fn Framing.in_car(aspect: F32, edge: F32) -> Framing {
-  size = size_to_hold(vec2(least_width, sheet_height + 2 * margin), aspect)
+  size = size_to_hold(least_size, aspect)
   car = rect(size.x - car_width, (size.y - sheet_height) / 2, car_width, sheet_height)
   shown = car.low.x - roll_width
   part = Rect {
