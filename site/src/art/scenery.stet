@@ -4,6 +4,7 @@ import shading { Vec2, vec2 }
 import ../rules/picture { Picture }
 import ../rules/things { Thing }
 import ../rules/words { Land, Sky }
+import ./enormous
 import ./figure { Figure }
 import ./geometry { Rect }
 import ./hand { Hand }
@@ -13,13 +14,6 @@ import ./sketchbook
 // Scenery is added after the subjects, and before the background.
 const place_in_order = 5
 const tries = 12
-
-// An enormous animal is this long or this tall, which is three quarters of an enormous subject.
-const enormous_side: F32 = 63
-
-// At most this share of it may be hidden, and at most this share of anything may stand against it.
-const most_hidden: F32 = 0.3
-const most_backed: F32 = 0.2
 
 // The figure is where it was drawn.
 pub data Scattered { thing: Thing, figure: Figure }
@@ -89,18 +83,16 @@ pub fn scatter(edit hand: Hand, picture: Picture, subjects: [Rect]) -> List<Scat
   var drawn = List<Scattered>(), taken = subjects.map(frame => frame.grown(-6))
   hand.begin(place_in_order)
   for i, thing in aloft + below {
-    if thing is :sun | :moon | :rainbow and picture.number % 2 == 1 { continue }
+    if sits_this_one_out(thing, picture) { continue }
     sketch = sketchbook.figure_of(thing, hand.child)
     natural = sketch.bounds().size()
-    (frame, is_mirrored) = if sketchbook.is_enormous(thing, hand.child) {
-      size = natural * (enormous_side / max(natural.x, natural.y))
-      find_corner(size, subjects + drawn.map(item => item.figure.bounds())) else continue
+    place = if sketchbook.is_enormous(thing, hand.child) {
+      enormous.find_corner(natural, subjects + drawn.map(item => item.figure.bounds()))
     } else {
-      size = size_of(edit hand, thing, natural)
-      gap = find_gap(edit hand, size, i < aloft.size, taken) else continue
-      (gap, hand.between(0, 1) < 0.5)
+      find_gap(edit hand, size_of(edit hand, thing, natural), i < aloft.size, taken)
     }
 
+    (frame, is_mirrored) = place else continue
     figure = sketch.fitted(frame, is_mirrored)
     hand.draw(figure)
     taken.push(frame)
@@ -110,25 +102,18 @@ pub fn scatter(edit hand: Hand, picture: Picture, subjects: [Rect]) -> List<Scat
   drawn
 }
 
+// The same sky lasts for several pictures, and there's only one of each of these in it. They go in
+// every other picture, so that the band doesn't have a row of moons.
+fn sits_this_one_out(thing: Thing, picture: Picture) -> Bool {
+  thing is :sun | :moon | :rainbow and picture.number % 2 == 1
+}
+
 fn size_of(edit hand: Hand, thing: Thing, natural: Vec2) -> Vec2 {
   natural * (longest_side(thing) * hand.between(0.8, 1.1) / max(natural.x, natural.y))
 }
 
-// An enormous animal looms from a top corner. It faces outward, so that it's the tail that's
-// hidden. Returns its frame, and whether it's mirrored.
-fn find_corner(size: Vec2, taken: [Rect]) -> (Rect, Bool)? {
-  for is_on_left in [true, false] {
-    x = if is_on_left { 3 } else { paper.panel_width - 3 - size.x }
-    frame = geometry.rect(x, 4, size.x, size.y)
-    is_hidden = taken.sum(other => frame.share_in(other)) > most_hidden
-    is_in_the_way = taken.any(other => other.share_in(frame) > most_backed)
-    if not is_hidden and not is_in_the_way { return (frame, is_on_left) }
-  }
-
-  none
-}
-
-fn find_gap(edit hand: Hand, size: Vec2, is_in_sky: Bool, taken: [Rect]) -> Rect? {
+// Returns a frame, and whether the thing is mirrored in it.
+fn find_gap(edit hand: Hand, size: Vec2, is_in_sky: Bool, taken: [Rect]) -> (Rect, Bool)? {
   for _ in 0..tries {
     x = hand.between(4, paper.panel_width - 4 - size.x)
     y = if is_in_sky { hand.between(5, 22) } else { hand.between(74, 84) - size.y }
@@ -136,7 +121,7 @@ fn find_gap(edit hand: Hand, size: Vec2, is_in_sky: Bool, taken: [Rect]) -> Rect
 
     // Its edges may go behind something else, so long as its middle shows.
     middle = Rect { low: frame.at(0.25, 0.2), high: frame.at(0.75, 0.6) }
-    if not taken.any(other => other.overlaps(middle)) { return frame }
+    if not taken.any(other => other.overlaps(middle)) { return (frame, hand.between(0, 1) < 0.5) }
   }
 
   none
