@@ -8,7 +8,16 @@ import ../rules/words { Land, Word }
 import ./trip
 import ./viewpoint
 
+// The buttons offer landmarks, which are listed a land at a time.
 const suggestions = Land.all.flat_map(land => route.landmarks(land))
+const buttons = 3
+
+// Starting here has them offer "Fork!", "Ferry!" and "Chairlift!" when the page loads.
+const first_suggestion = 9
+
+// This has no factor in common with the list's size, so a button offers every word before it
+// repeats one.
+const step_per_call = 5
 
 const every_word = Word.all.sorted_by(word => word.spelling)
 
@@ -16,6 +25,12 @@ const every_word = Word.all.sorted_by(word => word.spelling)
 pub var is_choosing = false
 
 fn shouted(word: Word) -> Text { Phrase.sight(Sight { word }).text() }
+
+// The buttons are spread evenly round the list, so their words are from different lands.
+fn suggestion(button: Int, calls_made: Int) -> Word {
+  start = first_suggestion + button * suggestions.size / buttons
+  suggestions[(start + calls_made * step_per_call) % suggestions.size]
+}
 
 pub view FrontSeat() {
   var calls_made = 0
@@ -35,8 +50,8 @@ pub view FrontSeat() {
       <span role="status">"{@listener.title} will hear “{shouted(word)}” after this picture."</span>
     } else {
       <span class="wide-only">"Call out:"</span>
-      for third in 0..3 {
-        word = suggestions[(9 + third * suggestions.size / 3 + @calls_made * 5) % suggestions.size]
+      for button in 0..buttons {
+        word = suggestion(button, @calls_made)
         <button class="small" on.click={call_out(word)}>{shouted(word)}</button>
       }
       <button class="small ghost" on.click={@is_choosing = true}>"More…"</button>
