@@ -30,9 +30,9 @@ fn moment_after(days: [Kept]) -> Moment {
 }
 
 pub fn throw_away(id: Str) {
-  claim before kept_days.remove(removed) { removed == id and removed != old @open_id }
+  claim before kept_days.remove(removed) { removed == id and removed != (old @open_day)?.id }
 
-  if id == @open_id { return }
+  if id == @open_day?.id { return }
   kept_days.remove(id)
 
   // That may have made room.
