@@ -23,6 +23,9 @@ def go_back(is_cached=True, is_older_browser=False, has_old_bookmarks=False):
         browser.pause_at("9:30")
         browser.click("Drive faster")
         browser.until_paused()
+
+        # Chromium may drop a page from its cache if it's left in the middle of a write.
+        browser.until_saved()
         browser.value("window.wasHere = true")
         browser.visit(LINK)
         assert browser.clock() == "8:45 pm"

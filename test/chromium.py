@@ -21,6 +21,22 @@ FLAGS = """--headless --no-sandbox --remote-debugging-pipe --no-first-run --disa
 DRAW_NOTHING = "GPURenderPassEncoder.prototype.draw = () => {}"
 PATIENCE_SECONDS = 240
 
+# Whether IndexedDB has every kept day as it was last saved, going by the time of that save.
+HAS_EVERY_SAVE = """(async () => {
+  const answer = request => new Promise(done => request.onsuccess = () => done(request.result))
+  let copies = ''
+  for (const { name } of await indexedDB.databases()) {
+    const database = await answer(indexedDB.open(name))
+    for (const store of database.objectStoreNames) {
+      const records = await answer(database.transaction(store).objectStore(store).getAll())
+      copies += JSON.stringify(records, (_, value) => value instanceof Map ? [...value] : value)
+    }
+    database.close()
+  }
+  return Object.entries(localStorage)
+    .every(([key, text]) => !key.includes('/day/') || copies.includes(JSON.parse(text).saved))
+})()"""
+
 
 class QuietFiles(http.server.SimpleHTTPRequestHandler):
     def log_message(self, *_):
@@ -100,7 +116,9 @@ class Browser:
 
     def value(self, expression):
         """The value of some JavaScript, or None if it throws or the page is on its way out."""
-        answer = self.send("Runtime.evaluate", expression=expression, returnByValue=True)
+        answer = self.send(
+            "Runtime.evaluate", expression=expression, returnByValue=True, awaitPromise=True,
+        )
         return None if "exceptionDetails" in answer else answer.get("result", {}).get("value")
 
     def until(self, expression):
@@ -144,6 +162,10 @@ class Browser:
 
     def until_paused(self):
         self.until("document.querySelector('[aria-label=Pause]').ariaPressed == 'true'")
+
+    def until_saved(self):
+        """Each save is copied to IndexedDB a moment later, so that it can outlast a crash."""
+        self.until(HAS_EVERY_SAVE)
 
     def clock(self):
         return self.texts(".whereabouts")[0].split(",")[0]
