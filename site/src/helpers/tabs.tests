@@ -1,8 +1,9 @@
 // Helpers that open the page, work its controls and read what it says.
 //
-// These tabs have a GPU, so their tests run in Chromium and draw in software. On a busy machine
-// that takes far longer than a test is usually allowed, so each begins with `set_time_limit(20m)`.
-// That's only a ceiling, and Stet accepts it only as a literal in the test's own block.
+// A test gets 30 seconds, unless it asks for more. These tabs run in Chromium, with a GPU that's
+// drawn in software, and on a busy machine the slowest of their tests takes over five minutes. So
+// each begins with `set_time_limit(20m)`, which is only a ceiling. It can't go in a helper or a
+// constant, since Stet accepts it only as a literal in the test's own block.
 import json
 import test_tabs { BrowserTab, css, open_blank_tab, wait }
 import ../page/kept_days { Kept }
