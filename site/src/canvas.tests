@@ -1,4 +1,4 @@
-// The page's tests of the pictures on the paper, pixel by pixel.
+// The page's tests of the pictures on the canvas, pixel by pixel.
 import test_tabs { BrowserTab, wait }
 import ./helpers/looking { drive_to_the_crane, drive_to_the_pumps, hue_near, redraw }
 
